@@ -1,0 +1,65 @@
+// What a quotation says and where it's from, and the lines in which quotations arrive.
+import json { Json }
+import unicode
+
+// The earliest and the latest year in which something may have been written.
+pub data Years is Json { first: Int, last: Int } where first <= last
+
+// A date or a source is none if nobody knows it.
+pub data Citation is Json { date: Years?, source: Text?, text: Text }
+
+pub table Problem | message: Str {
+  not_utf8        | "it isn't UTF-8"
+  wrong_fields    | "expected a date, a source and a quotation, with a tab between each"
+  bad_date        | "a date is a year such as 1605, a range such as 1590-1610, or nothing"
+  no_text         | "the quotation is empty"
+}
+
+pub data BadLine { number: Int, problem: Problem }
+
+BadLine is Shown {
+  fn text(self) -> Text { "line {@number}: {@problem.message}" }
+}
+
+// Reads a citation from each line that isn't blank.
+pub fn parse_lines(input: [u8]) -> List<Citation> {
+  var citations = List<Citation>()
+  for index, bytes in input.split('\n').list() {
+    if bytes.trim().is_empty() { continue }
+    citation = parse_line(bytes) catch problem { fail BadLine { number: index + 1, problem } }
+    citations.push(citation)
+  }
+
+  citations
+}
+
+fn parse_line(bytes: [u8]) -> Citation {
+  line = bytes.utf8() else fail Problem.not_utf8
+  fields = line.trim_prefix("\u{feff}").split('\t').map(field => unicode.nfc(unicode.trim(field)))
+  [date, source, text] = fields else fail Problem.wrong_fields
+  if text.is_empty() { fail Problem.no_text }
+
+  Citation {
+    date: if date.is_empty() { none } else { parse_years(date) else fail Problem.bad_date },
+    source: if source.is_empty() { none } else { source },
+    text,
+  }
+}
+
+fn parse_years(text: Str) -> Years? {
+  (from, to) = text.cut('-')
+  first = try from.parse_digits(10)
+  last = try (to else from).parse_digits(10)
+  if first > last { return none }
+  Years { first, last }
+}
+
+pub fn Citation.describe(self) -> Text {
+  date = match @date {
+    some(years) if years.first == years.last => "{years.first}"
+    some(years) => "{years.first}-{years.last}"
+    none => "undated"
+  }
+
+  "{date}, {@source else "source unknown"}: {@text}"
+}

@@ -1,0 +1,29 @@
+fn described(input: Str) -> List<Text> { parse_lines(input).map(citation => citation.describe()) }
+
+test "a line has a date, a source and a quotation" {
+  expect described("1605\tBacon\tthe bank\n1590-1610\tAnon.\ta bank\n")
+    == ["1605, Bacon: the bank", "1590-1610, Anon.: a bank"]
+}
+
+test "the date and the source may be unknown" {
+  expect parse_lines("\t\tthe bank") == [Citation { date: none, source: none, text: "the bank" }]
+  expect described("\t\tthe bank") == ["undated, source unknown: the bank"]
+}
+
+test "blank lines, CR LF, a byte-order mark and spare spaces are ignored" {
+  expect described("\u{feff}1605 \t Bacon\tthe bank\r\n\r\n\t\t\n") == ["1605, Bacon: the bank"]
+}
+
+test "an accent is the same however it was typed" {
+  expect parse_lines("\t\tcafe\u{301}") == parse_lines("\t\tcaf\u{e9}")
+}
+
+test "a bad line is refused by its number" {
+  expect parse_lines("\n1605\tthe bank") fails BadLine { number: 2, problem: :wrong_fields }
+  expect parse_lines("1605\ta\tb\tc") fails BadLine { number: 1, problem: :wrong_fields }
+  expect parse_lines("1605\tBacon\t ") fails BadLine { number: 1, problem: :no_text }
+  expect parse_lines(['\t', '\t', 0xff]) fails BadLine { number: 1, problem: :not_utf8 }
+
+  date = each("c1400", "1610-1590", "1590-", "-44", "99999999999999999999")
+  expect parse_lines("{date}\tBacon\tthe bank") fails BadLine { number: 1, problem: :bad_date }
+}
