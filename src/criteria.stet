@@ -1,0 +1,163 @@
+// The tests that an editor states for a split, such as `river or "sand bank" and before:1900`.
+import json { Json }
+import scan
+import unicode
+import ./citation { Citation, Years }
+
+// A verdict is unknown if it depends on something that the quotation doesn't say.
+pub type Verdict is Json = yes | no | unknown
+
+// A test holds if all the terms of any one alternative do. `stated` is what the editor typed.
+pub type Test { pub readonly stated: Text, alternatives: List<List<Term>> }
+pub Test is Json
+
+data Term { condition: Condition, is_negated: Bool }
+type Condition = text_has(Phrase) | source_has(Phrase) | before(Int) | since(Int)
+
+// Words that follow one another. If `is_prefix`, the last of them may have any ending.
+data Phrase { words: List<Text>, is_prefix: Bool } where words.size > 0
+
+pub fn Test.verdict(self, citation: Citation) -> Verdict {
+  var best = Verdict.no
+  for terms in @alternatives {
+    var worst = Verdict.yes
+    for term in terms { worst = both(worst, term.verdict(citation)) }
+    best = either(best, worst)
+  }
+
+  best
+}
+
+table both(a: Verdict, b: Verdict) -> Verdict {
+  :no  | _    => :no
+  _    | :no  => :no
+  :yes | :yes => :yes
+  _    | _    => :unknown
+}
+
+table opposite(verdict: Verdict) -> Verdict {
+  :yes     => :no
+  :no      => :yes
+  :unknown => :unknown
+}
+
+fn either(a: Verdict, b: Verdict) -> Verdict { opposite(both(opposite(a), opposite(b))) }
+
+fn Term.verdict(self, citation: Citation) -> Verdict {
+  verdict = match @condition {
+    :text_has(phrase) => phrase.is_in(citation.text)
+    :source_has(phrase) => phrase.is_in(citation.source else return :unknown)
+    :before(year) => is_before(citation.date, year)
+    :since(year) => opposite(is_before(citation.date, year))
+  }
+
+  if @is_negated { opposite(verdict) } else { verdict }
+}
+
+fn is_before(date: Years?, year: Int) -> Verdict {
+  // A date decides a test only if every year that it allows gives the same answer.
+  claim if date is some(years) {
+    every actual in years.first..=years.last {
+      result is :unknown or (result is :yes) == (actual < year)
+    }
+  } else {
+    result is :unknown
+  }
+
+  years = date else return :unknown
+  if years.last < year { :yes } else if years.first >= year { :no } else { :unknown }
+}
+
+fn Phrase.is_in(self, text: Str) -> Verdict {
+  words = words_of(text)
+  last = @words.size - 1
+  for end in last..words.size {
+    ends_right = if @is_prefix {
+      words[end].starts_with(@words[last])
+    } else {
+      words[end] == @words[last]
+    }
+
+    if ends_right and words[end - last..end] == @words[..last] { return :yes }
+  }
+
+  :no
+}
+
+// Returns the runs of letters and digits, with their accents and without their case.
+fn words_of(text: Str) -> List<Text> {
+  folded = unicode.name_key(text)
+  unicode
+    .split_where(folded, c => not is_in_word(c))
+    .filter(word => not word.is_empty())
+    .map(word => copy word)
+}
+
+fn is_in_word(c: Char) -> Bool {
+  unicode.is_letter(c)
+    or unicode.is_digit(c)
+    or unicode.category(c) is :nonspacing_mark | :spacing_mark
+}
+
+pub fn parse(stated: Str) -> Test fails scan.ParseError {
+  var input = scan.new(stated), alternatives = List<List<Term>>()
+  loop {
+    var terms: List<Term> = [parse_term(edit input)]
+    while eat_operator(edit input, "and") { terms.push(parse_term(edit input)) }
+    alternatives.push(terms)
+    if not eat_operator(edit input, "or") { break }
+  }
+
+  if input.skip_to_token() is not none { fail input.error("expected `and` or `or`") }
+  Test { stated, alternatives }
+}
+
+// Reads the operator if it's next, and isn't just the start of a word such as "organ".
+fn eat_operator(edit input: scan.Scanner, operator: Str) -> Bool {
+  var ahead = copy input
+  _ = ahead.skip_to_token()
+  if eat_bare_word(edit ahead) != operator { return false }
+  input = ahead
+  true
+}
+
+// Anything but these needs quotes, so that a bracket or a mistyped `befor:` isn't taken for a word.
+fn eat_bare_word(edit input: scan.Scanner) -> Str {
+  input.eat_chars_while(c => is_in_word(c) or c is '-' | '\'' | '’' | '*')
+}
+
+fn parse_term(edit input: scan.Scanner) -> Term {
+  is_negated = eat_operator(edit input, "not")
+  condition: Condition = if input.eat_token("before:") {
+    :before(parse_year(edit input))
+  } else if input.eat_token("since:") {
+    :since(parse_year(edit input))
+  } else if input.eat_token("source:") {
+    :source_has(parse_phrase(edit input))
+  } else {
+    :text_has(parse_phrase(edit input))
+  }
+
+  Term { condition, is_negated }
+}
+
+fn parse_year(edit input: scan.Scanner) -> Int {
+  start = input.offset()
+  eat_bare_word(edit input).parse_digits(10) else fail input.error_at(start, "expected a year")
+}
+
+fn parse_phrase(edit input: scan.Scanner) -> Phrase {
+  start = input.offset()
+  is_quoted = input.eat("\"")
+  typed = if is_quoted { input.eat_until('"') } else { eat_bare_word(edit input) }
+  if is_quoted and not input.eat("\"") { fail input.error_at(start, "the quote isn't closed") }
+
+  stem = typed.trim_suffix("*")
+  words = words_of(stem)
+  if words.is_empty() or (not is_quoted and typed is "and" | "or" | "not") {
+    fail input.error_at(start, "expected a word, or a phrase in quotes")
+  }
+
+  if stem.has('*') { fail input.error_at(start, "a * can only come at the end") }
+  Phrase { words, is_prefix: stem.size < typed.size }
+}

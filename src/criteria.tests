@@ -1,0 +1,73 @@
+import ./citation
+
+fn judge(stated: Str, line: Str) -> Verdict { parse(stated).verdict(citation.parse_lines(line)[0]) }
+
+const bacon = "1605\tF. Bacon, Essays\tThe River's sandy bank, by the café."
+const undated = "\t\tThe river bank"
+
+test "a word matches whole, in any case" {
+  expect judge(each("river", "RIVER", "river's", "cafe\u{301}", "the"), bacon) == :yes
+  expect judge(each("sand", "rivers", "cafe", "bacon", "organ", "notary"), bacon) == :no
+}
+
+test "a phrase matches in order, and a star allows any ending" {
+  expect judge(each(`"sandy bank"`, `"bank by"`, "sand*", `"sandy ba*"`, "sandy-bank"), bacon)
+    == :yes
+  expect judge(each(`"bank sandy"`, `"the bank"`, "andy*", `"sand ba*"`, `"or"`), bacon) == :no
+  expect judge(`"the river bank is long"`, undated) == :no
+}
+
+test "a test can ask about the source and the date" {
+  expect judge(each("source:bacon", `source:"f bacon"`, "before:1606", "since:1605"), bacon) == :yes
+  expect judge(each("source:river", "before:1605", "since:1606"), bacon) == :no
+}
+
+test "`not` binds tighter than `and`, and `and` than `or`" {
+  expect judge("river or money and cheque", bacon) == :yes
+  expect judge("money and cheque or river", bacon) == :yes
+  expect judge("not money and cheque", bacon) == :no
+  expect judge("not money and river", bacon) == :yes
+}
+
+test "what the quotation doesn't say is unknown, unless the rest of the test settles it" {
+  expect judge(each("before:1700", "not since:1700", "source:x", "not source:x"), undated)
+    == :unknown
+  expect judge(each("river and before:1700", "money or before:1700"), undated) == :unknown
+  expect judge("river or before:1700", undated) == :yes
+  expect judge("money and before:1700", undated) == :no
+}
+
+test "a range of years decides a test only from one side of it" {
+  line = "1590-1610\t\tbank"
+  expect judge(each("before:1591", "before:1610", "since:1591", "since:1610"), line) == :unknown
+  expect judge(each("before:1611", "since:1590"), line) == :yes
+  expect judge(each("before:1590", "since:1611"), line) == :no
+}
+
+test "a mistyped test is refused, and not read as some other test" {
+  stated = each(
+    "",
+    "river bank",
+    "river or",
+    "and river",
+    "not",
+    "not not river",
+    "river OR sea",
+    "(river)",
+    "befor:1900",
+    "before:",
+    "before:19x",
+    "source:",
+    `"river`,
+    `""`,
+    "*",
+    "*ing",
+    "river,sea",
+  )
+  expect parse(stated) fails scan.ParseError { .. }
+}
+
+test "any text is parsed or refused" (stated: Text) {
+  parsed = parse(stated) catch _ { return }
+  expect parsed.stated == stated
+}
