@@ -1,0 +1,23 @@
+// The permanent names of a word's senses, quotations and batches: s1, q1 and b1. Each is a position
+// in a list that only grows, so none is ever used twice.
+
+pub type SenseId = distinct Int where 0 <= it <= 1 << 56
+
+SenseId is Shown {
+  fn text(self) -> Text { "s{Int(self) + 1}" }
+}
+
+pub SenseId is FromText {
+  misfit = "must be a sense's id, such as s1"
+  fn read(text: Str) -> SenseId? { SenseId(try parse_position("s", text)) }
+}
+
+pub fn listed<T: Shown>(ids: [T]) -> Text { ids.map(id => "{id}").join(", ") }
+
+fn parse_position(letter: Str, text: Str) -> Size? {
+  digits = try text.strip_prefix(letter)
+  Size.of((try digits.parse_digits(10)) - 1)
+}
+
+expect SenseId.read("s12") is some(id) and "{id}" == "s12" and Int(id) == 11
+expect SenseId.read(each("s0", "s", "12", "q1", "s-1", "s99999999999999999999")) is none

@@ -1,0 +1,147 @@
+// A word's senses, and the editors' revisions of them. A sense is known by its permanent id, and
+// its number is only a label. A retired sense is kept for good, with a record of what replaced it.
+import json { Json }
+import ./criteria { Test }
+import ./ids { SenseId }
+import ./refusal { Refusal }
+
+// The first digit keeps a number apart from an id.
+pub type Number = Text
+  where is_number(it), "a sense's number is a digit and then any letters, digits and dots, as in 2b"
+
+pub type Gloss = Text where not it.is_blank(), "a sense needs a definition"
+
+// Who did something, and when.
+pub data Stamp is Json { by: Text, at: Moment }
+
+pub data Sense is Json { number: Number, gloss: Gloss, fate: Fate = :live }
+pub type Fate = live | merged(into: SenseId, Stamp) | split(successors: List<Successor>, Stamp)
+
+// A successor with no test is never picked.
+pub data Successor { sense: SenseId, criterion: Test? }
+
+// A successor as the editor describes it, before it has an id.
+pub data Draft { number: Number, gloss: Gloss, criterion: Test? }
+
+pub type Senses { pub readonly all: List<Sense> = [] }
+  // A retired sense names what replaced it. Those are newer senses, so the records form no cycle.
+  claim every at, sense in @all {
+    match sense.fate {
+      :live => true
+      :merged(into, _) => at < Int(into) < @all.size
+      :split(successors, _) => successors.size >= 2
+        and every successor in successors { at < Int(successor.sense) < @all.size }
+    }
+  },
+    "a retired sense has no proper replacement"
+  // No sense is forgotten, and the record of a retired one never changes.
+  claim every method {
+    @all.size >= old @all.size
+      and every at, sense in old @all { sense.fate is :live or @all[at] == sense }
+  }
+
+pub Senses is Json
+
+pub fn Senses.new() -> Senses { Senses {} }
+
+pub fn is_number(text: Str) -> Bool {
+  text.get(0) is some('0'..='9') and text.bytes.all(c => c.is_digit() or c.is_letter() or c == '.')
+}
+
+pub fn Senses.has(self, id: SenseId) -> Bool { Int(id) < @all.size }
+pub fn Senses.is_live(self, id: SenseId) -> Bool { @has(id) and @all[Int(id)].fate is :live }
+
+pub fn Senses.live(self) -> List<SenseId> {
+  List.filled_by(@all.size, at => SenseId(at)).filter(id => @is_live(id))
+}
+
+pub fn Senses.define(edit self, number: Number, gloss: Gloss) -> SenseId {
+  @check_free([number], leaving: [])
+  @all.push(Sense { number, gloss })
+  SenseId(@all.size - 1)
+}
+
+pub fn Senses.reword(edit self, id: SenseId, gloss: Gloss) {
+  @check_live([id])
+  @all[Int(id)].gloss = gloss
+}
+
+pub spec fn has_same_fates(a: Senses, b: Senses) -> Bool {
+  a.all.size == b.all.size and every at, sense in a.all { sense.fate == b.all[at].fate }
+}
+
+// The numbers all change at once, so two senses can swap theirs.
+pub fn Senses.renumber(edit self, changes: [(SenseId, Number)]) {
+  claim has_same_fates(self, old self)
+
+  changed = changes.map(change => change.0)
+  @check_live(changed)
+  @check_free(changes.map(change => change.1), leaving: changed)
+  for (id, number) in changes {
+    invariant has_same_fates(self, old self)
+    invariant every at, sense in old @all { sense.fate is :live or @all[at] == sense }
+
+    @all[Int(id)].number = number
+  }
+}
+
+// Retires these senses in favor of one new sense.
+pub fn Senses.merge(
+  edit self,
+  merged: [SenseId],
+  number: Number,
+  gloss: Gloss,
+  stamp: Stamp,
+) -> SenseId {
+  if merged.size < 2 { fail Refusal.too_few_senses }
+  @check_live(merged)
+  @check_free([number], leaving: merged)
+
+  into = SenseId(@all.size)
+  @all.push(Sense { number, gloss })
+  for id in merged { @all[Int(id)].fate = :merged(into, stamp) }
+  into
+}
+
+// Retires this sense in favor of a new sense for each draft.
+pub fn Senses.split(edit self, id: SenseId, drafts: [Draft], stamp: Stamp) {
+  if drafts.size < 2 { fail Refusal.too_few_senses }
+  @check_live([id])
+  @check_free(drafts.map(draft => draft.number), leaving: [id])
+
+  var successors = List<Successor>()
+  for draft in drafts {
+    successors.push(Successor { sense: SenseId(@all.size), criterion: draft.criterion })
+    @all.push(Sense { number: draft.number, gloss: draft.gloss })
+  }
+
+  @all[Int(id)].fate = :split(successors, stamp)
+}
+
+// An editor who names a retired sense hasn't seen a colleague's revision, so isn't redirected.
+fn Senses.check_live(self, named: [SenseId]) {
+  claim if succeeds {
+    every id in named { @is_live(id) }
+  }
+
+  for at, id in named {
+    sense = @all.get(Int(id)) else fail Refusal.no_such_sense(id)
+    match sense.fate {
+      :live => if named[..at].has(id) { fail Refusal.named_twice(id) }
+      :merged(into, _) => fail Refusal.retired(id, [into])
+      :split(successors, _) => fail Refusal.retired(id, successors.map(each => each.sense))
+    }
+  }
+}
+
+// `leaving` are the senses that give up their numbers in the same revision.
+fn Senses.check_free(self, numbers: [Number], leaving: [SenseId]) {
+  var used = Set<Text>()
+  for id in @live() {
+    if not leaving.has(id) { used.add(@all[Int(id)].number) }
+  }
+
+  for number in numbers {
+    if not used.add(number) { fail Refusal.number_in_use(number) }
+  }
+}
