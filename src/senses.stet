@@ -1,7 +1,8 @@
 // A word's senses, and the editors' revisions of them. A sense is known by its permanent id, and
 // its number is only a label. A retired sense is kept for good, with a record of what replaced it.
 import json { Json }
-import ./criteria { Test }
+import ./citation { Citation }
+import ./criteria { Test, Verdict }
 import ./ids { SenseId }
 import ./refusal { Refusal }
 
@@ -46,6 +47,10 @@ pub fn Senses.new() -> Senses { Senses {} }
 
 pub fn is_number(text: Str) -> Bool {
   text.get(0) is some('0'..='9') and text.bytes.all(c => c.is_digit() or c.is_letter() or c == '.')
+}
+
+pub fn Successor.verdict(self, citation: Citation) -> Verdict? {
+  (try @criterion).verdict(citation)
 }
 
 pub fn Senses.has(self, id: SenseId) -> Bool { Int(id) < @all.size }

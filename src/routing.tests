@@ -1,0 +1,57 @@
+import ./citation { parse_lines }
+import ./criteria
+import ./senses { Draft, Stamp }
+
+const stamp = Stamp { by: "ed", at: Moment.epoch() }
+
+fn s(n: Int) -> SenseId { SenseId(n - 1) }
+
+// Splits s1 into s2, s3 and so on, with these tests. An empty one stands for no test.
+fn split_by(tests: [Str]) -> Senses {
+  var all = Senses.new(), drafts = List<Draft>()
+  _ = all.define("1", "whole")
+  for at, stated in tests {
+    criterion = if stated.is_empty() { none } else { criteria.parse(stated) }
+    drafts.push(Draft { number: "1.{at}", gloss: "part", criterion })
+  }
+
+  all.split(s(1), drafts, stamp)
+  all
+}
+
+fn route_undated(all: Senses, text: Str) -> Route { route(all, s(1), parse_lines("\t\t{text}")[0]) }
+
+test "a split moves a quotation that passes exactly one test" {
+  all = split_by(["river", "money"])
+  expect route_undated(all, "river bank") == Route { hops: [:picked(s(1), s(2))], end: s(2) }
+  expect route_undated(all, "money bank").end == s(3)
+  expect route_undated(all, each("river of money", "bank")).end is none
+}
+
+test "a test that can't be decided stands in the way of one that passes" {
+  findings: List<Finding> = [
+    Finding { sense: s(2), verdict: :yes },
+    Finding { sense: s(3), verdict: :unknown },
+  ]
+  expect route_undated(split_by(["river", "since:1900"]), "river bank")
+    == Route { hops: [:undecided(s(1), findings)], end: none }
+}
+
+test "a successor with no test is never picked, even when it's all that's left" {
+  all = split_by(["", "money"])
+  expect route_undated(all, "river bank").end is none
+  expect route_undated(all, "money bank").end == s(3)
+}
+
+test "a filing follows a chain of splits and merges" {
+  var all = split_by(["river", "money", "cloud"])
+  _ = all.merge([s(2), s(4)], "2", "a heap", stamp)
+  expect route_undated(all, "cloud bank")
+    == Route { hops: [:picked(s(1), s(4)), :merged(s(4), s(5))], end: s(5) }
+}
+
+test "an ambiguous split isn't passed even if its halves have been merged again" {
+  var all = split_by(["river", "money"])
+  _ = all.merge([s(2), s(3)], "1", "whole again", stamp)
+  expect route_undated(all, "bank").end is none
+}
