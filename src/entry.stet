@@ -1,14 +1,106 @@
 // Everything that's known about one word, and the changes that commands make to it.
 import json { Json }
-import ./ids { SenseId }
-import ./senses { Gloss, Number, Senses }
+import ./citation { Citation }
+import ./ids { BatchId, QuotationId, SenseId }
+import ./quotation { Event, Place, Quotation }
+import ./refusal { Refusal }
+import ./senses { Gloss, Number, Senses, Stamp }
 
-pub type Entry { pub readonly word: Text, pub readonly senses: Senses }
+// A batch is taken only once, so its id always stands for the same sheet of numbers.
+pub type Batch = waiting | taken(Loan) | closed
+
+// `numbering` is what each number meant when the reader took the batch.
+pub data Loan { reader: Text, numbering: List<Numbered> }
+pub data Numbered { number: Number, sense: SenseId }
+
+pub type BatchSize = Int where it >= 1
+
+pub type Entry {
+  pub readonly word: Text,
+  pub readonly senses: Senses,
+  pub readonly batches: List<Batch>,
+  pub readonly quotations: List<Quotation>,
+}
+  // Every quotation is under a live sense, in an open batch or in the review spool.
+  claim every quotation in @quotations { is_open(quotation.place, @senses, @batches) },
+    "a quotation is under a retired sense, or in a batch that isn't open"
+  // No quotation is lost or altered, and its history only grows.
+  claim every method { keeps_all(old @quotations, @quotations) }
 
 pub Entry is Json { is_saved = true }
 
-pub fn Entry.new(word: Str) -> Entry { Entry { word, senses: Senses() } }
+fn is_open(place: Place, senses: Senses, batches: [Batch]) -> Bool {
+  match place {
+    :sense(id) => senses.is_live(id)
+    :batch(id) => batches.get(Int(id)) is some(:waiting | :taken(_))
+    :review => true
+  }
+}
+
+spec fn keeps_all(before: [Quotation], after: [Quotation]) -> Bool {
+  after.size >= before.size and every at, earlier in before { after[at].continues(earlier) }
+}
+
+pub fn Entry.new(word: Str) -> Entry {
+  Entry { word, senses: Senses(), batches: [], quotations: [] }
+}
+
+pub fn Entry.quotations_in(self, place: Place) -> List<QuotationId> {
+  var found = List<QuotationId>()
+  for at, quotation in @quotations {
+    if quotation.place == place { found.push(QuotationId(at)) }
+  }
+
+  found
+}
+
+pub fn Entry.loan(self, id: BatchId) -> Loan {
+  match @batches.get(Int(id)) else fail Refusal.no_such_batch(id) {
+    :taken(loan) => loan
+    :waiting => fail Refusal.not_taken(id)
+    :closed => fail Refusal.closed(id)
+  }
+}
 
 pub fn Entry.define(edit self, number: Number, gloss: Gloss) -> SenseId {
   @senses.define(number, gloss)
+}
+
+// Puts the citations in new batches, and returns how many it added. It leaves out any that the
+// entry has already, so it's safe to add the same ones again after a crash.
+pub fn Entry.add(edit self, citations: [Citation], size: BatchSize, stamp: Stamp) -> Int {
+  var known = Set.of(@quotations.map(quotation => quotation.citation))
+  fresh = citations.filter(citation => known.add(citation))
+  for chunk in fresh.chunks(size) {
+    batch = BatchId(@batches.size)
+    @batches.push(:waiting)
+    for citation in chunk {
+      history: List<Event> = [Event { step: :added(batch), stamp }]
+      @quotations.push(Quotation { citation, place: :batch(batch), history })
+    }
+  }
+
+  fresh.size
+}
+
+// Lends the reader the oldest waiting batch. One who already has a batch gets that again, so a
+// crash before the sheet is printed strands no work.
+pub fn Entry.take_batch(edit self, stamp: Stamp) -> BatchId {
+  if @batch_held_by(stamp.by) is some(held) { return held }
+  id = BatchId(@batches.find_where(batch => batch is :waiting) else fail Refusal.nothing_waiting)
+
+  @batches[Int(id)] = :taken(Loan { reader: stamp.by, numbering: @numbering() })
+  for edit quotation in @quotations {
+    if quotation.place == :batch(id) { quotation.move(:batch(id), :taken(id), stamp) }
+  }
+
+  id
+}
+
+fn Entry.batch_held_by(self, reader: Str) -> BatchId? {
+  BatchId(try @batches.find_where(batch => batch is :taken(loan) and loan.reader == reader))
+}
+
+fn Entry.numbering(self) -> List<Numbered> {
+  @senses.live().map(sense => Numbered { number: @senses.all[Int(sense)].number, sense })
 }

@@ -1,13 +1,16 @@
 // slips: files quotations under a word's senses, while editors split and merge those senses.
 import cli
+import error
 import io
 import printf
 import settings
 import system
+import ./citation
 import ./folder
 import ./options { Command, Options }
 import ./refusal { Refusal }
 import ./report
+import ./senses { Stamp }
 
 // No command writes in any other way, so each takes its turn and is all or nothing.
 claim never uses files except [files.read, folder.create, folder.change]
@@ -49,5 +52,27 @@ fn run(options: Options) -> List<Text> {
       id = entry.define(number, gloss)
       ["defined {report.sense(entry.senses, id)}"]
     })
+    :add(word, file, add) => {
+      // The input is read before taking a turn, since it may be slow to come.
+      citations = citation.parse_lines(io.reader_or_stdin(file?.path()).read_all())
+      folder.change(shared, word, (edit entry) => {
+        added = entry.add(citations, add.size, stamp(options))
+        ["added {report.quotations(added)}, and skipped {citations.size - added} already there"]
+      })
+    }
+    :take_batch(word) => folder.change(shared, word, (edit entry) => {
+      batch = entry.take_batch(stamp(options))
+      report.sheet(entry, batch)
+    })
+    :sheet(word, batch) => report.sheet(folder.load(shared, word), batch)
   }
+}
+
+fn stamp(options: Options) -> Stamp {
+  if options.by is some(name) { return Stamp { by: name, at: Clock.now() } }
+  if Env.get("USER") is some(user) and not user.is_blank() {
+    return Stamp { by: "{user}", at: Clock.now() }
+  }
+
+  fail error.other("say who you are, with --by NAME or in $USER")
 }

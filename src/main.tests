@@ -26,14 +26,32 @@ fn with_bank(scene: fn()) {
   })
 }
 
+const quotations = """
+  1605\tBacon\tthe river bank
+  1776\tSmith\ta bank of cloud
+  \t\tcloud over the river bank
+  1850\tMill\tmoney in the bank
+  1900-1910\tWells\ta grassy bank
+  """
+
+// Like `with_bank`, but ann has q1 to q4 in b1, and q5 is waiting in b2.
+fn with_batch_out(scene: fn()) {
+  with_bank(() => {
+    _ = slips("add bank --size 4", quotations)
+    _ = slips("take bank --by ann")
+    scene()
+  })
+}
+
 test "senses are shown in the order of their numbers" with scenarios {
   with_bank(() => {
     expect slips("define bank 1b 'a row of oars'") == "defined 1b [s3] a row of oars\n"
     expect slips("show bank") == """
-      bank
-        1 [s1] a slope or heap
-        1b [s3] a row of oars
-        2 [s2] a place for money
+      bank: 0 quotations
+        1 [s1] a slope or heap (0)
+        1b [s3] a row of oars (0)
+        2 [s2] a place for money (0)
+        review (0)
 
       """
     refused("define bank 2 again", "two senses would have the number 2")
@@ -55,7 +73,7 @@ test "any word can have an entry, inside the folder" with scenarios {
     }
 
     expect slips("words") == "%2F\n-ing\n../up\nBank\nand/or\nbank\ncaf\u{e9}\n"
-    expect slips("show caf\u{e9}") == "caf\u{e9}\n"
+    expect slips("show caf\u{e9}") == "caf\u{e9}: 0 quotations\n  review (0)\n"
   })
 }
 
@@ -90,5 +108,59 @@ test "a reader that goes away ends the tool with 141" with scenarios {
     process = start_command("show bank")
     process.close_output()
     expect process.wait_for_exit(1m) == 141
+  })
+}
+
+test "quotations wait in batches, and each reader gets a different one" with scenarios {
+  with_batch_out(() => {
+    expect slips("show bank") == """
+      bank: 5 quotations
+        1 [s1] a slope or heap (0)
+        2 [s2] a place for money (0)
+        batch b1, with ann (4)
+        batch b2, waiting (1)
+        review (0)
+
+      """
+    refused("sheet bank b2", "nobody has taken b2")
+    refused("sheet bank b3", "there's no batch b3")
+    expect slips("take bank --by bo") == """
+      bank: batch b2, with bo
+      Senses, as numbered for this batch:
+        1 [s1] a slope or heap
+        2 [s2] a place for money
+      Quotations:
+        q5 1900-1910, Wells: a grassy bank
+
+      """
+    refused("take bank --by cy", "no batch is waiting for a reader")
+  })
+}
+
+test "a reader who asks again gets the same batch" with scenarios {
+  with_batch_out(() => { expect slips("take bank --by ann") == slips("sheet bank b1") })
+}
+
+test "a quotation is added only once" with scenarios {
+  with_batch_out(() => {
+    write_file("more", "{quotations}\n1606\tBacon\tthe river bank\n1606\tBacon\tthe river bank")
+    expect slips("add bank more") == "added 1 quotation, and skipped 6 already there\n"
+  })
+}
+
+test "one bad line stops all of them from being added" with scenarios {
+  with_bank(() => {
+    expect run_command("add bank", "1605\tBacon\tbank\n1606\tBacon\t")
+      == CommandResult { exit_code: 2, stderr: "slips: line 2: the quotation is empty\n" }
+    expect slips("show bank").starts_with("bank: 0 quotations")
+  })
+}
+
+test "a reader needs a name" with scenarios {
+  with_batch_out(() => {
+    expect run_command("USER= take bank") == CommandResult {
+      exit_code: 2,
+      stderr: "slips: say who you are, with --by NAME or in $USER\n",
+    }
   })
 }

@@ -1,19 +1,34 @@
 // The command line. The comments on its fields and cases are the text of --help.
 import cli
+import ./entry { BatchSize }
+import ./ids { BatchId }
 import ./senses { Gloss, Number }
 
 // Files quotations under a word's senses, while editors split and merge those senses.
 pub data Options {
   folder: cli.File?,  // the shared folder, or else $SLIPS_FOLDER, or else this one
+  by: Name?,          // who you are, or else $USER
   command: Command,
 }
 
 pub type Command =
-  | words                                             // list the folder's words
-  | new(word: Word)                                   // start an entry for a word
-  | show(word: Word)                                  // print a word's senses
-  | define(word: Word, number: Number, gloss: Gloss)  // add a sense
+  | words  // list the folder's words
+  | new(word: Name)  // start an entry for a word
+  | show(word: Name)  // print a word's senses, batches and review spool
+  | define(word: Name, number: Number, gloss: Gloss)  // add a sense
+  // add quotations, from lines of DATE, SOURCE and TEXT with tabs between
+  | add(word: Name, file: cli.File?, Add)
+  | take_batch(word: Name)             // take a batch, and print its sheet
+  | sheet(word: Name, batch: BatchId)  // print a batch's sheet again
 
-pub type Word = Text where not it.is_blank(), "can't be blank"
+pub data Add {
+  size: BatchSize = 20,  // how many quotations to put in each batch
+}
 
-pub Options is cli.Cli { folder as "-C --folder DIR", command as "COMMAND" }
+pub type Name = Text where not it.is_blank(), "can't be blank"
+
+pub Options is cli.Cli {
+  folder as "-C --folder DIR", by as "--by NAME", command as "COMMAND"
+}
+
+pub Command is cli.Cli { take_batch as "take" }

@@ -1,4 +1,4 @@
-import ./ids { SenseId }
+import ./ids { BatchId, SenseId }
 
 // Why a request was turned down. A command that meets one of these changes nothing.
 pub type Refusal =
@@ -7,6 +7,10 @@ pub type Refusal =
   | named_twice(SenseId)
   | number_in_use(Text)
   | too_few_senses
+  | nothing_waiting
+  | no_such_batch(BatchId)
+  | not_taken(BatchId)
+  | closed(BatchId)
 
 Refusal is Shown {
   fn text(self) -> Text {
@@ -16,6 +20,10 @@ Refusal is Shown {
       :named_twice(id) => "{id} is named twice"
       :number_in_use(number) => "two senses would have the number {number}"
       :too_few_senses => "a merge or a split needs at least two senses"
+      :nothing_waiting => "no batch is waiting for a reader"
+      :no_such_batch(id) => "there's no batch {id}"
+      :not_taken(id) => "nobody has taken {id}"
+      :closed(id) => "{id} is closed"
     }
   }
 }

@@ -1,12 +1,53 @@
 // What the commands print, a line at a time.
 import ./entry { Entry }
-import ./ids { SenseId }
+import ./ids { BatchId, QuotationId, SenseId }
+import ./quotation { Place }
 import ./senses { Senses }
 
 pub fn overview(entry: Entry) -> List<Text> {
-  var lines: List<Text> = [entry.word]
-  for id in in_order(entry.senses) { lines.push("  {sense(entry.senses, id)}") }
+  var counts = Map<Place, Int>()
+  for quotation in entry.quotations { counts.increment(quotation.place) }
+
+  var lines: List<Text> = ["{entry.word}: {quotations(entry.quotations.size)}"]
+  for id in in_order(entry.senses) {
+    lines.push("  {sense(entry.senses, id)} ({counts.get(:sense(id)) else 0})")
+  }
+
+  for at, batch in entry.batches {
+    id = BatchId(at)
+    count = counts.get(:batch(id)) else 0
+    match batch {
+      :waiting => lines.push("  batch {id}, waiting ({count})")
+      :taken(loan) => lines.push("  batch {id}, with {loan.reader} ({count})")
+      :closed => {}
+    }
+  }
+
+  lines.push("  review ({counts.get(:review) else 0})")
   lines
+}
+
+// The senses as they were numbered when the batch was taken, and the quotations that are left in
+// it.
+pub fn sheet(entry: Entry, batch: BatchId) -> List<Text> {
+  loan = entry.loan(batch)
+  var lines: List<Text> = [
+    "{entry.word}: batch {batch}, with {loan.reader}",
+    "Senses, as numbered for this batch:",
+  ]
+  for each in loan.numbering.sorted_by(each => sort_key(each.number)) {
+    lines.push("  {each.number} [{each.sense}] {entry.senses.all[Int(each.sense)].gloss}")
+  }
+
+  lines.push("Quotations:")
+  for id in entry.quotations_in(:batch(batch)) { lines.push("  {cited(entry, id)}") }
+  lines
+}
+
+pub fn quotations(count: Int) -> Text { count.with_noun("quotation", "quotations") }
+
+fn cited(entry: Entry, id: QuotationId) -> Text {
+  "{id} {entry.quotations[Int(id)].citation.describe()}"
 }
 
 pub fn sense(senses: Senses, id: SenseId) -> Text {
