@@ -1,8 +1,9 @@
 // Everything that's known about one word, and the changes that commands make to it.
 import json { Json }
 import ./citation { Citation }
+import ./filing { Choice, Filing }
 import ./ids { BatchId, QuotationId, SenseId }
-import ./quotation { Event, Place, Quotation }
+import ./quotation { Event, Place, Quotation, resting_place }
 import ./refusal { Refusal }
 import ./senses { Gloss, Number, Senses, Stamp }
 
@@ -54,6 +55,10 @@ pub fn Entry.quotations_in(self, place: Place) -> List<QuotationId> {
   found
 }
 
+pub fn Entry.quotation(self, id: QuotationId) -> read Quotation {
+  @quotations.get(Int(id)) else fail Refusal.no_such_quotation(id)
+}
+
 pub fn Entry.loan(self, id: BatchId) -> Loan {
   match @batches.get(Int(id)) else fail Refusal.no_such_batch(id) {
     :taken(loan) => loan
@@ -103,4 +108,46 @@ fn Entry.batch_held_by(self, reader: Str) -> BatchId? {
 
 fn Entry.numbering(self) -> List<Numbered> {
   @senses.live().map(sense => Numbered { number: @senses.all[Int(sense)].number, sense })
+}
+
+// Files some or all of a batch, which closes once it's empty. A filing that has been made already
+// is passed over, so it's safe to send the same ones again after a crash.
+pub fn Entry.file(edit self, batch: BatchId, filings: [Filing], stamp: Stamp) {
+  var seen = Set<QuotationId>()
+  for filing in filings {
+    if not seen.add(filing.quotation) { fail Refusal.filed_twice(filing.quotation) }
+    if not @quotation(filing.quotation).was_filed(batch, filing.choice) {
+      @file_one(batch, filing.quotation, filing.choice, stamp)
+    }
+  }
+
+  if @batches.get(Int(batch)) is some(:taken(_))
+      and not @quotations.any(each => each.place == :batch(batch)) {
+    @batches[Int(batch)] = :closed
+  }
+}
+
+fn Entry.file_one(edit self, batch: BatchId, id: QuotationId, choice: Choice, stamp: Stamp) {
+  loan = @loan(batch)
+  if loan.reader != stamp.by { fail Refusal.held_by(batch, loan.reader) }
+  if @quotation(id).place != :batch(batch) { fail Refusal.not_in_batch(id, batch) }
+  meant = loan.meaning(choice)
+  if meant is some(sense) and not @senses.has(sense) { fail Refusal.no_such_sense(sense) }
+
+  edit quotation = @quotations[Int(id)]
+  quotation.move(:review, :filed(batch, choice, meant), stamp)
+  if meant is some(sense) { quotation.settle(@senses, sense, stamp) }
+}
+
+// A number means what it did on the reader's sheet, whatever it has come to mean since.
+fn Loan.meaning(self, choice: Choice) -> SenseId? {
+  match choice {
+    :number(number) => {
+      found =
+        @numbering.first_where(each => each.number == number) else fail Refusal.not_on_sheet(number)
+      found.sense
+    }
+    :sense(id) => id
+    :review => none
+  }
 }

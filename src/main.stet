@@ -65,6 +65,10 @@ fn run(options: Options) -> List<Text> {
       report.sheet(entry, batch)
     })
     :sheet(word, batch) => report.sheet(folder.load(shared, word), batch)
+    :file(word, batch, filings) => folder.change(shared, word, (edit entry) => {
+      entry.file(batch, filings, stamp(options))
+      filings.map(filing => report.whereabouts(entry, filing.quotation))
+    })
   }
 }
 

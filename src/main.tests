@@ -164,3 +164,44 @@ test "a reader needs a name" with scenarios {
     }
   })
 }
+
+test "a batch is filed a part at a time, and closes when it's empty" with scenarios {
+  with_batch_out(() => {
+    expect slips("file bank b1 q1=1 q4=s2 --by ann")
+      == "q1 is under 1 [s1] a slope or heap\nq4 is under 2 [s2] a place for money\n"
+    expect slips("show bank").contains("batch b1, with ann (2)")
+    expect slips("file bank b1 q2=1 q3=review --by ann").ends_with("q3 is in review\n")
+    expect slips("show bank") == """
+      bank: 5 quotations
+        1 [s1] a slope or heap (2)
+        2 [s2] a place for money (1)
+        batch b2, waiting (1)
+        review (1)
+
+      """
+    expect slips("take bank --by ann").starts_with("bank: batch b2")
+  })
+}
+
+test "one bad filing stops them all" with scenarios {
+  with_batch_out(() => {
+    _ = slips("define bank 3 'a row of oars'")
+    refused("file bank b1 q1=1 q2=3 --by ann", "the batch's sheet has no sense 3")
+    refused("file bank b1 q1=1 q2=s4 --by ann", "there's no sense s4")
+    refused("file bank b1 q1=1 q5=1 --by ann", "q5 isn't in b1")
+    refused("file bank b1 q1=1 q6=1 --by ann", "there's no quotation q6")
+    refused("file bank b1 q1=1 q1=2 --by ann", "q1 is named twice")
+    refused("file bank b1 q1=1 --by bo", "b1 is with ann")
+    refused("file bank b2 q5=1 --by ann", "nobody has taken b2")
+  })
+}
+
+test "a filing can be sent again, but not changed" with scenarios {
+  with_batch_out(() => {
+    command = "file bank b1 q1=1 q2=1 q3=review q4=2 --by ann"
+    printed = slips(command)
+    saved = read_file("bank.slips")
+    expect slips(command) == printed and read_file("bank.slips") == saved
+    refused("file bank b1 q1=2 --by ann", "b1 is closed")
+  })
+}

@@ -1,6 +1,7 @@
 // The command line. The comments on its fields and cases are the text of --help.
 import cli
 import ./entry { BatchSize }
+import ./filing { Filing }
 import ./ids { BatchId }
 import ./senses { Gloss, Number }
 
@@ -20,6 +21,10 @@ pub type Command =
   | add(word: Name, file: cli.File?, Add)
   | take_batch(word: Name)             // take a batch, and print its sheet
   | sheet(word: Name, batch: BatchId)  // print a batch's sheet again
+  // file quotations, as in q3=2b, q4=s7 or q5=review
+  | file(word: Name, batch: BatchId, filings: Filings)
+
+pub type Filings = List<Filing> where it.size > 0
 
 pub data Add {
   size: BatchSize = 20,  // how many quotations to put in each batch

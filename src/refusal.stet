@@ -1,4 +1,4 @@
-import ./ids { BatchId, SenseId }
+import ./ids { BatchId, QuotationId, SenseId }
 
 // Why a request was turned down. A command that meets one of these changes nothing.
 pub type Refusal =
@@ -11,6 +11,11 @@ pub type Refusal =
   | no_such_batch(BatchId)
   | not_taken(BatchId)
   | closed(BatchId)
+  | held_by(BatchId, reader: Text)
+  | no_such_quotation(QuotationId)
+  | filed_twice(QuotationId)
+  | not_in_batch(QuotationId, BatchId)
+  | not_on_sheet(number: Text)
 
 Refusal is Shown {
   fn text(self) -> Text {
@@ -24,6 +29,11 @@ Refusal is Shown {
       :no_such_batch(id) => "there's no batch {id}"
       :not_taken(id) => "nobody has taken {id}"
       :closed(id) => "{id} is closed"
+      :held_by(id, reader) => "{id} is with {reader}"
+      :no_such_quotation(id) => "there's no quotation {id}"
+      :filed_twice(id) => "{id} is named twice"
+      :not_in_batch(id, batch) => "{id} isn't in {batch}"
+      :not_on_sheet(number) => "the batch's sheet has no sense {number}"
     }
   }
 }

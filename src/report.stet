@@ -44,6 +44,14 @@ pub fn sheet(entry: Entry, batch: BatchId) -> List<Text> {
   lines
 }
 
+pub fn whereabouts(entry: Entry, id: QuotationId) -> Text {
+  match entry.quotation(id).place {
+    :sense(under) => "{id} is under {sense(entry.senses, under)}"
+    :batch(batch) => "{id} is in batch {batch}"
+    :review => "{id} is in review"
+  }
+}
+
 pub fn quotations(count: Int) -> Text { count.with_noun("quotation", "quotations") }
 
 fn cited(entry: Entry, id: QuotationId) -> Text {
