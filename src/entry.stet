@@ -5,7 +5,7 @@ import ./filing { Choice, Filing }
 import ./ids { BatchId, QuotationId, SenseId }
 import ./quotation { Event, Place, Quotation, resting_place }
 import ./refusal { Refusal }
-import ./senses { Gloss, Number, Senses, Stamp }
+import ./senses { Draft, Gloss, Number, Senses, Stamp, has_same_fates }
 
 // A batch is taken only once, so its id always stands for the same sheet of numbers.
 pub type Batch = waiting | taken(Loan) | closed
@@ -69,6 +69,40 @@ pub fn Entry.loan(self, id: BatchId) -> Loan {
 
 pub fn Entry.define(edit self, number: Number, gloss: Gloss) -> SenseId {
   @senses.define(number, gloss)
+}
+
+pub fn Entry.reword(edit self, id: SenseId, gloss: Gloss) { @senses.reword(id, gloss) }
+
+pub fn Entry.renumber(edit self, changes: [(SenseId, Number)]) {
+  // Renumbering moves no quotation, and leaves every reader's sheet as it is.
+  claim @quotations == old @quotations and @batches == old @batches
+  claim has_same_fates(@senses, old @senses)
+
+  @senses.renumber(changes)
+}
+
+pub fn Entry.merge(
+  edit self,
+  merged: [SenseId],
+  number: Number,
+  gloss: Gloss,
+  stamp: Stamp,
+) -> SenseId {
+  into = @senses.merge(merged, number, gloss, stamp)
+  resettle(edit @quotations, @senses, stamp)
+  into
+}
+
+pub fn Entry.split(edit self, id: SenseId, drafts: [Draft], stamp: Stamp) {
+  @senses.split(id, drafts, stamp)
+  resettle(edit @quotations, @senses, stamp)
+}
+
+// What was filed before a revision goes the same way as what's filed after it.
+fn resettle(edit quotations: List<Quotation>, senses: Senses, stamp: Stamp) {
+  for edit quotation in quotations {
+    if quotation.place is :sense(id) { quotation.settle(senses, id, stamp) }
+  }
 }
 
 // Puts the citations in new batches, and returns how many it added. It leaves out any that the

@@ -6,11 +6,14 @@ import printf
 import settings
 import system
 import ./citation
+import ./criteria
+import ./entry { Entry }
 import ./folder
+import ./ids { SenseId }
 import ./options { Command, Options }
 import ./refusal { Refusal }
 import ./report
-import ./senses { Stamp }
+import ./senses { Draft, Gloss, Number, Stamp }
 
 // No command writes in any other way, so each takes its turn and is all or nothing.
 claim never uses files except [files.read, folder.create, folder.change]
@@ -52,27 +55,70 @@ fn run(options: Options) -> List<Text> {
       id = entry.define(number, gloss)
       ["defined {report.sense(entry.senses, id)}"]
     })
+    :reword(word, id, gloss) => folder.change(shared, word, (edit entry) => {
+      entry.reword(id, gloss)
+      ["reworded {report.sense(entry.senses, id)}"]
+    })
+    :renumber(word, changes) => folder.change(shared, word, (edit entry) => {
+      entry.renumber(changes.map(change => (change.sense, change.number)))
+      changes.map(change => "renumbered {report.sense(entry.senses, change.sense)}")
+    })
+    :merge(word, merged, merge) => folder.change(shared, word, (edit entry) => {
+      into = entry.merge(merged, merge.into.0, merge.into.1, stamp_now(options))
+      ["merged {ids.listed(merged)} into {report.sense(entry.senses, into)}"]
+    })
+    :split(word, id, split) => {
+      drafts = split.into.map(((number, gloss, stated)) => draft(number, gloss, stated))
+      if not split.dry_run {
+        return folder.change(
+          shared,
+          word,
+          (edit entry) => split_sense(edit entry, id, drafts, stamp_now(options)),
+        )
+      }
+
+      var trial = folder.load(shared, word)
+      split_sense(edit trial, id, drafts, stamp_now(options))
+        + ["This was a dry run, so nothing has changed."]
+    }
     :add(word, file, add) => {
       // The input is read before taking a turn, since it may be slow to come.
       citations = citation.parse_lines(io.reader_or_stdin(file?.path()).read_all())
       folder.change(shared, word, (edit entry) => {
-        added = entry.add(citations, add.size, stamp(options))
+        added = entry.add(citations, add.size, stamp_now(options))
         ["added {report.quotations(added)}, and skipped {citations.size - added} already there"]
       })
     }
     :take_batch(word) => folder.change(shared, word, (edit entry) => {
-      batch = entry.take_batch(stamp(options))
+      batch = entry.take_batch(stamp_now(options))
       report.sheet(entry, batch)
     })
     :sheet(word, batch) => report.sheet(folder.load(shared, word), batch)
     :file(word, batch, filings) => folder.change(shared, word, (edit entry) => {
-      entry.file(batch, filings, stamp(options))
+      entry.file(batch, filings, stamp_now(options))
       filings.map(filing => report.whereabouts(entry, filing.quotation))
     })
   }
 }
 
-fn stamp(options: Options) -> Stamp {
+fn split_sense(edit entry: Entry, id: SenseId, drafts: [Draft], stamp: Stamp) -> List<Text> {
+  filed = entry.quotations_in(:sense(id))
+  entry.split(id, drafts, stamp)
+  report.retirement(entry.senses, id) + filed.map(quotation => report.whereabouts(entry, quotation))
+}
+
+fn draft(number: Number, gloss: Gloss, stated: Str) -> Draft {
+  if stated.is_blank() { return Draft { number, gloss, criterion: none } }
+  criterion = criteria.parse(stated) catch e {
+    fail error.other(
+      "the test for {number}, at column {e.column}: {system.unquoted_line(e.message)}"
+    )
+  }
+
+  Draft { number, gloss, criterion }
+}
+
+fn stamp_now(options: Options) -> Stamp {
   if options.by is some(name) { return Stamp { by: name, at: Clock.now() } }
   if Env.get("USER") is some(user) and not user.is_blank() {
     return Stamp { by: "{user}", at: Clock.now() }

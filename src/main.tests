@@ -43,6 +43,8 @@ fn with_batch_out(scene: fn()) {
   })
 }
 
+const split_slope = "split bank s1 --into 1a riverside river --into 1b 'mass of cloud' cloud"
+
 test "senses are shown in the order of their numbers" with scenarios {
   with_bank(() => {
     expect slips("define bank 1b 'a row of oars'") == "defined 1b [s3] a row of oars\n"
@@ -203,5 +205,67 @@ test "a filing can be sent again, but not changed" with scenarios {
     saved = read_file("bank.slips")
     expect slips(command) == printed and read_file("bank.slips") == saved
     refused("file bank b1 q1=2 --by ann", "b1 is closed")
+  })
+}
+
+test "a filing follows a merge, whether it came before or after" with scenarios {
+  with_batch_out(() => {
+    _ = slips("file bank b1 q1=1 --by ann")
+    expect slips("merge bank s1 s2 --into 1 'any bank'") == "merged s1, s2 into 1 [s3] any bank\n"
+    expect slips("file bank b1 q4=2 --by ann") == "q4 is under 1 [s3] any bank\n"
+    expect slips("show bank").contains("1 [s3] any bank (2)")
+    refused(split_slope, "s1 is retired, and was replaced by s3")
+  })
+}
+
+test "a split sorts by its tests, whether a filing came before or after" with scenarios {
+  outcome = "q1 is under 1a [s3] riverside\nq2 is under 1b [s4] mass of cloud\nq3 is in review\nq4 is in review\n"
+  commands = ["file bank b1 q1=1 q2=1 q3=1 q4=1 --by ann", split_slope]
+  first = each(0, 1)
+  with_batch_out(() => {
+    _ = slips(commands[first])
+    expect slips(commands[1 - first]).ends_with(outcome)
+  })
+}
+
+test "a dry run and a mistyped test change nothing" with scenarios {
+  with_batch_out(() => {
+    _ = slips("file bank b1 q1=1 --by ann")
+    saved = read_file("bank.slips")
+    expect slips("{split_slope} --dry-run").contains("q1 is under 1a [s3] riverside\n")
+    expect run_command("split bank s1 --into 1a x '' --into 1b y 'cloud fog'") == CommandResult {
+      exit_code: 2,
+      stderr: "slips: the test for 1b, at column 7: expected `and` or `or`\n",
+    }
+
+    expect read_file("bank.slips") == saved
+  })
+}
+
+test "after a renumbering, a number still means what it did on the sheet" with scenarios {
+  with_batch_out(() => {
+    sheet = slips("sheet bank b1")
+    _ = slips("renumber bank s1=2 s2=1")
+    expect slips("sheet bank b1") == sheet
+    expect slips("file bank b1 q1=1 --by ann") == "q1 is under 2 [s1] a slope or heap\n"
+
+    _ = slips("take bank --by bo")
+    expect slips("file bank b2 q5=2 --by bo") == "q5 is under 2 [s1] a slope or heap\n"
+  })
+}
+
+test "a sheet shows what editors have done since, and a newer sense can be named by id"
+    with scenarios {
+  with_batch_out(() => {
+    _ = slips(split_slope)
+    expect slips("reword bank s2 'a lender'") == "reworded 2 [s2] a lender\n"
+    expect slips("sheet bank b1").contains("""
+        1 [s1] a slope or heap (now retired)
+        2 [s2] a lender
+      Newer senses, to file under by id:
+        [s3] riverside
+        [s4] mass of cloud
+      """)
+    expect slips("file bank b1 q3=s4 --by ann") == "q3 is under 1b [s4] mass of cloud\n"
   })
 }

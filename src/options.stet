@@ -2,7 +2,7 @@
 import cli
 import ./entry { BatchSize }
 import ./filing { Filing }
-import ./ids { BatchId }
+import ./ids { BatchId, SenseId }
 import ./senses { Gloss, Number }
 
 // Files quotations under a word's senses, while editors split and merge those senses.
@@ -17,6 +17,10 @@ pub type Command =
   | new(word: Name)  // start an entry for a word
   | show(word: Name)  // print a word's senses, batches and review spool
   | define(word: Name, number: Number, gloss: Gloss)  // add a sense
+  | reword(word: Name, sense: SenseId, gloss: Gloss)  // change a sense's wording
+  | renumber(word: Name, changes: Renumberings)  // give senses new numbers, as in s1=2 s2=1
+  | merge(word: Name, senses: List<SenseId>, Merge)  // replace several senses with one
+  | split(word: Name, sense: SenseId, Split)  // replace a sense with several
   // add quotations, from lines of DATE, SOURCE and TEXT with tabs between
   | add(word: Name, file: cli.File?, Add)
   | take_batch(word: Name)             // take a batch, and print its sheet
@@ -25,6 +29,33 @@ pub type Command =
   | file(word: Name, batch: BatchId, filings: Filings)
 
 pub type Filings = List<Filing> where it.size > 0
+
+pub type Renumberings = List<Renumbering> where it.size > 0
+
+pub data Renumbering { sense: SenseId, number: Number }
+
+Renumbering is Shown {
+  fn text(self) -> Text { "{@sense}={@number}" }
+}
+
+pub Renumbering is FromText {
+  misfit = "must be like s4=2b"
+
+  fn read(text: Str) -> Renumbering? {
+    (sense, number) = text.cut('=')
+    Renumbering { sense: try SenseId.read(sense), number: try Number.of(try number) }
+  }
+}
+
+pub data Merge {
+  into: (Number, Gloss),  // the new sense
+}
+
+pub data Split {
+  // a new sense and its test, such as 'river or since:1900', or '' for none
+  into: List<(Number, Gloss, Text)>,
+  dry_run: Bool,  // print where the filed quotations would go, and change nothing
+}
 
 pub data Add {
   size: BatchSize = 20,  // how many quotations to put in each batch
@@ -37,3 +68,5 @@ pub Options is cli.Cli {
 }
 
 pub Command is cli.Cli { take_batch as "take" }
+pub Merge is cli.Cli { into as "--into NUMBER GLOSS" }
+pub Split is cli.Cli { into as "--into NUMBER GLOSS TEST" }

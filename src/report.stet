@@ -1,8 +1,9 @@
 // What the commands print, a line at a time.
+import time
 import ./entry { Entry }
 import ./ids { BatchId, QuotationId, SenseId }
 import ./quotation { Place }
-import ./senses { Senses }
+import ./senses { Senses, Stamp }
 
 pub fn overview(entry: Entry) -> List<Text> {
   var counts = Map<Place, Int>()
@@ -36,13 +37,45 @@ pub fn sheet(entry: Entry, batch: BatchId) -> List<Text> {
     "Senses, as numbered for this batch:",
   ]
   for each in loan.numbering.sorted_by(each => sort_key(each.number)) {
-    lines.push("  {each.number} [{each.sense}] {entry.senses.all[Int(each.sense)].gloss}")
+    note = if entry.senses.is_live(each.sense) { "" } else { " (now retired)" }
+    lines.push("  {each.number} [{each.sense}] {entry.senses.all[Int(each.sense)].gloss}{note}")
   }
+
+  newer = in_order(entry.senses).filter(id => not loan.numbering.any(each => each.sense == id))
+  if not newer.is_empty() { lines.push("Newer senses, to file under by id:") }
+  for id in newer { lines.push("  [{id}] {entry.senses.all[Int(id)].gloss}") }
 
   lines.push("Quotations:")
   for id in entry.quotations_in(:batch(batch)) { lines.push("  {cited(entry, id)}") }
   lines
 }
+
+// What replaced this sense, or nothing if it's live.
+pub fn retirement(senses: Senses, id: SenseId) -> List<Text> {
+  match senses.all[Int(id)].fate {
+    :live => []
+    :merged(into, stamp) => [
+      "{sense(senses, id)}: merged {stamped(stamp)}",
+      "  into {sense(senses, into)}",
+    ]
+    :split(successors, stamp) => {
+      var lines: List<Text> = ["{sense(senses, id)}: split {stamped(stamp)}"]
+      for successor in successors {
+        condition = if successor.criterion is some(criterion) {
+          "if {criterion.stated}"
+        } else {
+          "no test"
+        }
+
+        lines.push("  into {sense(senses, successor.sense)} ({condition})")
+      }
+
+      lines
+    }
+  }
+}
+
+fn stamped(stamp: Stamp) -> Text { "by {stamp.by} on {time.date(stamp.at)}" }
 
 pub fn whereabouts(entry: Entry, id: QuotationId) -> Text {
   match entry.quotation(id).place {
