@@ -51,6 +51,10 @@ fn run(options: Options) -> List<Text> {
       ["started {word}"]
     }
     :show(word) => report.overview(folder.load(shared, word))
+    :retired(word) => report.retirements(folder.load(shared, word).senses)
+    :list(word, sense) => report.listing(folder.load(shared, word), sense)
+    :review(word) => report.spool(folder.load(shared, word))
+    :history(word, id) => report.history(folder.load(shared, word), id)
     :define(word, number, gloss) => folder.change(shared, word, (edit entry) => {
       id = entry.define(number, gloss)
       ["defined {report.sense(entry.senses, id)}"]

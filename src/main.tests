@@ -1,4 +1,5 @@
 // These tests run the real main on a simulated machine.
+import time
 import server/scenarios { CommandResult, read_file, run_command, start_command, write_file }
 
 // Runs a command that has to succeed, and returns what it prints.
@@ -7,6 +8,8 @@ fn slips(arguments: Str, input: Str = "") -> Text {
   expect (result.exit_code, result.stderr[..]) == (0, "")
   result.stdout
 }
+
+fn today() -> Text { "{time.date(Clock.now())}" }
 
 // Expects a command to be refused with this message, and to change nothing.
 fn refused(arguments: Str, message: Str, input: Str = "") {
@@ -267,5 +270,57 @@ test "a sheet shows what editors have done since, and a newer sense can be named
         [s4] mass of cloud
       """)
     expect slips("file bank b1 q3=s4 --by ann") == "q3 is under 1b [s4] mass of cloud\n"
+  })
+}
+
+test "a returned quotation comes with its history" with scenarios {
+  with_batch_out(() => {
+    _ = slips("merge bank s1 s2 --into 1 any")
+    _ = slips("split bank s3 --into 1 a river --into 2 b since:1700 --into 3 c money --into 4 d ''")
+    _ = slips("file bank b1 q1=1 q3=2 --by ann")
+    expect slips("review bank").replace(today(), "DAY") == """
+      q3 undated, source unknown: cloud over the river bank
+        DAY ed: added it to b1
+        DAY ann: took it in b1
+        DAY ann: filed it from b1 under s2, as sense 2
+        DAY ann: it followed the merge of s2 into s3
+        DAY ann: s3 was split, and the tests left it for review: s4 fits, s5 might fit, s6 doesn't fit, s7 has no test
+
+      """
+    expect slips("history bank q1").ends_with("s3 was split, and the tests picked s4\n")
+    refused("history bank q6", "there's no quotation q6")
+  })
+}
+
+test "every retired sense says what replaced it" with scenarios {
+  with_bank(() => {
+    _ = slips("split bank s1 --into 1a riverside 'river or sea' --into 1b heap ''")
+    _ = slips("merge bank s2 s4 --into 2 store --by flo")
+    expect slips("retired bank").replace(today(), "DAY") == """
+      1 [s1] a slope or heap: split by ed on DAY
+        into 1a [s3] riverside (if river or sea)
+        into 1b [s4] heap (no test)
+      2 [s2] a place for money: merged by flo on DAY
+        into 2 [s5] store
+      1b [s4] heap: merged by flo on DAY
+        into 2 [s5] store
+
+      """
+    refused("list bank s1", "s1 is retired, and was replaced by s3, s4")
+  })
+}
+
+test "a listing gives each quotation's place, or one sense's quotations" with scenarios {
+  with_batch_out(() => {
+    _ = slips("file bank b1 q1=1 q2=review q4=2 --by ann")
+    expect slips("list bank s2") == "q4 1850, Mill: money in the bank\n"
+    expect slips("list bank") == """
+      q1 1605, Bacon: the river bank (s1)
+      q2 1776, Smith: a bank of cloud (review)
+      q3 undated, source unknown: cloud over the river bank (b1)
+      q4 1850, Mill: money in the bank (s2)
+      q5 1900-1910, Wells: a grassy bank (b2)
+
+      """
   })
 }

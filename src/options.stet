@@ -2,7 +2,7 @@
 import cli
 import ./entry { BatchSize }
 import ./filing { Filing }
-import ./ids { BatchId, SenseId }
+import ./ids { BatchId, QuotationId, SenseId }
 import ./senses { Gloss, Number }
 
 // Files quotations under a word's senses, while editors split and merge those senses.
@@ -16,6 +16,10 @@ pub type Command =
   | words  // list the folder's words
   | new(word: Name)  // start an entry for a word
   | show(word: Name)  // print a word's senses, batches and review spool
+  | retired(word: Name)  // print what replaced each retired sense
+  | list(word: Name, sense: SenseId?)  // print the quotations, or those under one sense
+  | review(word: Name)  // print the review spool, with each quotation's history
+  | history(word: Name, quotation: QuotationId)  // print one quotation's history
   | define(word: Name, number: Number, gloss: Gloss)  // add a sense
   | reword(word: Name, sense: SenseId, gloss: Gloss)  // change a sense's wording
   | renumber(word: Name, changes: Renumberings)  // give senses new numbers, as in s1=2 s2=1

@@ -2,7 +2,8 @@
 import time
 import ./entry { Entry }
 import ./ids { BatchId, QuotationId, SenseId }
-import ./quotation { Place }
+import ./quotation { Place, Step }
+import ./routing { Finding, Hop }
 import ./senses { Senses, Stamp }
 
 pub fn overview(entry: Entry) -> List<Text> {
@@ -47,6 +48,73 @@ pub fn sheet(entry: Entry, batch: BatchId) -> List<Text> {
 
   lines.push("Quotations:")
   for id in entry.quotations_in(:batch(batch)) { lines.push("  {cited(entry, id)}") }
+  lines
+}
+
+pub fn listing(entry: Entry, only: SenseId?) -> List<Text> {
+  if only is some(id) {
+    entry.senses.check_live([id])
+    return entry.quotations_in(:sense(id)).map(quotation => cited(entry, quotation))
+  }
+
+  List.filled_by(entry.quotations.size, at => {
+    "{cited(entry, QuotationId(at))} ({place_name(entry.quotations[at].place)})"
+  })
+}
+
+fn place_name(place: Place) -> Text {
+  match place {
+    :sense(id) => "{id}"
+    :batch(id) => "{id}"
+    :review => "review"
+  }
+}
+
+pub fn spool(entry: Entry) -> List<Text> {
+  entry.quotations_in(:review).flat_map(id => history(entry, id))
+}
+
+pub fn history(entry: Entry, id: QuotationId) -> List<Text> {
+  events = entry.quotation(id).history
+  [cited(entry, id)]
+    + events.map(event => "  {time.date(event.stamp.at)} {event.stamp.by}: {step_text(event.step)}")
+}
+
+// A history names senses by id, since their numbers may have changed.
+fn step_text(step: Step) -> Text {
+  match step {
+    :added(batch) => "added it to {batch}"
+    :taken(batch) => "took it in {batch}"
+    :filed(batch, _, none) => "sent it from {batch} to review"
+    :filed(batch, :number(number), some(meant)) =>
+      "filed it from {batch} under {meant}, as sense {number}"
+    :filed(batch, _, some(meant)) => "filed it from {batch} under {meant}"
+    :redirected(hop) => hop_text(hop)
+  }
+}
+
+fn hop_text(hop: Hop) -> Text {
+  match hop {
+    :merged(from, into) => "it followed the merge of {from} into {into}"
+    :picked(from, into) => "{from} was split, and the tests picked {into}"
+    :undecided(from, findings) => {
+      "{from} was split, and the tests left it for review: {findings.map(finding => finding_text(finding)).join(", ")}"
+    }
+  }
+}
+
+fn finding_text(finding: Finding) -> Text {
+  match finding.verdict {
+    some(:yes) => "{finding.sense} fits"
+    some(:no) => "{finding.sense} doesn't fit"
+    some(:unknown) => "{finding.sense} might fit"
+    none => "{finding.sense} has no test"
+  }
+}
+
+pub fn retirements(senses: Senses) -> List<Text> {
+  var lines = List<Text>()
+  for at in 0..senses.all.size { lines.append(retirement(senses, SenseId(at))) }
   lines
 }
 

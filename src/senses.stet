@@ -124,7 +124,7 @@ pub fn Senses.split(edit self, id: SenseId, drafts: [Draft], stamp: Stamp) {
 }
 
 // An editor who names a retired sense hasn't seen a colleague's revision, so isn't redirected.
-fn Senses.check_live(self, named: [SenseId]) {
+pub fn Senses.check_live(self, named: [SenseId]) {
   claim if succeeds {
     every id in named { @is_live(id) }
   }
