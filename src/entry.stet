@@ -11,7 +11,7 @@ import ./senses { Draft, Gloss, Number, Senses, Stamp, has_same_fates }
 pub type Batch = waiting | taken(Loan) | closed
 
 // `numbering` is what each number meant when the reader took the batch.
-pub data Loan { reader: Text, numbering: List<Numbered> }
+pub data Loan { reader: Text, numbering: List<Numbered>, is_review: Bool }
 pub data Numbered { number: Number, sense: SenseId }
 
 pub type BatchSize = Int where it >= 1
@@ -128,7 +128,7 @@ pub fn Entry.take_batch(edit self, stamp: Stamp) -> BatchId {
   if @batch_held_by(stamp.by) is some(held) { return held }
   id = BatchId(@batches.find_where(batch => batch is :waiting) else fail Refusal.nothing_waiting)
 
-  @batches[Int(id)] = :taken(Loan { reader: stamp.by, numbering: @numbering() })
+  @batches[Int(id)] = :taken(@new_loan(stamp.by, is_review: false))
   for edit quotation in @quotations {
     if quotation.place == :batch(id) { quotation.move(:batch(id), :taken(id), stamp) }
   }
@@ -136,12 +136,49 @@ pub fn Entry.take_batch(edit self, stamp: Stamp) -> BatchId {
   id
 }
 
+// Like `take_batch`, but makes the batch from what has waited longest in the review spool. So a
+// quotation that nobody can place goes to the back, and doesn't hold up the rest.
+pub fn Entry.take_review(edit self, size: BatchSize, stamp: Stamp) -> BatchId {
+  if @batch_held_by(stamp.by) is some(held) { return held }
+  spool = @quotations_in(:review).sorted_by(id => @quotations[Int(id)].last_moved())
+  if spool.is_empty() { fail Refusal.spool_is_empty }
+
+  batch = BatchId(@batches.size)
+  @batches.push(:taken(@new_loan(stamp.by, is_review: true)))
+  for id in spool.first_items(size) {
+    @quotations[Int(id)].move(:batch(batch), :taken(batch), stamp)
+  }
+
+  batch
+}
+
+// Closes a batch, and returns where its unfiled quotations have gone: back to the spool if they
+// came from there, or else to a new waiting batch, which will have its own sheet.
+pub fn Entry.release(edit self, batch: BatchId, stamp: Stamp) -> Place {
+  place: Place = if @loan(batch).is_review { :review } else { :batch(BatchId(@batches.size)) }
+  if place is :batch(_) { @batches.push(:waiting) }
+  for edit quotation in @quotations {
+    if quotation.place == :batch(batch) { quotation.move(place, :released(batch), stamp) }
+  }
+
+  @batches[Int(batch)] = :closed
+  place
+}
+
+// Sends a filed quotation to review, which is how a mistake is put right.
+pub fn Entry.recall(edit self, id: QuotationId, stamp: Stamp) {
+  :sense(sense) = @quotation(id).place else fail Refusal.not_filed(id)
+  @quotations[Int(id)].move(:review, :recalled(sense), stamp)
+}
+
 fn Entry.batch_held_by(self, reader: Str) -> BatchId? {
   BatchId(try @batches.find_where(batch => batch is :taken(loan) and loan.reader == reader))
 }
 
-fn Entry.numbering(self) -> List<Numbered> {
-  @senses.live().map(sense => Numbered { number: @senses.all[Int(sense)].number, sense })
+fn Entry.new_loan(self, reader: Str, is_review: Bool) -> Loan {
+  numbering =
+    @senses.live().map(sense => Numbered { number: @senses.all[Int(sense)].number, sense })
+  Loan { reader, numbering, is_review }
 }
 
 // Files some or all of a batch, which closes once it's empty. A filing that has been made already

@@ -93,14 +93,28 @@ fn run(options: Options) -> List<Text> {
         ["added {report.quotations(added)}, and skipped {citations.size - added} already there"]
       })
     }
-    :take_batch(word) => folder.change(shared, word, (edit entry) => {
-      batch = entry.take_batch(stamp_now(options))
+    :take_batch(word, wanted) => folder.change(shared, word, (edit entry) => {
+      stamp = stamp_now(options)
+      batch = if wanted.review is some(size) {
+        entry.take_review(size, stamp)
+      } else {
+        entry.take_batch(stamp)
+      }
+
       report.sheet(entry, batch)
     })
     :sheet(word, batch) => report.sheet(folder.load(shared, word), batch)
     :file(word, batch, filings) => folder.change(shared, word, (edit entry) => {
       entry.file(batch, filings, stamp_now(options))
       filings.map(filing => report.whereabouts(entry, filing.quotation))
+    })
+    :release(word, batch) => folder.change(shared, word, (edit entry) => {
+      place = entry.release(batch, stamp_now(options))
+      ["what was left of {batch} is now in {report.place_name(place)}"]
+    })
+    :recall(word, id) => folder.change(shared, word, (edit entry) => {
+      entry.recall(id, stamp_now(options))
+      [report.whereabouts(entry, id)]
     })
   }
 }

@@ -324,3 +324,49 @@ test "a listing gives each quotation's place, or one sense's quotations" with sc
       """
   })
 }
+
+test "review is done in batches, which show histories and can be late too" with scenarios {
+  with_batch_out(() => {
+    refused("take bank --review 5 --by bo", "the review spool is empty")
+    _ = slips(split_slope)
+    _ = slips("file bank b1 q3=1 --by ann")
+    sheet = slips("take bank --review 5 --by bo")
+    expect sheet.starts_with("bank: batch b3, with bo") and sheet.contains("s3 fits, s4 fits")
+    expect slips("review bank") == ""
+
+    _ = slips("merge bank s3 s2 --into 2 other")
+    expect slips("file bank b3 q3=1a --by bo") == "q3 is under 2 [s5] other\n"
+  })
+}
+
+test "a quotation that nobody can place goes to the back of the spool" with scenarios {
+  with_batch_out(() => {
+    _ = slips("file bank b1 q1=review q2=review --by ann")
+    expect slips("take bank --review 1 --by bo").contains("  q1 ")
+    scenarios.wait(1m)
+    _ = slips("file bank b3 q1=review --by bo")
+    expect slips("take bank --review 1 --by bo").contains("  q2 ")
+  })
+}
+
+test "a released batch's old sheet can't be filed from" with scenarios {
+  with_batch_out(() => {
+    _ = slips("file bank b1 q1=1 --by ann")
+    expect slips("release bank b1") == "what was left of b1 is now in b3\n"
+    expect slips("show bank").contains("batch b3, waiting (3)")
+    refused("file bank b1 q2=1 --by ann", "b1 is closed")
+    refused("release bank b1", "b1 is closed")
+    refused("release bank b3", "nobody has taken b3")
+  })
+}
+
+test "a recalled quotation goes to review, and back there if its batch is released" with scenarios {
+  with_batch_out(() => {
+    refused("recall bank q1", "q1 isn't filed under a sense")
+    _ = slips("file bank b1 q1=2 --by ann")
+    expect slips("recall bank q1") == "q1 is in review\n"
+    _ = slips("take bank --review 5 --by bo")
+    expect slips("release bank b3") == "what was left of b3 is now in review\n"
+    expect slips("review bank").contains("ed: recalled it from s2 to review")
+  })
+}

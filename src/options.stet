@@ -27,10 +27,12 @@ pub type Command =
   | split(word: Name, sense: SenseId, Split)  // replace a sense with several
   // add quotations, from lines of DATE, SOURCE and TEXT with tabs between
   | add(word: Name, file: cli.File?, Add)
-  | take_batch(word: Name)             // take a batch, and print its sheet
+  | take_batch(word: Name, Take)       // take a batch, and print its sheet
   | sheet(word: Name, batch: BatchId)  // print a batch's sheet again
   // file quotations, as in q3=2b, q4=s7 or q5=review
   | file(word: Name, batch: BatchId, filings: Filings)
+  | release(word: Name, batch: BatchId)         // hand back what's left of a batch
+  | recall(word: Name, quotation: QuotationId)  // send a filed quotation to review
 
 pub type Filings = List<Filing> where it.size > 0
 
@@ -61,6 +63,10 @@ pub data Split {
   dry_run: Bool,  // print where the filed quotations would go, and change nothing
 }
 
+pub data Take {
+  review: BatchSize?,  // take up to this many from the review spool, in place of a waiting batch
+}
+
 pub data Add {
   size: BatchSize = 20,  // how many quotations to put in each batch
 }
@@ -74,3 +80,4 @@ pub Options is cli.Cli {
 pub Command is cli.Cli { take_batch as "take" }
 pub Merge is cli.Cli { into as "--into NUMBER GLOSS" }
 pub Split is cli.Cli { into as "--into NUMBER GLOSS TEST" }
+pub Take is cli.Cli { review as "--review COUNT" }

@@ -14,9 +14,13 @@ pub type Step =
   | taken(BatchId)
   | filed(BatchId, Choice, meant: SenseId?)
   | redirected(Hop)
+  | released(BatchId)
+  | recalled(SenseId)
 
 pub data Event { step: Step, stamp: Stamp }
+
 pub data Quotation is Json { citation: Citation, place: Place, history: List<Event> }
+  where history.size > 0
 
 pub fn Quotation.move(edit self, place: Place, step: Step, stamp: Stamp) {
   @place = place
@@ -36,6 +40,8 @@ pub fn Quotation.settle(edit self, senses: Senses, id: SenseId, stamp: Stamp) {
 pub spec fn resting_place(senses: Senses, id: SenseId, citation: Citation) -> Place {
   if destination(senses, id, citation) is some(end) { :sense(end) } else { :review }
 }
+
+pub fn Quotation.last_moved(self) -> Moment { @history[@history.size - 1].stamp.at }
 
 pub fn Quotation.was_filed(self, batch: BatchId, choice: Choice) -> Bool {
   @history.any(

@@ -8,6 +8,8 @@ pub type Refusal =
   | number_in_use(Text)
   | too_few_senses
   | nothing_waiting
+  | spool_is_empty
+  | not_filed(QuotationId)
   | no_such_batch(BatchId)
   | not_taken(BatchId)
   | closed(BatchId)
@@ -26,6 +28,8 @@ Refusal is Shown {
       :number_in_use(number) => "two senses would have the number {number}"
       :too_few_senses => "a merge or a split needs at least two senses"
       :nothing_waiting => "no batch is waiting for a reader"
+      :spool_is_empty => "the review spool is empty"
+      :not_filed(id) => "{id} isn't filed under a sense"
       :no_such_batch(id) => "there's no batch {id}"
       :not_taken(id) => "nobody has taken {id}"
       :closed(id) => "{id} is closed"

@@ -47,7 +47,12 @@ pub fn sheet(entry: Entry, batch: BatchId) -> List<Text> {
   for id in newer { lines.push("  [{id}] {entry.senses.all[Int(id)].gloss}") }
 
   lines.push("Quotations:")
-  for id in entry.quotations_in(:batch(batch)) { lines.push("  {cited(entry, id)}") }
+  for id in entry.quotations_in(:batch(batch)) {
+    for line in if loan.is_review { history(entry, id) } else { [cited(entry, id)] } {
+      lines.push("  {line}")
+    }
+  }
+
   lines
 }
 
@@ -62,7 +67,7 @@ pub fn listing(entry: Entry, only: SenseId?) -> List<Text> {
   })
 }
 
-fn place_name(place: Place) -> Text {
+pub fn place_name(place: Place) -> Text {
   match place {
     :sense(id) => "{id}"
     :batch(id) => "{id}"
@@ -90,6 +95,8 @@ fn step_text(step: Step) -> Text {
       "filed it from {batch} under {meant}, as sense {number}"
     :filed(batch, _, some(meant)) => "filed it from {batch} under {meant}"
     :redirected(hop) => hop_text(hop)
+    :released(batch) => "released it from {batch}"
+    :recalled(from) => "recalled it from {from} to review"
   }
 }
 
