@@ -5,7 +5,7 @@ import ./filing { Choice, Filing }
 import ./ids { BatchId, QuotationId, SenseId }
 import ./quotation { Event, Place, Quotation, resting_place }
 import ./refusal { Refusal }
-import ./senses { Draft, Gloss, Number, Senses, Stamp, has_same_fates }
+import ./senses { Draft, Gloss, Number, Senses, Stamp, has_same_fates, keeps_records }
 
 // A batch is taken only once, so its id always stands for the same sheet of numbers.
 pub type Batch = waiting | taken(Loan) | closed
@@ -25,8 +25,20 @@ pub type Entry {
   // Every quotation is under a live sense, in an open batch or in the review spool.
   claim every quotation in @quotations { is_open(quotation.place, @senses, @batches) },
     "a quotation is under a retired sense, or in a batch that isn't open"
+  claim every batch in @batches {
+    if batch is :taken(loan) {
+      every each in loan.numbering { @senses.has(each.sense) }
+    }
+  },
+    "a batch's sheet names a sense that doesn't exist"
   // No quotation is lost or altered, and its history only grows.
   claim every method { keeps_all(old @quotations, @quotations) }
+  // The record of a retired sense never changes.
+  claim every method { keeps_records(old @senses, @senses) }
+  // Unless someone recalls it, a filed quotation goes just where the records of retirement lead.
+  claim every method except [recall] { follows_records(old @quotations, @quotations, @senses) }
+  // A sheet's numbers never change their meaning, and a closed batch is never used again.
+  claim every method { keeps_sheets(old @batches, @batches) }
 
 pub Entry is Json { is_saved = true }
 
@@ -42,11 +54,29 @@ spec fn keeps_all(before: [Quotation], after: [Quotation]) -> Bool {
   after.size >= before.size and every at, earlier in before { after[at].continues(earlier) }
 }
 
+spec fn follows_records(before: [Quotation], after: [Quotation], senses: Senses) -> Bool {
+  after.size >= before.size and every at, earlier in before {
+    if earlier.place is :sense(id) {
+      after[at].place == resting_place(senses, id, earlier.citation)
+    }
+  }
+}
+
+spec fn keeps_sheets(before: [Batch], after: [Batch]) -> Bool {
+  after.size >= before.size and every at, earlier in before {
+    earlier is :waiting or after[at] == earlier or after[at] is :closed
+  }
+}
+
 pub fn Entry.new(word: Str) -> Entry {
   Entry { word, senses: Senses(), batches: [], quotations: [] }
 }
 
 pub fn Entry.quotations_in(self, place: Place) -> List<QuotationId> {
+  claim every id in result {
+    Int(id) < @quotations.size and @quotations[Int(id)].place == place
+  }
+
   var found = List<QuotationId>()
   for at, quotation in @quotations {
     if quotation.place == place { found.push(QuotationId(at)) }
@@ -88,6 +118,18 @@ pub fn Entry.merge(
   gloss: Gloss,
   stamp: Stamp,
 ) -> SenseId {
+  // A merge sends nothing back, and moves only what was under the merged senses.
+  claim if succeeds {
+    every at, earlier in old @quotations {
+      @quotations[at].place
+        == if earlier.place is :sense(id) and merged.has(id) {
+          :sense(result)
+        } else {
+          earlier.place
+        }
+    }
+  }
+
   into = @senses.merge(merged, number, gloss, stamp)
   resettle(edit @quotations, @senses, stamp)
   into
@@ -100,6 +142,12 @@ pub fn Entry.split(edit self, id: SenseId, drafts: [Draft], stamp: Stamp) {
 
 // What was filed before a revision goes the same way as what's filed after it.
 fn resettle(edit quotations: List<Quotation>, senses: Senses, stamp: Stamp) {
+  claim quotations.size == old quotations.size and keeps_all(old quotations, quotations)
+  claim follows_records(old quotations, quotations, senses)
+  claim every at, earlier in old quotations {
+    earlier.place is :sense(_) or quotations[at] == earlier
+  }
+
   for edit quotation in quotations {
     if quotation.place is :sense(id) { quotation.settle(senses, id, stamp) }
   }
@@ -146,6 +194,8 @@ pub fn Entry.take_review(edit self, size: BatchSize, stamp: Stamp) -> BatchId {
   batch = BatchId(@batches.size)
   @batches.push(:taken(@new_loan(stamp.by, is_review: true)))
   for id in spool.first_items(size) {
+    invariant follows_records(old @quotations, @quotations, @senses)
+
     @quotations[Int(id)].move(:batch(batch), :taken(batch), stamp)
   }
 
@@ -199,6 +249,16 @@ pub fn Entry.file(edit self, batch: BatchId, filings: [Filing], stamp: Stamp) {
 }
 
 fn Entry.file_one(edit self, batch: BatchId, id: QuotationId, choice: Choice, stamp: Stamp) {
+  // The quotation goes where the sense that the reader meant leads, and no other one is touched.
+  claim if succeeds {
+    (old @batches)[Int(batch)] is :taken(sheet)
+      and sheet.reader == stamp.by
+      and (old @quotations)[Int(id)].place == :batch(batch)
+      and is_filed_as(@quotations[Int(id)], choice, sheet, @senses)
+  }
+
+  claim every at, earlier in old @quotations { at == Int(id) or @quotations[at] == earlier }
+
   loan = @loan(batch)
   if loan.reader != stamp.by { fail Refusal.held_by(batch, loan.reader) }
   if @quotation(id).place != :batch(batch) { fail Refusal.not_in_batch(id, batch) }
@@ -208,6 +268,17 @@ fn Entry.file_one(edit self, batch: BatchId, id: QuotationId, choice: Choice, st
   edit quotation = @quotations[Int(id)]
   quotation.move(:review, :filed(batch, choice, meant), stamp)
   if meant is some(sense) { quotation.settle(@senses, sense, stamp) }
+}
+
+spec fn is_filed_as(quotation: Quotation, choice: Choice, sheet: Loan, senses: Senses) -> Bool {
+  match choice {
+    :number(number) => any each in sheet.numbering {
+      each.number == number
+        and quotation.place == resting_place(senses, each.sense, quotation.citation)
+    }
+    :sense(id) => quotation.place == resting_place(senses, id, quotation.citation)
+    :review => quotation.place is :review
+  }
 }
 
 // A number means what it did on the reader's sheet, whatever it has come to mean since.

@@ -36,12 +36,14 @@ pub type Senses { pub readonly all: List<Sense> = [] }
   },
     "a retired sense has no proper replacement"
   // No sense is forgotten, and the record of a retired one never changes.
-  claim every method {
-    @all.size >= old @all.size
-      and every at, sense in old @all { sense.fate is :live or @all[at] == sense }
-  }
+  claim every method { keeps_records(old self, self) }
 
 pub Senses is Json
+
+pub spec fn keeps_records(before: Senses, after: Senses) -> Bool {
+  after.all.size >= before.all.size
+    and every at, sense in before.all { sense.fate is :live or after.all[at] == sense }
+}
 
 pub fn Senses.new() -> Senses { Senses {} }
 
@@ -84,7 +86,7 @@ pub fn Senses.renumber(edit self, changes: [(SenseId, Number)]) {
   @check_free(changes.map(change => change.1), leaving: changed)
   for (id, number) in changes {
     invariant has_same_fates(self, old self)
-    invariant every at, sense in old @all { sense.fate is :live or @all[at] == sense }
+    invariant keeps_records(old self, self)
 
     @all[Int(id)].number = number
   }
@@ -98,6 +100,13 @@ pub fn Senses.merge(
   gloss: Gloss,
   stamp: Stamp,
 ) -> SenseId {
+  claim if fails { identical(self, old self) }
+  claim if succeeds {
+    @is_live(result) and every at, sense in old @all {
+      @all[at].fate == if merged.has(SenseId(at)) { :merged(result, stamp) } else { sense.fate }
+    }
+  }
+
   if merged.size < 2 { fail Refusal.too_few_senses }
   @check_live(merged)
   @check_free([number], leaving: merged)
@@ -110,6 +119,18 @@ pub fn Senses.merge(
 
 // Retires this sense in favor of a new sense for each draft.
 pub fn Senses.split(edit self, id: SenseId, drafts: [Draft], stamp: Stamp) {
+  claim if fails { identical(self, old self) }
+
+  // Each of the editor's tests is recorded with the sense that it was stated for.
+  claim if succeeds {
+    @all[Int(id)].fate is :split(recorded, _)
+      and recorded.size == drafts.size
+      and every at, draft in drafts {
+        recorded[at].criterion == draft.criterion
+          and @all[Int(recorded[at].sense)] == Sense { number: draft.number, gloss: draft.gloss }
+      }
+  }
+
   if drafts.size < 2 { fail Refusal.too_few_senses }
   @check_live([id])
   @check_free(drafts.map(draft => draft.number), leaving: [id])
