@@ -1,6 +1,9 @@
 // These tests run the real main on a simulated machine.
 import time
-import server/scenarios { CommandResult, read_file, run_command, start_command, write_file }
+import server/scenarios {
+  CommandResult, check_all_or_nothing, check_concurrent, read_file, run_command, start_command,
+  write_file,
+}
 
 // Runs a command that has to succeed, and returns what it prints.
 fn slips(arguments: Str, input: Str = "") -> Text {
@@ -368,5 +371,59 @@ test "a recalled quotation goes to review, and back there if its batch is releas
     _ = slips("take bank --review 5 --by bo")
     expect slips("release bank b3") == "what was left of b3 is now in review\n"
     expect slips("review bank").contains("ed: recalled it from s2 to review")
+  })
+}
+
+// Every command that writes, as it can be run in `with_work_in_hand`.
+table Change  | arguments: Str {
+  new         | "new set"
+  define      | "define bank 3 oars"
+  reword      | "reword bank s1 slope"
+  renumber    | "renumber bank s1=2 s2=1"
+  merge       | "merge bank s1 s2 --into 1 any"
+  split       | "split bank s1 --into 1a riverside river --into 1b cloudy cloud"
+  add         | "add bank more"
+  take_batch  | "take bank --by bo"
+  take_review | "take bank --review 5 --by cy"
+  file        | "file bank b1 q2=1 q3=1 --by ann"
+  release     | "release bank b1"
+  recall      | "recall bank q1"
+}
+
+const views: List<Text> = ["words", "show bank", "list bank", "retired bank", "review bank"]
+
+// There are quotations under a sense, in a reader's batch, in a waiting batch and in review.
+fn with_work_in_hand(scene: fn()) {
+  with_batch_out(() => {
+    _ = slips("file bank b1 q1=1 q4=review --by ann")
+    write_file("more", "1950\tOrwell\tthe bank closed")
+    scene()
+  })
+}
+
+test "a kill, a power cut or a failing disk leaves all of a change or none" with scenarios {
+  set_time_limit(300s)
+  change = each(Change.all)
+  with_work_in_hand(() => check_all_or_nothing(change.arguments, reads: views))
+}
+
+test "two changes at once act as if one came after the other" with scenarios {
+  set_time_limit(300s)
+  (first, second) = (each(Change.all), each(Change.all))
+  with_work_in_hand(() => check_concurrent(first.arguments, second.arguments, reads: views))
+}
+
+test "a listing never catches a change halfway" with scenarios {
+  change = each(Change.all)
+  with_work_in_hand(() => check_concurrent(change.arguments, "list bank", reads: views))
+}
+
+test "a file that has a quotation under a retired sense is refused" with scenarios {
+  with_work_in_hand(() => {
+    _ = slips(split_slope)
+    saved = read_file("bank.slips") else panic("with_bank saved it")
+    write_file("bank.slips", saved.replace(`"place":{"sense":"s3"}`, `"place":{"sense":"s1"}`))
+    result = run_command("show bank")
+    expect result.exit_code == 2 and result.stderr.contains("a quotation is under a retired sense")
   })
 }
