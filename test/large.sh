@@ -1,0 +1,34 @@
+#!/bin/sh
+# Runs each command on a word with 100,000 quotations and 500 senses.
+set -eu
+export USER=ed
+
+slips() { "$PROGRAM" "$@"; }
+
+slips new set
+for number in $(seq 500); do slips define set "$number" "meaning $number" > /dev/null; done
+awk 'BEGIN { for (n = 0; n < 100000; n++)
+  printf "%d\tAuthor %d, Collected Works\tAnd so it was that they set out, as %s as ever, by the old road to the town.\n",
+    1500 + n % 500, n, n % 2 ? "early" : "late" }' | slips add set --size 50000
+
+slips take set > /dev/null
+slips file set b1 $(seq -f 'q%.0f=1' 50000) > /dev/null
+slips take set > /dev/null
+slips merge set s1 s2 --into 1 merged
+slips split set s501 --into 1a first 'early and before:1750' --into 1b second 'late or source:nobody' > /dev/null
+slips renumber set s502=1b s503=1a
+slips reword set s502 reworded
+slips file set b2 $(seq -f 'q%.0f=2' 50001 100000) > /dev/null
+
+slips show set > shown
+grep -qF '1b [s502] reworded (25000)' shown
+grep -qF '1a [s503] second (50000)' shown
+grep -qF 'review (25000)' shown
+test "$(slips list set | wc -l)" = 100000
+test "$(slips review set | grep -c 'left it for review')" = 25000
+
+slips recall set q1
+test "$(slips take set --review 100000 | grep -c '^  q')" = 25001
+slips release set b3
+slips history set q1
+slips retired set
