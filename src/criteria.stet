@@ -158,6 +158,11 @@ fn parse_phrase(edit input: scan.Scanner) -> Phrase {
     fail input.error_at(start, "expected a word, or a phrase in quotes")
   }
 
+  // It may be meant as "not", or be an option that has taken the place of a forgotten test.
+  if not is_quoted and typed.starts_with("-") {
+    fail input.error_at(start, "a word can't begin with a dash")
+  }
+
   if stem.has('*') { fail input.error_at(start, "a * can only come at the end") }
   Phrase { words, is_prefix: stem.size < typed.size }
 }

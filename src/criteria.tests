@@ -63,6 +63,7 @@ test "a mistyped test is refused, and not read as some other test" {
     "*",
     "*ing",
     "river,sea",
+    "-river",
   )
   expect parse(stated) fails scan.ParseError { .. }
 }

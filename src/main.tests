@@ -244,6 +244,7 @@ test "a dry run and a mistyped test change nothing" with scenarios {
       stderr: "slips: the test for 1b, at column 7: expected `and` or `or`\n",
     }
 
+    expect run_command("split bank s1 --into 1a x river --into 1b y --dry-run").exit_code == 2
     expect read_file("bank.slips") == saved
   })
 }
