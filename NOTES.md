@@ -23,3 +23,21 @@ The spec is a brief. These are the readings that were chosen, and the owner may 
 5. An ambiguous split is never guessed. A quotation passes a split only if the editor's tests pick
    one successor. Otherwise it goes to review, with its history.
 6. Renumbering never sends work back, and never changes what a reader's filing means.
+
+## Other rules
+- Names aren't checked, and there are no roles. Anyone who can write to the folder may edit, and may
+  release anyone's batch. Only the reader who is named on a batch can file from it.
+- A reader has one batch of a word at a time. Until it's filed or released, `take` prints it again.
+- A command is refused as a whole if any part of it is, such as one bad line or one bad filing.
+- A filing that was already made from that batch is passed over, and a different one is refused.
+- Quotations with the same date, source and text are the same, and `add` skips the repeats.
+- A merge or a split always makes new senses, and can't be undone. An editor who names a retired
+  sense is refused, and told what replaced it. No sense can be retired without a replacement.
+- What's left of a released batch goes to a new waiting batch, or to the spool if it came from there.
+- A review batch takes what has waited longest in the spool.
+- A sense's number is a digit and then any letters, digits and dots. No two live senses share one.
+- Headwords that differ in case are different words. One that begins with a dash goes after `--`.
+- A test's words are runs of letters and digits, and accents count. So a test can't find a word
+  inside text that's written without spaces.
+- The dates in histories are in UTC. Control characters are printed as U+FFFD.
+- A crash during `new` may leave a file named tmp-…, which is ignored and can be deleted.
