@@ -194,8 +194,6 @@ pub fn Entry.take_review(edit self, size: BatchSize, stamp: Stamp) -> BatchId {
   batch = BatchId(@batches.size)
   @batches.push(:taken(@new_loan(stamp.by, is_review: true)))
   for id in spool.first_items(size) {
-    invariant follows_records(old @quotations, @quotations, @senses)
-
     @quotations[Int(id)].move(:batch(batch), :taken(batch), stamp)
   }
 

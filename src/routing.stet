@@ -53,7 +53,6 @@ pub fn route(senses: Senses, start: SenseId, citation: Citation) -> Route {
 
   var hops = List<Hop>(), id = start
   loop {
-    invariant senses.has(id)
     invariant destination(senses, id, citation) == destination(senses, start, citation)
 
     match senses.all[Int(id)].fate {

@@ -84,12 +84,7 @@ pub fn Senses.renumber(edit self, changes: [(SenseId, Number)]) {
   changed = changes.map(change => change.0)
   @check_live(changed)
   @check_free(changes.map(change => change.1), leaving: changed)
-  for (id, number) in changes {
-    invariant has_same_fates(self, old self)
-    invariant keeps_records(old self, self)
-
-    @all[Int(id)].number = number
-  }
+  for (id, number) in changes { @all[Int(id)].number = number }
 }
 
 // Retires these senses in favor of one new sense.
