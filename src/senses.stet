@@ -132,6 +132,10 @@ pub fn Senses.split(edit self, id: SenseId, drafts: [Draft], stamp: Stamp) {
 
   var successors = List<Successor>()
   for draft in drafts {
+    // The successors are all new senses. Saying so keeps the proof quick.
+    invariant @all.size >= old @all.size
+    invariant every each in successors { old @all.size <= Int(each.sense) < @all.size }
+
     successors.push(Successor { sense: SenseId(@all.size), criterion: draft.criterion })
     @all.push(Sense { number: draft.number, gloss: draft.gloss })
   }
