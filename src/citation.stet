@@ -8,6 +8,15 @@ pub data Years is Json { first: Int, last: Int } where first <= last
 // A date or a source is none if nobody knows it.
 pub data Citation is Json { date: Years?, source: Text?, text: Text }
 
+// True if this is `vaguer` with some of its gaps filled: a narrower date, or a source at last.
+pub spec fn Citation.fills_in(self, vaguer: Citation) -> Bool {
+  @text == vaguer.text
+    and (vaguer.source is none or @source == vaguer.source)
+    and if vaguer.date is some(wide) {
+      @date is some(narrow) and wide.first <= narrow.first and narrow.last <= wide.last
+    }
+}
+
 pub table Problem | message: Str {
   not_utf8        | "it isn't UTF-8"
   wrong_fields    | "expected a date, a source and a quotation, with a tab between each"

@@ -17,15 +17,92 @@ type Condition = text_has(Phrase) | source_has(Phrase) | before(Int) | since(Int
 // Words that follow one another. If `is_prefix`, the last of them may have any ending.
 data Phrase { words: List<Text>, is_prefix: Bool } where words.size > 0
 
+// What a test means, written for the claims alone. The code shares only `words_of` with it.
+pub spec fn Test.must_pass(self, citation: Citation) -> Bool {
+  any terms in @alternatives { all_pass(terms, citation) }
+}
+
+pub spec fn Test.must_fail(self, citation: Citation) -> Bool {
+  every terms in @alternatives { one_fails(terms, citation) }
+}
+
+spec fn all_pass(terms: [Term], citation: Citation) -> Bool {
+  every term in terms { is_known(term.condition, citation, not term.is_negated) }
+}
+
+spec fn one_fails(terms: [Term], citation: Citation) -> Bool {
+  any term in terms { is_known(term.condition, citation, term.is_negated) }
+}
+
+// True if the citation says enough to show that the condition has this answer.
+spec fn is_known(condition: Condition, citation: Citation, answer: Bool) -> Bool {
+  match condition {
+    :text_has(phrase) => phrase.appears_in(words_of(citation.text)) == answer
+    :source_has(phrase) =>
+      citation.source is some(source) and phrase.appears_in(words_of(source)) == answer
+    :before(year) => citation.date is some(years)
+      and (years.first < year) == answer
+      and (years.last < year) == answer
+    :since(year) => citation.date is some(years)
+      and (years.first >= year) == answer
+      and (years.last >= year) == answer
+  }
+}
+
+spec fn Phrase.appears_in(self, words: [Text]) -> Bool {
+  any start in 0..words.size { @appears_at(words, start) }
+}
+
+spec fn Phrase.appears_at(self, words: [Text], start: Int) -> Bool {
+  0 <= start <= words.size - @words.size and every at, word in @words {
+    if @is_prefix and at == @words.size - 1 {
+      word.bytes.is_prefix_of(words[start + at].bytes)
+    } else {
+      word == words[start + at]
+    }
+  }
+}
+
+// Learning more about a quotation never overturns a yes or a no.
+pub proof fn verdicts_stand(criterion: Test, known: Citation, truth: Citation) {
+  require truth.fills_in(known)
+  claim if criterion.must_pass(known) {
+    criterion.must_pass(truth) and not criterion.must_fail(truth)
+  }
+
+  claim if criterion.must_fail(known) {
+    criterion.must_fail(truth) and not criterion.must_pass(truth)
+  }
+}
+
 pub fn Test.verdict(self, citation: Citation) -> Verdict {
+  claim (result is :yes) == @must_pass(citation)
+  claim (result is :no) == @must_fail(citation)
+
   var best = Verdict.no
-  for terms in @alternatives {
-    var worst = Verdict.yes
-    for term in terms { worst = both(worst, term.verdict(citation)) }
-    best = either(best, worst)
+  for at, terms in @alternatives {
+    invariant (best is :yes) == any done in 0..at { all_pass(@alternatives[done], citation) }
+    invariant (best is :no) == every done in 0..at { one_fails(@alternatives[done], citation) }
+
+    best = either(best, verdict_of_all(terms, citation))
   }
 
   best
+}
+
+fn verdict_of_all(terms: [Term], citation: Citation) -> Verdict {
+  claim (result is :yes) == all_pass(terms, citation)
+  claim (result is :no) == one_fails(terms, citation)
+
+  var worst = Verdict.yes
+  for at, term in terms {
+    invariant (worst is :yes) == all_pass(terms[..at], citation)
+    invariant (worst is :no) == one_fails(terms[..at], citation)
+
+    worst = both(worst, term.verdict(citation))
+  }
+
+  worst
 }
 
 table both(a: Verdict, b: Verdict) -> Verdict {
@@ -44,6 +121,9 @@ table opposite(verdict: Verdict) -> Verdict {
 fn either(a: Verdict, b: Verdict) -> Verdict { opposite(both(opposite(a), opposite(b))) }
 
 fn Term.verdict(self, citation: Citation) -> Verdict {
+  claim (result is :yes) == is_known(@condition, citation, not @is_negated)
+  claim (result is :no) == is_known(@condition, citation, @is_negated)
+
   verdict = match @condition {
     :text_has(phrase) => phrase.is_in(citation.text)
     :source_has(phrase) => phrase.is_in(citation.source else return :unknown)
@@ -69,15 +149,21 @@ fn is_before(date: Years?, year: Int) -> Verdict {
 }
 
 fn Phrase.is_in(self, text: Str) -> Verdict {
+  claim result == if @appears_in(words_of(text)) { :yes } else { :no }
+
   words = words_of(text)
   last = @words.size - 1
   for end in last..words.size {
+    invariant every start in 0..end - last { not @appears_at(words, start) }
+
     ends_right = if @is_prefix {
       words[end].starts_with(@words[last])
     } else {
       words[end] == @words[last]
     }
 
+    prove (ends_right and words[end - last..end] == @words[..last])
+      == @appears_at(words, end - last)
     if ends_right and words[end - last..end] == @words[..last] { return :yes }
   }
 

@@ -20,11 +20,7 @@ pub data Route { hops: List<Hop>, end: SenseId? }
 // The tests pick a successor if its own test passes, and no other's does or might.
 pub spec fn is_picked(successors: [Successor], at: Int, citation: Citation) -> Bool {
   every other, successor in successors {
-    if other == at {
-      successor.verdict(citation) is some(:yes)
-    } else {
-      successor.verdict(citation) is some(:no) | none
-    }
+    if other == at { successor.fits(citation) } else { successor.is_ruled_out(citation) }
   }
 }
 
@@ -79,6 +75,34 @@ fn pick(findings: [Finding]) -> Size? {
   }
 
   at
+}
+
+// Nothing is filed on a guess. Whatever its missing date or source turns out to be, a quotation
+// that was routed to a sense would have been routed to that same one.
+pub proof fn nothing_is_guessed(senses: Senses, id: SenseId, known: Citation, truth: Citation) {
+  require truth.fills_in(known)
+  decreases senses.all.size - Int(id)
+  claim if destination(senses, id, known) is some(end) { destination(senses, id, truth) == end }
+
+  if senses.all.get(Int(id)) is some(sense) {
+    if sense.fate is :merged(into, _) { nothing_is_guessed(senses, into, known, truth) }
+    if sense.fate is :split(successors, _) {
+      prove every successor in successors {
+        (if successor.fits(known) { successor.fits(truth) })
+          and (if successor.is_ruled_out(known) { successor.is_ruled_out(truth) })
+      } by {
+        if successor.criterion is some(criterion) {
+          criteria.verdicts_stand(criterion, known, truth)
+        }
+      }
+
+      if range_list(0, successors.size).find_where(at => is_picked(successors, at, known))
+          is some(at) {
+        prove is_picked(successors, at, truth)
+        nothing_is_guessed(senses, successors[at].sense, known, truth)
+      }
+    }
+  }
 }
 
 // However senses are numbered or worded, every filing ends up in the same place.

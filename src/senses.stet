@@ -51,7 +51,19 @@ pub fn is_number(text: Str) -> Bool {
   text.get(0) is some('0'..='9') and text.bytes.all(c => c.is_digit() or c.is_letter() or c == '.')
 }
 
+pub spec fn Successor.fits(self, citation: Citation) -> Bool {
+  @criterion is some(criterion) and criterion.must_pass(citation)
+}
+
+pub spec fn Successor.is_ruled_out(self, citation: Citation) -> Bool {
+  if @criterion is some(criterion) { criterion.must_fail(citation) }
+}
+
 pub fn Successor.verdict(self, citation: Citation) -> Verdict? {
+  claim (result is some(:yes)) == @fits(citation)
+  claim (result is some(:no) | none) == @is_ruled_out(citation)
+  claim (result is none) == (@criterion is none)
+
   (try @criterion).verdict(citation)
 }
 
