@@ -250,5 +250,12 @@ fn parse_phrase(edit input: scan.Scanner) -> Phrase {
   }
 
   if stem.has('*') { fail input.error_at(start, "a * can only come at the end") }
-  Phrase { words, is_prefix: stem.size < typed.size }
+
+  // Only the words are kept, so `"river *"` would be taken for `river*`, and match "riverside".
+  is_prefix = stem.size < typed.size
+  if is_prefix and stem.char_list().last() is some(last) and not is_in_word(last) {
+    fail input.error_at(start, "a * has to follow a letter or a digit")
+  }
+
+  Phrase { words, is_prefix }
 }

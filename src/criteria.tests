@@ -62,6 +62,8 @@ test "a mistyped test is refused, and not read as some other test" {
     `""`,
     "*",
     "*ing",
+    `"river *"`,
+    "sand-*",
     "river,sea",
     "-river",
   )
