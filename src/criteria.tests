@@ -1,4 +1,6 @@
+import random
 import ./citation
+import ./samples { Rule, Slip }
 
 fn judge(stated: Str, line: Str) -> Verdict { parse(stated).verdict(citation.parse_lines(line)[0]) }
 
@@ -73,4 +75,25 @@ test "a mistyped test is refused, and not read as some other test" {
 test "any text is parsed or refused" (stated: Text) {
   parsed = parse(stated) catch _ { return }
   expect parsed.stated == stated
+}
+
+test "a test of any form, however it's spelled, is judged as its editor meant" (seed: Int) {
+  var rng = random.new(seed)
+  for _ in 0..10 {
+    rule = Rule.draw(edit rng)
+    parsed = parse(rule.stated())
+    for serial in 0..10 {
+      slip = Slip.draw(edit rng, serial)
+      expected: Verdict = if rule.must_pass(slip) {
+        :yes
+      } else if rule.may_pass(slip) {
+        :unknown
+      } else {
+        :no
+      }
+
+      expect (parsed.stated, slip.citation(), parsed.verdict(slip.citation()))
+        == (rule.stated(), slip.citation(), expected)
+    }
+  }
 }

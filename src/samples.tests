@@ -1,0 +1,126 @@
+// Random quotations and editors' tests, which know their own verdicts. They're built from words,
+// and never taken apart, so they share nothing with the code that parses and judges them.
+import random { Rng }
+import ./citation { Citation, Years }
+
+// Each row is the ways to spell one word. Some words begin with an operator, or with one another.
+const vocabulary: List<List<Text>> = [
+  ["river", "River", "RIVER"],
+  ["riverside"],
+  ["or", "Or"],
+  ["organ"],
+  ["notary"],
+  ["caf\u{e9}", "CAFE\u{301}"],
+  ["cafe"],
+  ["42"],
+]
+
+const gaps: List<Text> = [" ", ", ", "-", "'", "\u{2014}", "\u{a0}", " (\u{201c}"]
+const first_year = 1798
+
+fn one_of<T: Copy>(edit rng: Rng, items: [T]) -> T { items[rng.below(items.size)] }
+
+// Words in their plainest spelling, and as someone typed them.
+data Words { plain: Text, typed: Text }
+
+fn draw_words(edit rng: Rng, count: Int) -> Words {
+  var plain = List<Text>(), typed = ""
+  for at in 0..count {
+    spellings = one_of(edit rng, vocabulary)
+    plain.push(spellings[0])
+    if at > 0 { typed.add(one_of(edit rng, gaps)) }
+    typed.add(one_of(edit rng, spellings))
+  }
+
+  Words { plain: plain.join(" "), typed }
+}
+
+// `years` are all those in which it may have been written.
+pub type Slip { text: Words, source: Words?, years: List<Int>? }
+
+// The serial number keeps it apart from every other slip.
+pub fn Slip.draw(edit rng: Rng, serial: Int) -> Slip {
+  words = draw_words(edit rng, 1 + rng.below(6))
+  start = first_year + rng.below(3)
+  Slip {
+    text: Words { plain: "no{serial} {words.plain}", typed: "No{serial}: {words.typed}" },
+    source: if rng.below(4) == 0 { none } else { draw_words(edit rng, 1 + rng.below(3)) },
+    years: if rng.below(4) == 0 {
+      none
+    } else {
+      List.filled_by(1 + rng.below(3), at => start + at)
+    },
+  }
+}
+
+pub fn Slip.citation(self) -> Citation {
+  Citation {
+    date: @years.map(years => Years { first: years[0], last: years[years.size - 1] }),
+    source: @source?.typed,
+    text: @text.typed,
+  }
+}
+
+type Question = text(Text) | source(Text) | before(Int) | since(Int)
+
+// Every answer that the slip allows.
+fn Question.answers(self, slip: Slip) -> List<Bool> {
+  years = slip.years else [0, 9999]
+  match self {
+    :text(wanted) => [" {slip.text.plain} ".contains(wanted)]
+    :source(wanted) => [" {(slip.source else return [true, false]).plain} ".contains(wanted)]
+    :before(limit) => years.map(year => year < limit)
+    :since(limit) => years.map(year => year >= limit)
+  }
+}
+
+data Clause { question: Question, answer: Bool, stated: Text }
+
+fn Clause.draw(edit rng: Rng) -> Clause {
+  words = draw_words(edit rng, one_of(edit rng, [1, 1, 1, 2, 2, 3]))
+  (star, end) = if rng.below(3) == 0 { ("*", "") } else { ("", " ") }
+  is_bare = not words.plain.has(' ') and words.plain != "or" and rng.below(2) == 0
+  phrase = if is_bare { "{words.typed}{star}" } else { "\"{words.typed}{star}\"" }
+  year = first_year + rng.below(6)
+  (question, stated) = match rng.below(6) {
+    0 => (Question.before(year), "before:{year}")
+    1 => (Question.since(year), "since:{year}")
+    2 => (Question.source(" {words.plain}{end}"), "source:{phrase}")
+    else => (Question.text(" {words.plain}{end}"), phrase)
+  }
+
+  answer = rng.below(3) > 0
+  Clause { question, answer, stated: if answer { stated } else { "not {stated}" } }
+}
+
+// An editor's test. With no alternatives, it stands for having none.
+pub type Rule { alternatives: List<List<Clause>> = [] }
+
+pub fn Rule.untested() -> Rule { Rule {} }
+
+pub fn Rule.draw(edit rng: Rng) -> Rule {
+  var rule = Rule {}
+  for _ in 0..one_of(edit rng, [1, 1, 2, 3]) {
+    var clauses = List<Clause>()
+    for _ in 0..one_of(edit rng, [1, 1, 2, 3]) { clauses.push(Clause.draw(edit rng)) }
+    rule.alternatives.push(clauses)
+  }
+
+  rule
+}
+
+pub fn Rule.stated(self) -> Text {
+  @alternatives.map(clauses => clauses.map(clause => clause.stated).join(" and ")).join(" or ")
+}
+
+pub fn Rule.must_pass(self, slip: Slip) -> Bool {
+  @alternatives.any(
+    clauses => clauses.all(clause => not clause.question.answers(slip).has(not clause.answer))
+  )
+}
+
+pub fn Rule.may_pass(self, slip: Slip) -> Bool {
+  @alternatives.any(
+    clauses => clauses.all(clause => clause.question.answers(slip).has(clause.answer))
+  )
+}
