@@ -5,7 +5,9 @@ import ./filing { Choice, Filing }
 import ./ids { BatchId, QuotationId, SenseId }
 import ./quotation { Event, Place, Quotation, resting_place }
 import ./refusal { Refusal }
-import ./senses { Draft, Gloss, Number, Senses, Stamp, has_same_fates, keeps_records }
+import ./senses {
+  Draft, Gloss, Number, Senses, Stamp, has_same_fates, keeps_fates, keeps_numbers, keeps_records,
+}
 
 // A batch is taken only once, so its id always stands for the same sheet of numbers.
 pub type Batch = waiting | taken(Loan) | closed
@@ -35,6 +37,9 @@ pub type Entry {
   claim every method { keeps_all(old @quotations, @quotations) }
   // The record of a retired sense never changes.
   claim every method { keeps_records(old @senses, @senses) }
+  // Only a merge or a split retires a sense, and only a renumbering changes a sense's number.
+  claim every method except [merge, split] { keeps_fates(old @senses, @senses) }
+  claim every method except [renumber] { keeps_numbers(old @senses, @senses) }
   // Unless someone recalls it, a filed quotation goes just where the records of retirement lead.
   claim every method except [recall] { follows_records(old @quotations, @quotations, @senses) }
   // A sheet's numbers never change their meaning, and a closed batch is never used again.
@@ -130,12 +135,27 @@ pub fn Entry.merge(
     }
   }
 
+  // It retires the senses that were named, and no others.
+  claim if succeeds {
+    every at, sense in old @senses.all {
+      @senses.all[at].fate
+        == if merged.has(SenseId(at)) { :merged(result, stamp) } else { sense.fate }
+    }
+  }
+
   into = @senses.merge(merged, number, gloss, stamp)
   resettle(edit @quotations, @senses, stamp)
   into
 }
 
 pub fn Entry.split(edit self, id: SenseId, drafts: [Draft], stamp: Stamp) {
+  // A split retires one sense. It leaves every other as it is, and moves nothing from elsewhere.
+  claim if succeeds { @senses.all[Int(id)].fate is :split(_, _) }
+  claim every at, sense in old @senses.all { at == Int(id) or @senses.all[at] == sense }
+  claim every at, earlier in old @quotations {
+    earlier.place == :sense(id) or @quotations[at].place == earlier.place
+  }
+
   @senses.split(id, drafts, stamp)
   resettle(edit @quotations, @senses, stamp)
 }

@@ -428,3 +428,35 @@ test "a file that has a quotation under a retired sense is refused" with scenari
     expect result.exit_code == 2 and result.stderr.contains("a quotation is under a retired sense")
   })
 }
+
+// The first release wrote this, and it has every kind of fate, test, batch and step.
+const first_release: [u8] = embed "golden/bank.slips"
+
+test "an entry from the first release is read, and its late filing is routed" with scenarios {
+  with_bank(() => {
+    write_file("bank.slips", first_release)
+    _ = slips("reword bank s2 lender")
+    expect read_file("bank.slips") == first_release.utf8()
+    expect slips("history bank q4").contains("2027-01-09 ann: filed it from b1 under s2\n")
+    expect slips("file bank b1 q2=1 --by ann") == "q2 is under 3 [s6] cloud\n"
+  })
+}
+
+// Ways to break a rule by editing that entry.
+table Damage    | sound: Str       | broken: Str      | message: Str {
+  shared_number | `"4","gloss"`    | `"3","gloss"`    | "two live senses have the same number"
+  cycle         | `{"sense":"s7"}` | `{"sense":"s1"}` | "a retired sense has no proper replacement"
+  closed_batch  | `{"batch":"b2"}` | `{"batch":"b3"}` | "in a batch that isn't open"
+  unknown_sense | `"sense":"s3"`   | `"sense":"s8"`   | "sheet names a sense that doesn't exist"
+}
+
+test "a file that breaks a rule is refused, and left as it is" with scenarios {
+  damage = each(Damage.all)
+  with_bank(() => {
+    damaged = first_release.utf8_lossy().replace(damage.sound, damage.broken)
+    write_file("bank.slips", damaged)
+    result = run_command("define bank 9 x")
+    expect result.exit_code == 2 and result.stderr.contains(damage.message)
+    expect read_file("bank.slips") == damaged
+  })
+}

@@ -35,14 +35,36 @@ pub type Senses { pub readonly all: List<Sense> = [] }
     }
   },
     "a retired sense has no proper replacement"
+  // allow(slow-guard): the longest entries in a dictionary have some hundreds of senses.
+  claim has_distinct_numbers(@all), "two live senses have the same number"
   // No sense is forgotten, and the record of a retired one never changes.
   claim every method { keeps_records(old self, self) }
 
 pub Senses is Json
 
+spec fn has_distinct_numbers(all: [Sense]) -> Bool {
+  every at, sense in all {
+    if sense.fate is :live {
+      every earlier in 0..at {
+        all[earlier].fate is not :live or all[earlier].number != sense.number
+      }
+    }
+  }
+}
+
 pub spec fn keeps_records(before: Senses, after: Senses) -> Bool {
   after.all.size >= before.all.size
     and every at, sense in before.all { sense.fate is :live or after.all[at] == sense }
+}
+
+pub spec fn keeps_fates(before: Senses, after: Senses) -> Bool {
+  after.all.size >= before.all.size
+    and every at, sense in before.all { after.all[at].fate == sense.fate }
+}
+
+pub spec fn keeps_numbers(before: Senses, after: Senses) -> Bool {
+  after.all.size >= before.all.size
+    and every at, sense in before.all { after.all[at].number == sense.number }
 }
 
 pub fn Senses.new() -> Senses { Senses {} }
@@ -75,12 +97,21 @@ pub fn Senses.live(self) -> List<SenseId> {
 }
 
 pub fn Senses.define(edit self, number: Number, gloss: Gloss) -> SenseId {
+  claim succeeds == (old self).are_free([number], leaving: [])
+  claim @all == if succeeds { old @all + [Sense { number, gloss }] } else { old @all }
+
   @check_free([number], leaving: [])
   @all.push(Sense { number, gloss })
   SenseId(@all.size - 1)
 }
 
 pub fn Senses.reword(edit self, id: SenseId, gloss: Gloss) {
+  claim succeeds == (old self).is_live(id)
+  claim if fails { identical(self, old self) }
+  claim if succeeds {
+    @all == (old @all).with_item_at(Int(id), Sense { ..(old @all)[Int(id)], gloss })
+  }
+
   @check_live([id])
   @all[Int(id)].gloss = gloss
 }
@@ -92,11 +123,33 @@ pub spec fn has_same_fates(a: Senses, b: Senses) -> Bool {
 // The numbers all change at once, so two senses can swap theirs.
 pub fn Senses.renumber(edit self, changes: [(SenseId, Number)]) {
   claim has_same_fates(self, old self)
+  claim if fails { identical(self, old self) }
+  claim succeeds
+    == ((old self).can_revise(changes.map(change => change.0))
+      and (old self).are_free(
+        changes.map(change => change.1),
+        leaving: changes.map(change => change.0),
+      ))
+
+  // The senses that were named have their new numbers, and the rest are as they were.
+  claim if succeeds {
+    every (id, number) in changes { @all[Int(id)].number == number }
+  }
+
+  claim every at, sense in old @all {
+    @all[at] == sense or any change in changes { Int(change.0) == at }
+  }
 
   changed = changes.map(change => change.0)
   @check_live(changed)
   @check_free(changes.map(change => change.1), leaving: changed)
-  for (id, number) in changes { @all[Int(id)].number = number }
+  for done, (id, number) in changes {
+    invariant has_same_fates(self, old self)
+    invariant every at in 0..done { @all[Int(changes[at].0)].number == changes[at].1 }
+    invariant every at, sense in old @all { @all[at] == sense or changed.has(SenseId(at)) }
+
+    @all[Int(id)].number = number
+  }
 }
 
 // Retires these senses in favor of one new sense.
@@ -107,7 +160,19 @@ pub fn Senses.merge(
   gloss: Gloss,
   stamp: Stamp,
 ) -> SenseId {
+  claim succeeds
+    == (merged.size >= 2
+      and (old self).can_revise(merged)
+      and (old self).are_free([number], leaving: merged))
   claim if fails { identical(self, old self) }
+  claim if succeeds {
+    @all[old @all.size..] == [Sense { number, gloss }] and Int(result) == old @all.size
+  }
+
+  claim every at, sense in old @all {
+    @all[at].number == sense.number and @all[at].gloss == sense.gloss
+  }
+
   claim if succeeds {
     @is_live(result) and every at, sense in old @all {
       @all[at].fate == if merged.has(SenseId(at)) { :merged(result, stamp) } else { sense.fate }
@@ -126,7 +191,15 @@ pub fn Senses.merge(
 
 // Retires this sense in favor of a new sense for each draft.
 pub fn Senses.split(edit self, id: SenseId, drafts: [Draft], stamp: Stamp) {
+  claim succeeds
+    == (drafts.size >= 2
+      and (old self).is_live(id)
+      and (old self).are_free(drafts.map(draft => draft.number), leaving: [id]))
   claim if fails { identical(self, old self) }
+
+  // Every other sense stays as it was, and the successors are the only new ones.
+  claim every at, sense in old @all { at == Int(id) or @all[at] == sense }
+  claim if succeeds { @all.size == old @all.size + drafts.size }
 
   // Each of the editor's tests is recorded with the sense that it was stated for.
   claim if succeeds {
@@ -134,6 +207,7 @@ pub fn Senses.split(edit self, id: SenseId, drafts: [Draft], stamp: Stamp) {
       and recorded.size == drafts.size
       and every at, draft in drafts {
         recorded[at].criterion == draft.criterion
+          and Int(recorded[at].sense) == old @all.size + at
           and @all[Int(recorded[at].sense)] == Sense { number: draft.number, gloss: draft.gloss }
       }
   }
@@ -143,10 +217,21 @@ pub fn Senses.split(edit self, id: SenseId, drafts: [Draft], stamp: Stamp) {
   @check_free(drafts.map(draft => draft.number), leaving: [id])
 
   var successors = List<Successor>()
-  for draft in drafts {
+  for done, draft in drafts {
     // The successors are all new senses. Saying so keeps the proof quick.
-    invariant @all.size >= old @all.size
-    invariant every each in successors { old @all.size <= Int(each.sense) < @all.size }
+    invariant @all.size == old @all.size + done and successors.size == done
+    invariant every at, sense in old @all { @all[at] == sense }
+    invariant every at in 0..done {
+      Int(successors[at].sense) == old @all.size + at
+        and successors[at].criterion == drafts[at].criterion
+    }
+
+    invariant every at in old @all.size..@all.size {
+      @all[at] == Sense {
+        number: drafts[at - old @all.size].number,
+        gloss: drafts[at - old @all.size].gloss,
+      }
+    }
 
     successors.push(Successor { sense: SenseId(@all.size), criterion: draft.criterion })
     @all.push(Sense { number: draft.number, gloss: draft.gloss })
@@ -155,13 +240,30 @@ pub fn Senses.split(edit self, id: SenseId, drafts: [Draft], stamp: Stamp) {
   @all[Int(id)].fate = :split(successors, stamp)
 }
 
+pub spec fn has_no_repeats<T: Exact>(items: [T]) -> Bool {
+  every later in 0..items.size {
+    every earlier in 0..later { items[earlier] != items[later] }
+  }
+}
+
+pub spec fn Senses.can_revise(self, named: [SenseId]) -> Bool {
+  has_no_repeats(named) and every id in named { @is_live(id) }
+}
+
+// `leaving` are the senses that give up their numbers in the same revision.
+pub spec fn Senses.are_free(self, numbers: [Number], leaving: [SenseId]) -> Bool {
+  has_no_repeats(numbers) and every at, sense in @all {
+    if sense.fate is :live and not leaving.has(SenseId(at)) { not numbers.has(sense.number) }
+  }
+}
+
 // An editor who names a retired sense hasn't seen a colleague's revision, so isn't redirected.
 pub fn Senses.check_live(self, named: [SenseId]) {
-  claim if succeeds {
-    every id in named { @is_live(id) }
-  }
+  claim succeeds == @can_revise(named)
 
   for at, id in named {
+    invariant @can_revise(named[..at])
+
     sense = @all.get(Int(id)) else fail Refusal.no_such_sense(id)
     match sense.fate {
       :live => if named[..at].has(id) { fail Refusal.named_twice(id) }
@@ -171,14 +273,27 @@ pub fn Senses.check_live(self, named: [SenseId]) {
   }
 }
 
-// `leaving` are the senses that give up their numbers in the same revision.
 fn Senses.check_free(self, numbers: [Number], leaving: [SenseId]) {
+  claim succeeds == @are_free(numbers, leaving)
+
   var used = Set<Text>()
-  for id in @live() {
-    if not leaving.has(id) { used.add(@all[Int(id)].number) }
+  for at, sense in @all {
+    invariant every number: Text {
+      used.has(number) == any done in 0..at {
+        @all[done].fate is :live and not leaving.has(SenseId(done)) and @all[done].number == number
+      }
+    }
+
+    if sense.fate is :live and not leaving.has(SenseId(at)) { used.add(sense.number) }
   }
 
-  for number in numbers {
+  spec kept = used
+  for at, number in numbers {
+    invariant has_no_repeats(numbers[..at]) and every done in 0..at { not kept.has(numbers[done]) }
+    invariant every other: Text {
+      used.has(other) == (kept.has(other) or any done in 0..at { numbers[done] == other })
+    }
+
     if not used.add(number) { fail Refusal.number_in_use(number) }
   }
 }
