@@ -33,6 +33,11 @@ pub type Entry {
     }
   },
     "a batch's sheet names a sense that doesn't exist"
+  // allow(slow-guard): a sheet has some hundreds of senses at most, and each reader has one sheet.
+  claim every batch in @batches {
+    if batch is :taken(loan) { is_unambiguous(loan.numbering) }
+  },
+    "a batch's sheet has the same number twice"
   // No quotation is lost or altered, and its history only grows.
   claim every method { keeps_all(old @quotations, @quotations) }
   // The record of a retired sense never changes.
@@ -44,6 +49,8 @@ pub type Entry {
   claim every method except [recall] { follows_records(old @quotations, @quotations, @senses) }
   // A sheet's numbers never change their meaning, and a closed batch is never used again.
   claim every method { keeps_sheets(old @batches, @batches) }
+  // A new sheet has just the live senses, each with the number that it has then.
+  claim every method { lends_true_sheets(old @batches, @batches, @senses) }
 
 pub Entry is Json { is_saved = true }
 
@@ -52,6 +59,12 @@ fn is_open(place: Place, senses: Senses, batches: [Batch]) -> Bool {
     :sense(id) => senses.is_live(id)
     :batch(id) => batches.get(Int(id)) is some(:waiting | :taken(_))
     :review => true
+  }
+}
+
+spec fn is_unambiguous(numbering: [Numbered]) -> Bool {
+  every at, each in numbering {
+    every earlier in 0..at { numbering[earlier].number != each.number }
   }
 }
 
@@ -71,6 +84,25 @@ spec fn keeps_sheets(before: [Batch], after: [Batch]) -> Bool {
   after.size >= before.size and every at, earlier in before {
     earlier is :waiting or after[at] == earlier or after[at] is :closed
   }
+}
+
+spec fn lends_true_sheets(before: [Batch], after: [Batch], senses: Senses) -> Bool {
+  every at, batch in after {
+    if batch is :taken(loan) and before.get(at) is not some(:taken(_)) {
+      is_sheet_of(loan.numbering, senses)
+    }
+  }
+}
+
+spec fn is_sheet_of(numbering: [Numbered], senses: Senses) -> Bool {
+  (every each in numbering {
+    senses.is_live(each.sense) and senses.all[Int(each.sense)].number == each.number
+  })
+    and every at, sense in senses.all {
+      if sense.fate is :live {
+        any each in numbering { Int(each.sense) == at }
+      }
+    }
 }
 
 pub fn Entry.new(word: Str) -> Entry {
@@ -244,6 +276,9 @@ fn Entry.batch_held_by(self, reader: Str) -> BatchId? {
 }
 
 fn Entry.new_loan(self, reader: Str, is_review: Bool) -> Loan {
+  claim is_sheet_of(result.numbering, @senses) and is_unambiguous(result.numbering)
+  claim result.reader == reader and result.is_review == is_review
+
   numbering =
     @senses.live().map(sense => Numbered { number: @senses.all[Int(sense)].number, sense })
   Loan { reader, numbering, is_review }

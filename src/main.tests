@@ -443,11 +443,12 @@ test "an entry from the first release is read, and its late filing is routed" wi
 }
 
 // Ways to break a rule by editing that entry.
-table Damage    | sound: Str       | broken: Str      | message: Str {
-  shared_number | `"4","gloss"`    | `"3","gloss"`    | "two live senses have the same number"
-  cycle         | `{"sense":"s7"}` | `{"sense":"s1"}` | "a retired sense has no proper replacement"
-  closed_batch  | `{"batch":"b2"}` | `{"batch":"b3"}` | "in a batch that isn't open"
-  unknown_sense | `"sense":"s3"`   | `"sense":"s8"`   | "sheet names a sense that doesn't exist"
+table Damage      | sound: Str       | broken: Str      | message: Str {
+  shared_number   | `"4","gloss"`    | `"3","gloss"`    | "two live senses have the same number"
+  cycle           | `{"sense":"s7"}` | `{"sense":"s1"}` | "a retired sense has no proper replacement"
+  closed_batch    | `{"batch":"b2"}` | `{"batch":"b3"}` | "in a batch that isn't open"
+  ambiguous_sheet | `"3","sense"`    | `"2","sense"`    | "sheet has the same number twice"
+  unknown_sense   | `"sense":"s3"`   | `"sense":"s8"`   | "sheet names a sense that doesn't exist"
 }
 
 test "a file that breaks a rule is refused, and left as it is" with scenarios {

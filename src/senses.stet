@@ -93,6 +93,11 @@ pub fn Senses.has(self, id: SenseId) -> Bool { Int(id) < @all.size }
 pub fn Senses.is_live(self, id: SenseId) -> Bool { @has(id) and @all[Int(id)].fate is :live }
 
 pub fn Senses.live(self) -> List<SenseId> {
+  claim has_no_repeats(result) and every id in result { @is_live(id) }
+  claim every at, sense in @all {
+    if sense.fate is :live { result.has(SenseId(at)) }
+  }
+
   List.filled_by(@all.size, at => SenseId(at)).filter(id => @is_live(id))
 }
 
