@@ -5,6 +5,7 @@ import ./filing { Choice, Filing }
 import ./ids { BatchId, QuotationId, SenseId }
 import ./quotation { Event, Place, Quotation, resting_place }
 import ./refusal { Refusal }
+import ./routing
 import ./senses {
   Draft, Gloss, Number, Senses, Stamp, has_same_fates, keeps_fates, keeps_numbers, keeps_records,
 }
@@ -287,10 +288,43 @@ fn Entry.new_loan(self, reader: Str, is_review: Bool) -> Loan {
 // Files some or all of a batch, which closes once it's empty. A filing that has been made already
 // is passed over, so it's safe to send the same ones again after a crash.
 pub fn Entry.file(edit self, batch: BatchId, filings: [Filing], stamp: Stamp) {
+  // It's accepted just when every filing is valid, whatever editors have done since.
+  claim succeeds == (old self).can_file(batch, filings, stamp.by)
+
+  // Each filing is carried out, unless it's a repeat, and no other quotation is touched.
+  claim if succeeds {
+    every filing in filings { is_carried_out(filing, batch, old self, @quotations) }
+  }
+
+  claim every at, earlier in old @quotations {
+    @quotations[at] == earlier or any filing in filings { Int(filing.quotation) == at }
+  }
+
+  claim @senses == old @senses and @quotations.size == old @quotations.size
+
+  // The batch closes once it's empty, which frees its reader to take another.
+  claim if succeeds and (old @batches).get(Int(batch)) is some(:taken(_)) {
+    (@batches[Int(batch)] is :closed) == every each in @quotations { each.place != :batch(batch) }
+  }
+
   var seen = Set<QuotationId>()
-  for filing in filings {
+  for done, filing in filings {
+    invariant @senses == old @senses
+      and @batches == old @batches
+      and @quotations.size == old @quotations.size
+    invariant every id: QuotationId {
+      seen.has(id) == any at in 0..done { filings[at].quotation == id }
+    }
+
+    invariant (old self).can_file(batch, filings[..done], stamp.by)
+    invariant every at in 0..done { is_carried_out(filings[at], batch, old self, @quotations) }
+    invariant every at, earlier in old @quotations {
+      seen.has(QuotationId(at)) or @quotations[at] == earlier
+    }
+
     if not seen.add(filing.quotation) { fail Refusal.filed_twice(filing.quotation) }
-    if not @quotation(filing.quotation).was_filed(batch, filing.choice) {
+    quotation = @quotation(filing.quotation)
+    if quotation.place == :batch(batch) or not quotation.was_filed(batch, filing.choice) {
       @file_one(batch, filing.quotation, filing.choice, stamp)
     }
   }
@@ -311,6 +345,10 @@ fn Entry.file_one(edit self, batch: BatchId, id: QuotationId, choice: Choice, st
   }
 
   claim every at, earlier in old @quotations { at == Int(id) or @quotations[at] == earlier }
+  claim succeeds == (old self).is_valid_filing(batch, id, choice, stamp.by)
+  claim @senses == old @senses
+    and @batches == old @batches
+    and @quotations.size == old @quotations.size
 
   loan = @loan(batch)
   if loan.reader != stamp.by { fail Refusal.held_by(batch, loan.reader) }
@@ -321,6 +359,53 @@ fn Entry.file_one(edit self, batch: BatchId, id: QuotationId, choice: Choice, st
   edit quotation = @quotations[Int(id)]
   quotation.move(:review, :filed(batch, choice, meant), stamp)
   if meant is some(sense) { quotation.settle(@senses, sense, stamp) }
+}
+
+spec fn Entry.can_file(self, batch: BatchId, filings: [Filing], reader: Str) -> Bool {
+  every at, filing in filings {
+    (every earlier in 0..at { filings[earlier].quotation != filing.quotation })
+      and (@is_valid_filing(batch, filing.quotation, filing.choice, reader)
+        or @is_repeat(batch, filing))
+  }
+}
+
+// The reader holds the batch, the quotation is in it, and the choice names a sense, live or not.
+spec fn Entry.is_valid_filing(
+  self,
+  batch: BatchId,
+  id: QuotationId,
+  choice: Choice,
+  reader: Str,
+) -> Bool {
+  @batches.get(Int(batch)) is some(:taken(sheet))
+    and sheet.reader == reader
+    and @quotations.get(Int(id)) is some(quotation)
+    and quotation.place == :batch(batch)
+    and match choice {
+      :number(number) => any each in sheet.numbering { each.number == number }
+      :sense(sense) => Int(sense) < @senses.all.size
+      :review => true
+    }
+}
+
+// The quotation has left the batch already, by this same filing.
+spec fn Entry.is_repeat(self, batch: BatchId, filing: Filing) -> Bool {
+  @quotations.get(Int(filing.quotation)) is some(quotation)
+    and quotation.place != :batch(batch)
+    and any event in quotation.history {
+      event.step is :filed(from, choice, _) and from == batch and choice == filing.choice
+    }
+}
+
+spec fn is_carried_out(filing: Filing, batch: BatchId, before: Entry, after: [Quotation]) -> Bool {
+  before.quotations.get(Int(filing.quotation)) is some(earlier)
+    and after.get(Int(filing.quotation)) is some(quotation)
+    and if earlier.place == :batch(batch) {
+      before.batches.get(Int(batch)) is some(:taken(sheet))
+        and is_filed_as(quotation, filing.choice, sheet, before.senses)
+    } else {
+      quotation == earlier
+    }
 }
 
 spec fn is_filed_as(quotation: Quotation, choice: Choice, sheet: Loan, senses: Senses) -> Bool {
@@ -345,4 +430,32 @@ fn Loan.meaning(self, choice: Choice) -> SenseId? {
     :sense(id) => id
     :review => none
   }
+}
+
+// Nothing calls this. It's a proof that a reader's filings are accepted or refused alike, and put
+// each quotation in the same place, whether or not an editor has renumbered the senses meanwhile.
+pub fn renumbering_changes_no_filing(
+  entry: Entry,
+  changes: [(SenseId, Number)],
+  batch: BatchId,
+  filings: [Filing],
+  stamp: Stamp,
+) -> ProofOnly<Bool> {
+  claim result
+
+  var plain = copy entry, renumbered = copy entry
+  renumbered.renumber(changes) catch _ { return proof_only(true) }
+  prove every id: SenseId, citation: Citation {
+    resting_place(renumbered.senses, id, citation) == resting_place(entry.senses, id, citation)
+  } by {
+    routing.numbers_are_ignored(renumbered.senses, entry.senses, id, citation)
+  }
+
+  plain.file(batch, filings, stamp) catch _ {
+    renumbered.file(batch, filings, stamp) catch _ { return proof_only(true) }
+    return proof_only(false)
+  }
+
+  renumbered.file(batch, filings, stamp) catch _ { return proof_only(false) }
+  proof_only(every at, each in plain.quotations { renumbered.quotations[at].place == each.place })
 }
