@@ -48,6 +48,12 @@ pub type Entry {
   claim every method except [renumber] { keeps_numbers(old @senses, @senses) }
   // Unless someone recalls it, a filed quotation goes just where the records of retirement lead.
   claim every method except [recall] { follows_records(old @quotations, @quotations, @senses) }
+  // Only a reader's filing takes a quotation from a batch or the spool to a sense.
+  claim every method except [file, file_one] { files_nothing(old @quotations, @quotations) }
+  // Only these touch a quotation that's in a batch or the spool, and each says how.
+  claim every method except [take_batch, take_review, release, file, file_one] {
+    leaves_unfiled(old @quotations, @quotations)
+  }
   // A sheet's numbers never change their meaning, and a closed batch is never used again.
   claim every method { keeps_sheets(old @batches, @batches) }
   // A new sheet has just the live senses, each with the number that it has then.
@@ -79,6 +85,19 @@ spec fn follows_records(before: [Quotation], after: [Quotation], senses: Senses)
       after[at].place == resting_place(senses, id, earlier.citation)
     }
   }
+}
+
+spec fn files_nothing(before: [Quotation], after: [Quotation]) -> Bool {
+  every at, quotation in after {
+    if quotation.place is :sense(_) {
+      before.get(at) is some(earlier) and earlier.place is :sense(_)
+    }
+  }
+}
+
+spec fn leaves_unfiled(before: [Quotation], after: [Quotation]) -> Bool {
+  after.size >= before.size
+    and every at, earlier in before { earlier.place is :sense(_) or after[at] == earlier }
 }
 
 spec fn keeps_sheets(before: [Batch], after: [Batch]) -> Bool {
@@ -113,6 +132,10 @@ pub fn Entry.new(word: Str) -> Entry {
 pub fn Entry.quotations_in(self, place: Place) -> List<QuotationId> {
   claim every id in result {
     Int(id) < @quotations.size and @quotations[Int(id)].place == place
+  }
+
+  claim every at, quotation in @quotations {
+    if quotation.place == place { result.has(QuotationId(at)) }
   }
 
   var found = List<QuotationId>()
@@ -226,6 +249,13 @@ pub fn Entry.add(edit self, citations: [Citation], size: BatchSize, stamp: Stamp
 // Lends the reader the oldest waiting batch. One who already has a batch gets that again, so a
 // crash before the sheet is printed strands no work.
 pub fn Entry.take_batch(edit self, stamp: Stamp) -> BatchId {
+  // Every quotation stays where it is, and no one else's batch is taken from them.
+  claim every at, earlier in old @quotations { @quotations[at].place == earlier.place }
+  claim if succeeds { @is_held_by(result, stamp.by) }
+  claim if fails {
+    every batch in old @batches { batch is not :waiting }
+  }
+
   if @batch_held_by(stamp.by) is some(held) { return held }
   id = BatchId(@batches.find_where(batch => batch is :waiting) else fail Refusal.nothing_waiting)
 
@@ -240,6 +270,17 @@ pub fn Entry.take_batch(edit self, stamp: Stamp) -> BatchId {
 // Like `take_batch`, but makes the batch from what has waited longest in the review spool. So a
 // quotation that nobody can place goes to the back, and doesn't hold up the rest.
 pub fn Entry.take_review(edit self, size: BatchSize, stamp: Stamp) -> BatchId {
+  // Nothing moves, except from the spool to the reader's new batch.
+  claim every at, earlier in old @quotations {
+    @quotations[at] == earlier
+      or (succeeds and earlier.place is :review and @quotations[at].place == :batch(result))
+  }
+
+  claim if succeeds { @is_held_by(result, stamp.by) }
+  claim if fails {
+    every quotation in old @quotations { quotation.place is not :review }
+  }
+
   if @batch_held_by(stamp.by) is some(held) { return held }
   spool = @quotations_in(:review).sorted_by(id => @quotations[Int(id)].last_moved())
   if spool.is_empty() { fail Refusal.spool_is_empty }
@@ -256,6 +297,22 @@ pub fn Entry.take_review(edit self, size: BatchSize, stamp: Stamp) -> BatchId {
 // Closes a batch, and returns where its unfiled quotations have gone: back to the spool if they
 // came from there, or else to a new waiting batch, which will have its own sheet.
 pub fn Entry.release(edit self, batch: BatchId, stamp: Stamp) -> Place {
+  claim succeeds == ((old @batches).get(Int(batch)) is some(:taken(_)))
+  claim if succeeds {
+    (old @batches)[Int(batch)] is :taken(loan)
+      and @batches[Int(batch)] is :closed
+      and if loan.is_review { result is :review } else { @is_new_batch(result, old @batches.size) }
+  }
+
+  // What was in the batch goes there, and nothing else is touched.
+  claim every at, earlier in old @quotations {
+    if succeeds and earlier.place == :batch(batch) {
+      @quotations[at].place == result
+    } else {
+      @quotations[at] == earlier
+    }
+  }
+
   place: Place = if @loan(batch).is_review { :review } else { :batch(BatchId(@batches.size)) }
   if place is :batch(_) { @batches.push(:waiting) }
   for edit quotation in @quotations {
@@ -268,8 +325,26 @@ pub fn Entry.release(edit self, batch: BatchId, stamp: Stamp) -> Place {
 
 // Sends a filed quotation to review, which is how a mistake is put right.
 pub fn Entry.recall(edit self, id: QuotationId, stamp: Stamp) {
+  claim succeeds == ((old @quotations).get(Int(id)) is some(named) and named.place is :sense(_))
+  claim every at, earlier in old @quotations {
+    if succeeds and at == Int(id) {
+      @quotations[at].place is :review
+    } else {
+      @quotations[at] == earlier
+    }
+  }
+
   :sense(sense) = @quotation(id).place else fail Refusal.not_filed(id)
   @quotations[Int(id)].move(:review, :recalled(sense), stamp)
+}
+
+spec fn Entry.is_held_by(self, batch: BatchId, reader: Str) -> Bool {
+  @batches.get(Int(batch)) is some(:taken(loan)) and loan.reader == reader
+}
+
+// True of a waiting batch that's not among the first `earlier`.
+spec fn Entry.is_new_batch(self, place: Place, earlier: Int) -> Bool {
+  place is :batch(id) and Int(id) >= earlier and @batches.get(Int(id)) is some(:waiting)
 }
 
 fn Entry.batch_held_by(self, reader: Str) -> BatchId? {
