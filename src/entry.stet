@@ -7,7 +7,8 @@ import ./quotation { Event, Place, Quotation, resting_place }
 import ./refusal { Refusal }
 import ./routing
 import ./senses {
-  Draft, Gloss, Number, Senses, Stamp, has_same_fates, keeps_fates, keeps_numbers, keeps_records,
+  Draft, Gloss, Number, Senses, Stamp, has_no_repeats, has_same_fates, keeps_fates, keeps_numbers,
+  keeps_records,
 }
 
 // A batch is taken only once, so its id always stands for the same sheet of numbers.
@@ -41,6 +42,8 @@ pub type Entry {
     "a batch's sheet has the same number twice"
   // No quotation is lost or altered, and its history only grows.
   claim every method { keeps_all(old @quotations, @quotations) }
+  // Only `add` brings in a quotation.
+  claim every method except [add] { @quotations.size == old @quotations.size }
   // The record of a retired sense never changes.
   claim every method { keeps_records(old @senses, @senses) }
   // Only a merge or a split retires a sense, and only a renumbering changes a sense's number.
@@ -232,18 +235,63 @@ fn resettle(edit quotations: List<Quotation>, senses: Senses, stamp: Stamp) {
 // Puts the citations in new batches, and returns how many it added. It leaves out any that the
 // entry has already, so it's safe to add the same ones again after a crash.
 pub fn Entry.add(edit self, citations: [Citation], size: BatchSize, stamp: Stamp) -> Int {
-  var known = Set.of(@quotations.map(quotation => quotation.citation))
-  fresh = citations.filter(citation => known.add(citation))
-  for chunk in fresh.chunks(size) {
-    batch = BatchId(@batches.size)
-    @batches.push(:waiting)
-    for citation in chunk {
-      history: List<Event> = [Event { step: :added(batch), stamp }]
-      @quotations.push(Quotation { citation, place: :batch(batch), history })
+  // None is left out.
+  claim every citation in citations {
+    any quotation in @quotations { quotation.citation == citation }
+  }
+
+  // Each new quotation is one of those, isn't a double of another, and waits in a new batch.
+  claim @quotations.size == old @quotations.size + result
+  claim every at in old @quotations.size..@quotations.size {
+    citations.has(@quotations[at].citation)
+      and (every earlier in 0..at { @quotations[earlier].citation != @quotations[at].citation })
+      and @is_new_batch(@quotations[at].place, old @batches.size)
+  }
+
+  fresh = unseen(citations, @quotations)
+  for done, citation in fresh {
+    invariant @quotations.size == old @quotations.size + done
+    invariant every at, earlier in old @quotations { @quotations[at] == earlier }
+    invariant done == 0 or (@batches.size > old @batches.size)
+    invariant every at in old @batches.size..@batches.size { @batches[at] is :waiting }
+    invariant every at in old @quotations.size..@quotations.size {
+      @quotations[at].citation == fresh[at - old @quotations.size]
+        and @quotations[at].place is :batch(id)
+        and old @batches.size <= Int(id) < @batches.size
     }
+
+    if done % size == 0 { @batches.push(:waiting) }
+    batch = BatchId(@batches.size - 1)
+    history: List<Event> = [Event { step: :added(batch), stamp }]
+    @quotations.push(Quotation { citation, place: :batch(batch), history })
   }
 
   fresh.size
+}
+
+// Returns each of the citations that no quotation has, once.
+fn unseen(citations: [Citation], quotations: [Quotation]) -> List<Citation> {
+  claim has_no_repeats(result)
+  claim every citation in result {
+    citations.has(citation) and every quotation in quotations { quotation.citation != citation }
+  }
+
+  claim every citation in citations {
+    result.has(citation) or any quotation in quotations { quotation.citation == citation }
+  }
+
+  var known = Set.of(quotations.map(quotation => quotation.citation)), fresh = List<Citation>()
+  spec had = known
+  for done, citation in citations {
+    invariant has_no_repeats(fresh)
+    invariant every each: Citation { known.has(each) == (had.has(each) or fresh.has(each)) }
+    invariant every each in fresh { citations.has(each) and not had.has(each) }
+    invariant every at in 0..done { known.has(citations[at]) }
+
+    if known.add(citation) { fresh.push(citation) }
+  }
+
+  fresh
 }
 
 // Lends the reader the oldest waiting batch. One who already has a batch gets that again, so a
