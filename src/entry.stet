@@ -49,7 +49,8 @@ pub type Entry {
   // Only a merge or a split retires a sense, and only a renumbering changes a sense's number.
   claim every method except [merge, split] { keeps_fates(old @senses, @senses) }
   claim every method except [renumber] { keeps_numbers(old @senses, @senses) }
-  // Unless someone recalls it, a filed quotation goes just where the records of retirement lead.
+  // Unless someone recalls it, a filed quotation goes just where the records of retirement lead,
+  // and its history says how.
   claim every method except [recall] { follows_records(old @quotations, @quotations, @senses) }
   // Only a reader's filing takes a quotation from a batch or the spool to a sense.
   claim every method except [file, file_one] { files_nothing(old @quotations, @quotations) }
@@ -86,6 +87,7 @@ spec fn follows_records(before: [Quotation], after: [Quotation], senses: Senses)
   after.size >= before.size and every at, earlier in before {
     if earlier.place is :sense(id) {
       after[at].place == resting_place(senses, id, earlier.citation)
+        and after[at].records_route(earlier.history.size, id, senses)
     }
   }
 }
@@ -465,6 +467,14 @@ fn Entry.file_one(edit self, batch: BatchId, id: QuotationId, choice: Choice, st
       and sheet.reader == stamp.by
       and (old @quotations)[Int(id)].place == :batch(batch)
       and is_filed_as(@quotations[Int(id)], choice, sheet, @senses)
+      and records_filing(
+        @quotations[Int(id)],
+        (old @quotations)[Int(id)].history.size,
+        batch,
+        choice,
+        sheet,
+        @senses,
+      )
   }
 
   claim every at, earlier in old @quotations { at == Int(id) or @quotations[at] == earlier }
@@ -526,6 +536,9 @@ spec fn is_carried_out(filing: Filing, batch: BatchId, before: Entry, after: [Qu
     and if earlier.place == :batch(batch) {
       before.batches.get(Int(batch)) is some(:taken(sheet))
         and is_filed_as(quotation, filing.choice, sheet, before.senses)
+        and records_filing(
+          quotation, earlier.history.size, batch, filing.choice, sheet, before.senses,
+        )
     } else {
       quotation == earlier
     }
@@ -540,6 +553,34 @@ spec fn is_filed_as(quotation: Quotation, choice: Choice, sheet: Loan, senses: S
     :sense(id) => quotation.place == resting_place(senses, id, quotation.citation)
     :review => quotation.place is :review
   }
+}
+
+// True if the history, from the event at `since` on, has the filing and then its route.
+spec fn records_filing(
+  quotation: Quotation,
+  since: Int,
+  batch: BatchId,
+  choice: Choice,
+  sheet: Loan,
+  senses: Senses,
+) -> Bool {
+  quotation.history.get(since) is some(event)
+    and event.step is :filed(from, chosen, meant)
+    and from == batch
+    and chosen == choice
+    and event.stamp.by == sheet.reader
+    and match choice {
+      :number(number) => any each in sheet.numbering {
+        each.number == number and meant == each.sense
+      }
+      :sense(id) => meant == id
+      :review => meant is none
+    }
+    and if meant is some(sense) {
+      quotation.records_route(since + 1, sense, senses)
+    } else {
+      quotation.history.size == since + 1
+    }
 }
 
 // A number means what it did on the reader's sheet, whatever it has come to mean since.

@@ -31,6 +31,12 @@ pub fn Quotation.move(edit self, place: Place, step: Step, stamp: Stamp) {
 pub fn Quotation.settle(edit self, senses: Senses, id: SenseId, stamp: Stamp) {
   require senses.has(id)
   claim @place == resting_place(senses, id, @citation) and @continues(old self)
+  claim @records_route(old @history.size, id, senses)
+
+  // One that goes to review has the reason at the end of its history.
+  claim if @place is :review {
+    @history.last() is some(event) and event.step is :redirected(:undecided(_, _))
+  }
 
   found = route(senses, id, @citation)
   @place = if found.end is some(end) { :sense(end) } else { :review }
@@ -39,6 +45,25 @@ pub fn Quotation.settle(edit self, senses: Senses, id: SenseId, stamp: Stamp) {
 
 pub spec fn resting_place(senses: Senses, id: SenseId, citation: Citation) -> Place {
   if destination(senses, id, citation) is some(end) { :sense(end) } else { :review }
+}
+
+// True if the history, from the event at `since` on, is a true account of each merge and split
+// between the sense `start` and where the quotation is now.
+pub spec fn Quotation.records_route(self, since: Int, start: SenseId, senses: Senses) -> Bool {
+  0 <= since <= @history.size
+    and (every at in since..@history.size {
+      @history[at].step is :redirected(hop)
+        and hop.is_true(senses, @citation)
+        and @reached(since, at, start) == hop.start()
+    })
+    and @place
+      == if @reached(since, @history.size, start) is some(end) { :sense(end) } else { :review }
+}
+
+// The sense that such a route had reached before the event at `at`.
+spec fn Quotation.reached(self, since: Int, at: Int, start: SenseId) -> SenseId? {
+  if at == since { return start }
+  if (try @history.get(at - 1)).step is :redirected(hop) { hop.end() } else { none }
 }
 
 pub fn Quotation.last_moved(self) -> Moment { @history[@history.size - 1].stamp.at }

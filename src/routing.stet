@@ -24,6 +24,12 @@ pub spec fn is_picked(successors: [Successor], at: Int, citation: Citation) -> B
   }
 }
 
+spec fn picked(successors: [Successor], citation: Citation) -> Int? {
+  claim if result is some(at) { 0 <= at < successors.size }
+
+  range_list(0, successors.size).find_where(at => is_picked(successors, at, citation))
+}
+
 // The rule for late filings. It's none if the quotation meets a split that doesn't pick a
 // successor.
 pub spec fn destination(senses: Senses, id: SenseId, citation: Citation) -> SenseId? {
@@ -34,10 +40,65 @@ pub spec fn destination(senses: Senses, id: SenseId, citation: Citation) -> Sens
     :live => id
     :merged(into, _) => destination(senses, into, citation)
     :split(successors, _) => {
-      at = try range_list(0, successors.size).find_where(at => is_picked(successors, at, citation))
+      at = try picked(successors, citation)
       destination(senses, successors[at].sense, citation)
     }
   }
+}
+
+pub spec fn Hop.start(self) -> SenseId {
+  match self {
+    :merged(from, _) | :picked(from, _) | :undecided(from, _) => from
+  }
+}
+
+// It's none if the hop ends in review.
+pub spec fn Hop.end(self) -> SenseId? {
+  match self {
+    :merged(_, into) | :picked(_, into) => into
+    :undecided(_, _) => none
+  }
+}
+
+// True if the records of retirement, and the editor's tests, bear out what the hop says.
+pub spec fn Hop.is_true(self, senses: Senses, citation: Citation) -> Bool {
+  opaque
+
+  senses.all.get(Int(@start())) is some(sense) and match self {
+    :merged(_, into) => sense.fate is :merged(recorded, _) and recorded == into
+    :picked(_, into) => sense.fate is :split(successors, _)
+      and picked(successors, citation) is some(at)
+      and successors[at].sense == into
+    :undecided(_, findings) => sense.fate is :split(successors, _)
+      and picked(successors, citation) is none
+      and are_true(findings, successors, citation)
+  }
+}
+
+spec fn are_true(findings: [Finding], successors: [Successor], citation: Citation) -> Bool {
+  findings.size == successors.size and every at, successor in successors {
+    findings[at].sense == successor.sense
+      and (findings[at].verdict is none) == (successor.criterion is none)
+      and (findings[at].verdict is some(:yes)) == successor.fits(citation)
+      and (findings[at].verdict is some(:no) | none) == successor.is_ruled_out(citation)
+  }
+}
+
+// True if these hops lead from `start` to `end`, each beginning where the one before it ended.
+pub spec fn is_trail(
+  hops: [Hop],
+  start: SenseId,
+  end: SenseId?,
+  senses: Senses,
+  citation: Citation,
+) -> Bool {
+  (if hops.size == 0 {
+    end == start
+  } else {
+    hops[0].start() == start and hops[hops.size - 1].end() == end
+  })
+    and (every at in 1..hops.size { hops[at - 1].end() == hops[at].start() })
+    and every hop in hops { hop.is_true(senses, citation) }
 }
 
 pub fn route(senses: Senses, start: SenseId, citation: Citation) -> Route {
@@ -46,10 +107,12 @@ pub fn route(senses: Senses, start: SenseId, citation: Citation) -> Route {
 
   // A quotation that goes to review is always given the reason.
   claim if result.end is none { result.hops.last() is some(:undecided(_, _)) }
+  claim is_trail(result.hops, start, result.end, senses, citation)
 
   var hops = List<Hop>(), id = start
   loop {
     invariant destination(senses, id, citation) == destination(senses, start, citation)
+    invariant is_trail(hops, start, id, senses, citation)
 
     match senses.all[Int(id)].fate {
       :live => return Route { hops, end: id }
@@ -58,17 +121,38 @@ pub fn route(senses: Senses, start: SenseId, citation: Citation) -> Route {
         id = into
       }
       :split(successors, _) => {
-        findings =
-          successors.map(each => Finding { sense: each.sense, verdict: each.verdict(citation) })
-        at = pick(findings) else return Route { hops: hops + [:undecided(id, findings)], end: none }
-        hops.push(:picked(id, successors[at].sense))
-        id = successors[at].sense
+        hop = hop_at_split(id, successors, citation)
+        prove hop.is_true(senses, citation)
+        hops.push(hop)
+        :picked(_, into) = hop else return Route { hops, end: none }
+        id = into
       }
     }
   }
 }
 
+fn hop_at_split(id: SenseId, successors: [Successor], citation: Citation) -> Hop {
+  claim if picked(successors, citation) is some(at) {
+    result == :picked(id, successors[at].sense)
+  } else {
+    result is :undecided(from, findings) and from == id and are_true(findings, successors, citation)
+  }
+
+  findings = successors.map(each => Finding { sense: each.sense, verdict: each.verdict(citation) })
+  prove are_true(findings, successors, citation)
+  found = pick(findings)
+  prove every at in 0..successors.size { is_picked(successors, at, citation) == (found == at) }
+  if found is some(at) { :picked(id, successors[at].sense) } else { :undecided(id, findings) }
+}
+
 fn pick(findings: [Finding]) -> Size? {
+  claim if result is some(at) { at < findings.size }
+  claim every at, finding in findings {
+    (result == at)
+      == (finding.verdict is some(:yes)
+        and every other, rival in findings { other == at or rival.verdict is some(:no) | none })
+  }
+
   at = try findings.find_where(finding => finding.verdict is some(:yes))
   for other, finding in findings {
     if other != at and finding.verdict is some(:yes | :unknown) { return none }
@@ -96,8 +180,7 @@ pub proof fn nothing_is_guessed(senses: Senses, id: SenseId, known: Citation, tr
         }
       }
 
-      if range_list(0, successors.size).find_where(at => is_picked(successors, at, known))
-          is some(at) {
+      if picked(successors, known) is some(at) {
         prove is_picked(successors, at, truth)
         nothing_is_guessed(senses, successors[at].sense, known, truth)
       }
