@@ -130,6 +130,14 @@ spec fn is_sheet_of(numbering: [Numbered], senses: Senses) -> Bool {
     }
 }
 
+// True if this can replace `earlier` with no quotation, record or sheet lost.
+pub spec fn Entry.continues(self, earlier: Entry) -> Bool {
+  @word == earlier.word
+    and keeps_all(earlier.quotations, @quotations)
+    and keeps_records(earlier.senses, @senses)
+    and keeps_sheets(earlier.batches, @batches)
+}
+
 pub fn Entry.new(word: Str) -> Entry {
   Entry { word, senses: Senses(), batches: [], quotations: [] }
 }

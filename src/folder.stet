@@ -60,11 +60,21 @@ pub fn change<E>(
   var lines = List<Text>()
   io.update("{folder}/{file_name(word)}", saved => {
     var entry = decode(word, saved else fail Problem.no_such_word(word))
-    lines = apply(edit entry)
+    lines = revise(edit entry, apply)
     json.encode(entry).into_bytes()
   })
 
   lines
+}
+
+// The claims on Entry's methods don't stop a command from putting another entry in its place.
+fn revise<E>(
+  edit entry: Entry,
+  apply: readonly fn(edit Entry) -> List<Text> fails E,
+) -> List<Text> {
+  claim if succeeds { entry.continues(old entry) }
+
+  apply(edit entry)
 }
 
 pub fn words(folder: Path) -> List<Text> {
@@ -86,4 +96,9 @@ fn file_name(word: Str) -> Text {
 
 fn word_in(name: Str) -> Text? {
   (try name.strip_suffix(suffix)).replace("%2F", "/").replace("%25", "%")
+}
+
+// What's saved is read back as the same entry.
+pub proof fn reads_back(entry: Entry) {
+  claim json.decode_saved<Entry>(json.encode(entry)) == entry
 }
