@@ -7,8 +7,8 @@ import ./quotation { Event, Place, Quotation, resting_place }
 import ./refusal { Refusal }
 import ./routing
 import ./senses {
-  Draft, Gloss, Number, Senses, Stamp, has_no_repeats, has_same_fates, keeps_fates, keeps_numbers,
-  keeps_records,
+  Draft, Gloss, Number, Sense, Senses, Stamp, has_no_repeats, has_same_fates, keeps_fates,
+  keeps_numbers, keeps_records,
 }
 
 // A batch is taken only once, so its id always stands for the same sheet of numbers.
@@ -172,12 +172,25 @@ pub fn Entry.loan(self, id: BatchId) -> Loan {
 }
 
 pub fn Entry.define(edit self, number: Number, gloss: Gloss) -> SenseId {
+  claim succeeds == (old @senses).are_free([number], leaving: [])
+  claim if succeeds { @senses.all == old @senses.all + [Sense { number, gloss }] }
+
   @senses.define(number, gloss)
 }
 
-pub fn Entry.reword(edit self, id: SenseId, gloss: Gloss) { @senses.reword(id, gloss) }
+pub fn Entry.reword(edit self, id: SenseId, gloss: Gloss) {
+  claim succeeds == (old @senses).is_live(id)
+  claim if succeeds { @senses.all[Int(id)].gloss == gloss }
+
+  @senses.reword(id, gloss)
+}
 
 pub fn Entry.renumber(edit self, changes: [(SenseId, Number)]) {
+  claim succeeds == (old @senses).can_renumber(changes)
+  claim if succeeds {
+    every (id, number) in changes { @senses.all[Int(id)].number == number }
+  }
+
   // Renumbering moves no quotation, and leaves every reader's sheet as it is.
   claim @quotations == old @quotations and @batches == old @batches
   claim has_same_fates(@senses, old @senses)
@@ -192,6 +205,8 @@ pub fn Entry.merge(
   gloss: Gloss,
   stamp: Stamp,
 ) -> SenseId {
+  claim succeeds == (old @senses).can_merge(merged, number)
+
   // A merge sends nothing back, and moves only what was under the merged senses.
   claim if succeeds {
     every at, earlier in old @quotations {
@@ -218,8 +233,10 @@ pub fn Entry.merge(
 }
 
 pub fn Entry.split(edit self, id: SenseId, drafts: [Draft], stamp: Stamp) {
+  claim succeeds == (old @senses).can_split(id, drafts)
+
   // A split retires one sense. It leaves every other as it is, and moves nothing from elsewhere.
-  claim if succeeds { @senses.all[Int(id)].fate is :split(_, _) }
+  claim if succeeds { @senses.records_split(id, drafts) }
   claim every at, sense in old @senses.all { at == Int(id) or @senses.all[at] == sense }
   claim every at, earlier in old @quotations {
     earlier.place == :sense(id) or @quotations[at].place == earlier.place

@@ -129,12 +129,7 @@ pub spec fn has_same_fates(a: Senses, b: Senses) -> Bool {
 pub fn Senses.renumber(edit self, changes: [(SenseId, Number)]) {
   claim has_same_fates(self, old self)
   claim if fails { identical(self, old self) }
-  claim succeeds
-    == ((old self).can_revise(changes.map(change => change.0))
-      and (old self).are_free(
-        changes.map(change => change.1),
-        leaving: changes.map(change => change.0),
-      ))
+  claim succeeds == (old self).can_renumber(changes)
 
   // The senses that were named have their new numbers, and the rest are as they were.
   claim if succeeds {
@@ -165,10 +160,7 @@ pub fn Senses.merge(
   gloss: Gloss,
   stamp: Stamp,
 ) -> SenseId {
-  claim succeeds
-    == (merged.size >= 2
-      and (old self).can_revise(merged)
-      and (old self).are_free([number], leaving: merged))
+  claim succeeds == (old self).can_merge(merged, number)
   claim if fails { identical(self, old self) }
   claim if succeeds {
     @all[old @all.size..] == [Sense { number, gloss }] and Int(result) == old @all.size
@@ -196,26 +188,14 @@ pub fn Senses.merge(
 
 // Retires this sense in favor of a new sense for each draft.
 pub fn Senses.split(edit self, id: SenseId, drafts: [Draft], stamp: Stamp) {
-  claim succeeds
-    == (drafts.size >= 2
-      and (old self).is_live(id)
-      and (old self).are_free(drafts.map(draft => draft.number), leaving: [id]))
+  claim succeeds == (old self).can_split(id, drafts)
   claim if fails { identical(self, old self) }
 
   // Every other sense stays as it was, and the successors are the only new ones.
   claim every at, sense in old @all { at == Int(id) or @all[at] == sense }
   claim if succeeds { @all.size == old @all.size + drafts.size }
 
-  // Each of the editor's tests is recorded with the sense that it was stated for.
-  claim if succeeds {
-    @all[Int(id)].fate is :split(recorded, _)
-      and recorded.size == drafts.size
-      and every at, draft in drafts {
-        recorded[at].criterion == draft.criterion
-          and Int(recorded[at].sense) == old @all.size + at
-          and @all[Int(recorded[at].sense)] == Sense { number: draft.number, gloss: draft.gloss }
-      }
-  }
+  claim if succeeds { @records_split(id, drafts) }
 
   if drafts.size < 2 { fail Refusal.too_few_senses }
   @check_live([id])
@@ -245,6 +225,19 @@ pub fn Senses.split(edit self, id: SenseId, drafts: [Draft], stamp: Stamp) {
   @all[Int(id)].fate = :split(successors, stamp)
 }
 
+// Each of the editor's tests is recorded with the sense that it was stated for. Those are the
+// newest senses, in the order of their drafts.
+pub spec fn Senses.records_split(self, id: SenseId, drafts: [Draft]) -> Bool {
+  @all.get(Int(id)) is some(whole)
+    and whole.fate is :split(recorded, _)
+    and recorded.size == drafts.size
+    and every at, draft in drafts {
+      recorded[at].criterion == draft.criterion
+        and Int(recorded[at].sense) == @all.size - drafts.size + at
+        and @all.get(Int(recorded[at].sense)) == Sense { number: draft.number, gloss: draft.gloss }
+    }
+}
+
 pub spec fn has_no_repeats<T: Exact>(items: [T]) -> Bool {
   every later in 0..items.size {
     every earlier in 0..later { items[earlier] != items[later] }
@@ -260,6 +253,19 @@ pub spec fn Senses.are_free(self, numbers: [Number], leaving: [SenseId]) -> Bool
   has_no_repeats(numbers) and every at, sense in @all {
     if sense.fate is :live and not leaving.has(SenseId(at)) { not numbers.has(sense.number) }
   }
+}
+
+pub spec fn Senses.can_renumber(self, changes: [(SenseId, Number)]) -> Bool {
+  changed = changes.map(change => change.0)
+  @can_revise(changed) and @are_free(changes.map(change => change.1), leaving: changed)
+}
+
+pub spec fn Senses.can_merge(self, merged: [SenseId], number: Number) -> Bool {
+  merged.size >= 2 and @can_revise(merged) and @are_free([number], leaving: merged)
+}
+
+pub spec fn Senses.can_split(self, id: SenseId, drafts: [Draft]) -> Bool {
+  drafts.size >= 2 and @is_live(id) and @are_free(drafts.map(draft => draft.number), leaving: [id])
 }
 
 // An editor who names a retired sense hasn't seen a colleague's revision, so isn't redirected.
