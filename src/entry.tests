@@ -1,19 +1,9 @@
 // Compares an Entry with a model, over long random runs. The model has no records of retirement to
 // follow. It logs the editors' revisions, and plays them all over each filing.
 import random
-import ./citation { Years }
 import ./criteria
-
-type Age = early | late | undated
-data Slip { has_river: Bool, has_money: Bool, age: Age }
-
-table Rule | stated: Str {
-  untested | ""
-  river    | "river"
-  money    | "money"
-  dry      | "not river"
-  modern   | "since:1800"
-}
+import ./report
+import ./samples { Rule, Slip }
 
 type Revision = merged(List<Int>, into: Int) | split(Int, List<(Int, Rule)>)
 data Sheet { batch: Int, numbers: Map<Text, Int>, is_review: Bool }
@@ -21,6 +11,9 @@ data Sheet { batch: Int, numbers: Map<Text, Int>, is_review: Bool }
 type Model {
   slips: List<Slip> = [],
   places: List<Text> = [],
+  moved_at: List<Int> = [],
+  deeds: List<List<Text>> = [],  // who did what to each quotation
+  now: Int = 0,
   numbers: Map<Text, Int> = Map(),  // of the live senses
   sense_count: Int = 0,
   batch_count: Int = 0,
@@ -29,18 +22,9 @@ type Model {
   log: List<Revision> = [],
 }
 
-fn must_pass(rule: Rule, slip: Slip) -> Bool {
-  match rule {
-    :untested => false
-    :river => slip.has_river
-    :money => slip.has_money
-    :dry => not slip.has_river
-    :modern => slip.age is :late
-  }
-}
-
-fn may_pass(rule: Rule, slip: Slip) -> Bool {
-  must_pass(rule, slip) or (rule is :modern and slip.age is :undated)
+fn Model.move(edit self, quotation: Int, place: Str) {
+  @places[quotation] = place
+  @moved_at[quotation] = @now
 }
 
 fn Model.put(edit self, quotation: Int, start: Int) {
@@ -48,9 +32,9 @@ fn Model.put(edit self, quotation: Int, start: Int) {
   for revision in @log {
     if revision is :merged(merged, into) and merged.has(sense) { sense = into }
     if revision is :split(whole, parts) and whole == sense {
-      possible = parts.filter(part => may_pass(part.1, @slips[quotation]))
-      if possible.size != 1 or not must_pass(possible[0].1, @slips[quotation]) {
-        @places[quotation] = "review"
+      possible = parts.filter(part => part.1.may_pass(@slips[quotation]))
+      if possible.size != 1 or not possible[0].1.must_pass(@slips[quotation]) {
+        @move(quotation, "review")
         return
       }
 
@@ -58,7 +42,7 @@ fn Model.put(edit self, quotation: Int, start: Int) {
     }
   }
 
-  @places[quotation] = "sense {sense}"
+  @move(quotation, "sense {sense}")
 }
 
 fn Model.at(self, place: Str) -> List<Int> {
@@ -91,6 +75,7 @@ type Action =
   | release
   | recall
   | renumber
+  | reword
   | merge
   | split
 
@@ -108,13 +93,15 @@ fn Run.step(edit self, action: Action, stamp: Stamp) {
     :release => @release(stamp)
     :recall => if @model.places.find_where(place => place.starts_with("sense")) is some(at) {
       @entry.recall(QuotationId(at), stamp)
-      @model.places[at] = "review"
+      @model.move(at, "review")
+      @model.deeds[at].push("{stamp.by} recalled")
     }
     :renumber => {
       numbers = @model.numbers.keys()
       @entry.renumber(List.filled_by(live.size, at => (SenseId(live[at]), Number(numbers[at]))))
       for at, number in numbers { @model.numbers[number] = live[at] }
     }
+    :reword => if live.first() is some(sense) { @entry.reword(SenseId(sense), "other") }
     :merge => if live.size >= 2 {
       merged = live.first_items(2 + @rng.below(2))
       @model.revise(:merged(merged, @model.sense_count), merged)
@@ -125,28 +112,23 @@ fn Run.step(edit self, action: Action, stamp: Stamp) {
 }
 
 fn Run.add(edit self, stamp: Stamp) {
-  var citations = List<Citation>()
-  for _ in 0..3 {
-    slip = Slip {
-      has_river: @rng.below(2) == 0,
-      has_money: @rng.below(2) == 0,
-      age: Age.all[@rng.below(3)],
+  (count, size) = (1 + @rng.below(5), 1 + @rng.below(4))
+  var citations = @model.slips.last_items(1).map(slip => slip.citation())  // This is a repeat.
+  for at in 0..count {
+    if at % size == 0 {
+      @model.waiting.push(@model.batch_count)
+      @model.batch_count += 1
     }
 
-    year = if slip.age is :early { 1799 } else { 1800 }
-    citations.push(Citation {
-      date: if slip.age is :undated { none } else { Years { first: year, last: year } },
-      source: "book {@model.slips.size}",
-      text: "bank {if slip.has_river { "river" } else { "" }} {if slip.has_money { "money" } else { "" }}",
-    })
-
+    slip = Slip.draw(edit @rng, @model.slips.size)
+    citations.push(slip.citation())
     @model.slips.push(slip)
-    @model.places.push("batch {@model.batch_count}")
+    @model.places.push("batch {@model.batch_count - 1}")
+    @model.moved_at.push(@model.now)
+    @model.deeds.push(["{stamp.by} added"])
   }
 
-  expect @entry.add(citations + citations, 3, stamp) == 3
-  @model.waiting.push(@model.batch_count)
-  @model.batch_count += 1
+  expect @entry.add(citations + citations, size, stamp) == count
 }
 
 fn Run.take_batch(edit self, stamp: Stamp) {
@@ -158,20 +140,26 @@ fn Run.take_batch(edit self, stamp: Stamp) {
 
     batch = @model.waiting.remove(0)
     @model.sheets[stamp.by] = Sheet { batch, numbers: @model.numbers, is_review: false }
+    for quotation in @model.at("batch {batch}") { @model.deeds[quotation].push("{stamp.by} took") }
   }
 
   expect Int(@entry.take_batch(stamp)) == @model.sheets[stamp.by].batch
 }
 
 fn Run.take_review(edit self, stamp: Stamp) {
+  size = [1, 2, 1000][@rng.below(3)]
   if not @model.sheets.has(stamp.by) {
-    spool = @model.at("review")
+    spool = @model.at("review").sorted_by(quotation => @model.moved_at[quotation])
     if spool.is_empty() {
-      expect @entry.take_review(1000, stamp) fails Refusal.spool_is_empty
+      expect @entry.take_review(size, stamp) fails Refusal.spool_is_empty
       return
     }
 
-    for quotation in spool { @model.places[quotation] = "batch {@model.batch_count}" }
+    for quotation in spool.first_items(size) {
+      @model.move(quotation, "batch {@model.batch_count}")
+      @model.deeds[quotation].push("{stamp.by} took")
+    }
+
     @model.sheets[stamp.by] = Sheet {
       batch: @model.batch_count,
       numbers: @model.numbers,
@@ -181,12 +169,19 @@ fn Run.take_review(edit self, stamp: Stamp) {
     @model.batch_count += 1
   }
 
-  expect Int(@entry.take_review(1000, stamp)) == @model.sheets[stamp.by].batch
+  expect Int(@entry.take_review(size, stamp)) == @model.sheets[stamp.by].batch
 }
 
 fn Run.file(edit self, stamp: Stamp) {
   sheet = copy @model.sheets.get(stamp.by) else return
   numbers = sheet.numbers.keys()
+
+  // The sheet that the reader sees has just these numbers, each beside its sense.
+  printed = report.sheet(@entry, BatchId(sheet.batch))
+    .filter(line => line.contains(" [s") and not line.starts_with("  ["))
+  expect printed.map(line => copy line.trim().cut(']').0).sorted()
+    == sheet.numbers.map((number, sense) => "{number} [s{sense + 1}").sorted()
+
   var filings = List<Filing>()
   for quotation in @model.at("batch {sheet.batch}").first_items(2) {
     pick = @rng.below(numbers.size + 1)
@@ -194,13 +189,16 @@ fn Run.file(edit self, stamp: Stamp) {
       @model.put(quotation, sheet.numbers[number])
       if @rng.below(4) == 0 { :sense(SenseId(sheet.numbers[number])) } else { :number(number) }
     } else {
-      @model.places[quotation] = "review"
+      @model.move(quotation, "review")
       :review
     }
 
+    @model.deeds[quotation].push("{stamp.by} filed")
     filings.push(Filing { quotation: QuotationId(quotation), choice })
   }
 
+  // A reader may send them again, with more of them the second time.
+  @entry.file(BatchId(sheet.batch), filings.first_items(@rng.below(3)), stamp)
   @entry.file(BatchId(sheet.batch), filings, stamp)
   if @model.at("batch {sheet.batch}").is_empty() { _ = @model.sheets.swap_remove(stamp.by) }
 }
@@ -209,7 +207,8 @@ fn Run.release(edit self, stamp: Stamp) {
   sheet = @model.sheets.swap_remove(stamp.by) else return
   _ = @entry.release(BatchId(sheet.batch), stamp)
   for quotation in @model.at("batch {sheet.batch}") {
-    @model.places[quotation] = if sheet.is_review { "review" } else { "batch {@model.batch_count}" }
+    @model.move(quotation, if sheet.is_review { "review" } else { "batch {@model.batch_count}" })
+    @model.deeds[quotation].push("{stamp.by} released")
   }
 
   if not sheet.is_review {
@@ -219,13 +218,17 @@ fn Run.release(edit self, stamp: Stamp) {
 }
 
 fn Run.split(edit self, sense: Int, stamp: Stamp) {
-  rules = List.filled_by(2 + @rng.below(2), _ => Rule.all[@rng.below(Rule.all.size)])
+  var rules = List<Rule>()
+  for _ in 0..2 + @rng.below(2) {
+    rules.push(if @rng.below(5) == 0 { Rule.untested() } else { Rule.draw(edit @rng) })
+  }
+
   parts = List.filled_by(rules.size, at => (@model.sense_count + at, rules[at]))
   @model.revise(:split(sense, parts), [sense])
   drafts = rules.map(rule => Draft {
     number: @model.new_sense(),
     gloss: "gloss",
-    criterion: if rule is :untested { none } else { criteria.parse(rule.stated) },
+    criterion: if rule.stated().is_empty() { none } else { criteria.parse(rule.stated()) },
   })
 
   @entry.split(SenseId(sense), drafts, stamp)
@@ -239,12 +242,26 @@ fn Entry.places(self) -> List<Text> {
   })
 }
 
-test "three readers and their editors leave each quotation where the model does" (seed: Int) {
+fn deed(event: Event) -> Text? {
+  verb = match event.step {
+    :added(_) => "added"
+    :taken(_) => "took"
+    :filed(_, _, _) => "filed"
+    :released(_) => "released"
+    :recalled(_) => "recalled"
+    :redirected(_) => return none
+  }
+
+  "{event.stamp.by} {verb}"
+}
+
+fn checked_run(seed: Int) -> Entry {
   var run = Run { entry: Entry("bank"), model: Model {}, rng: random.new(seed) }
   actions: List<Action> = Action.all + [:take_batch, :file, :file, :file, :merge]
-  for _ in 0..120 {
+  for now in 0..120 {
+    run.model.now = now
     action = actions[run.rng.below(actions.size)]
-    run.step(action, Stamp { by: "reader {run.rng.below(3)}", at: Moment.epoch() })
+    run.step(action, Stamp { by: "reader {run.rng.below(3)}", at: Moment.epoch() + 1ms * now })
 
     senses = run.entry.senses
     expect run.entry.places() == run.model.places
@@ -252,5 +269,28 @@ test "three readers and their editors leave each quotation where the model does"
     expect run.model.numbers.all((number, sense) => senses.all[sense].number == number)
   }
 
+  expect run.entry.quotations.map(each => each.history.filter_map(event => deed(event)))
+    == run.model.deeds
   expect json.decode_saved<Entry>(json.encode(run.entry)) == run.entry
+  run.entry
+}
+
+test "three readers and their editors leave each quotation where the model does" (seed: Int) {
+  _ = checked_run(seed)
+}
+
+test "those runs often follow a merge, pass a split and stop at one" {
+  var merged = 0, picked = 0, undecided = 0
+  for seed in 0..20 {
+    for event in checked_run(seed).quotations.flat_map(quotation => quotation.history) {
+      match event.step {
+        :redirected(:merged(_, _)) => merged += 1
+        :redirected(:picked(_, _)) => picked += 1
+        :redirected(:undecided(_, _)) => undecided += 1
+        else => {}
+      }
+    }
+  }
+
+  expect merged >= 20 and picked >= 20 and undecided >= 20
 }
