@@ -90,7 +90,14 @@ pub fn Successor.verdict(self, citation: Citation) -> Verdict? {
 }
 
 pub fn Senses.has(self, id: SenseId) -> Bool { Int(id) < @all.size }
-pub fn Senses.is_live(self, id: SenseId) -> Bool { @has(id) and @all[Int(id)].fate is :live }
+
+pub fn Senses.is_live(self, id: SenseId) -> Bool {
+  // Many claims call this, so a slip in it would change them too.
+  claim result
+    == (@all.get(Int(id)) is some(sense) and sense.fate is not :merged(_, _) | :split(_, _))
+
+  @has(id) and @all[Int(id)].fate is :live
+}
 
 pub fn Senses.live(self) -> List<SenseId> {
   claim has_no_repeats(result) and every id in result { @is_live(id) }
