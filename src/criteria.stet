@@ -80,12 +80,7 @@ pub fn Test.verdict(self, citation: Citation) -> Verdict {
   claim (result is :no) == @must_fail(citation)
 
   var best = Verdict.no
-  for at, terms in @alternatives {
-    invariant (best is :yes) == any done in 0..at { all_pass(@alternatives[done], citation) }
-    invariant (best is :no) == every done in 0..at { one_fails(@alternatives[done], citation) }
-
-    best = either(best, verdict_of_all(terms, citation))
-  }
+  for terms in @alternatives { best = either(best, verdict_of_all(terms, citation)) }
 
   best
 }
@@ -95,12 +90,7 @@ fn verdict_of_all(terms: [Term], citation: Citation) -> Verdict {
   claim (result is :no) == one_fails(terms, citation)
 
   var worst = Verdict.yes
-  for at, term in terms {
-    invariant (worst is :yes) == all_pass(terms[..at], citation)
-    invariant (worst is :no) == one_fails(terms[..at], citation)
-
-    worst = both(worst, term.verdict(citation))
-  }
+  for term in terms { worst = both(worst, term.verdict(citation)) }
 
   worst
 }
@@ -154,8 +144,6 @@ fn Phrase.is_in(self, text: Str) -> Verdict {
   words = words_of(text)
   last = @words.size - 1
   for end in last..words.size {
-    invariant every start in 0..end - last { not @appears_at(words, start) }
-
     ends_right = if @is_prefix {
       words[end].starts_with(@words[last])
     } else {

@@ -278,7 +278,6 @@ pub fn Entry.add(edit self, citations: [Citation], size: BatchSize, stamp: Stamp
   fresh = unseen(citations, @quotations)
   for done, citation in fresh {
     invariant @quotations.size == old @quotations.size + done
-    invariant every at, earlier in old @quotations { @quotations[at] == earlier }
     invariant done == 0 or (@batches.size > old @batches.size)
     invariant every at in old @batches.size..@batches.size { @batches[at] is :waiting }
     invariant every at in old @quotations.size..@quotations.size {
@@ -310,9 +309,7 @@ fn unseen(citations: [Citation], quotations: [Quotation]) -> List<Citation> {
   var known = Set.of(quotations.map(quotation => quotation.citation)), fresh = List<Citation>()
   spec had = known
   for done, citation in citations {
-    invariant has_no_repeats(fresh)
     invariant every each: Citation { known.has(each) == (had.has(each) or fresh.has(each)) }
-    invariant every each in fresh { citations.has(each) and not had.has(each) }
     invariant every at in 0..done { known.has(citations[at]) }
 
     if known.add(citation) { fresh.push(citation) }
@@ -459,9 +456,6 @@ pub fn Entry.file(edit self, batch: BatchId, filings: [Filing], stamp: Stamp) {
 
   var seen = Set<QuotationId>()
   for done, filing in filings {
-    invariant @senses == old @senses
-      and @batches == old @batches
-      and @quotations.size == old @quotations.size
     invariant every id: QuotationId {
       seen.has(id) == any at in 0..done { filings[at].quotation == id }
     }
@@ -634,6 +628,8 @@ pub fn renumbering_changes_no_filing(
 
   var plain = copy entry, renumbered = copy entry
   renumbered.renumber(changes) catch _ { return proof_only(true) }
+
+  // The sheet is unchanged, and the route from each sense on it doesn't depend on any number.
   prove every id: SenseId, citation: Citation {
     resting_place(renumbered.senses, id, citation) == resting_place(entry.senses, id, citation)
   } by {

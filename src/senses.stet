@@ -151,7 +151,6 @@ pub fn Senses.renumber(edit self, changes: [(SenseId, Number)]) {
   @check_live(changed)
   @check_free(changes.map(change => change.1), leaving: changed)
   for done, (id, number) in changes {
-    invariant has_same_fates(self, old self)
     invariant every at in 0..done { @all[Int(changes[at].0)].number == changes[at].1 }
     invariant every at, sense in old @all { @all[at] == sense or changed.has(SenseId(at)) }
 
@@ -212,7 +211,6 @@ pub fn Senses.split(edit self, id: SenseId, drafts: [Draft], stamp: Stamp) {
   for done, draft in drafts {
     // The successors are all new senses. Saying so keeps the proof quick.
     invariant @all.size == old @all.size + done and successors.size == done
-    invariant every at, sense in old @all { @all[at] == sense }
     invariant every at in 0..done {
       Int(successors[at].sense) == old @all.size + at
         and successors[at].criterion == drafts[at].criterion
@@ -280,8 +278,6 @@ pub fn Senses.check_live(self, named: [SenseId]) {
   claim succeeds == @can_revise(named)
 
   for at, id in named {
-    invariant @can_revise(named[..at])
-
     sense = @all.get(Int(id)) else fail Refusal.no_such_sense(id)
     match sense.fate {
       :live => if named[..at].has(id) { fail Refusal.named_twice(id) }
@@ -307,7 +303,6 @@ fn Senses.check_free(self, numbers: [Number], leaving: [SenseId]) {
 
   spec kept = used
   for at, number in numbers {
-    invariant has_no_repeats(numbers[..at]) and every done in 0..at { not kept.has(numbers[done]) }
     invariant every other: Text {
       used.has(other) == (kept.has(other) or any done in 0..at { numbers[done] == other })
     }
