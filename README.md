@@ -83,25 +83,64 @@ mode 2770, and new entries will follow it.
 On a word with 100,000 quotations, a command takes up to about a second and 260 MB.
 
 ## What's proved
-These hold for every change to a word in memory:
+The proofs are about a word's entry in memory. They assume Stet's libraries, and that memory doesn't
+run out, and they say nothing of a command that panics.
+
+**Places**
 - Every quotation has one place: a live sense, an open batch or the review spool. So nothing stays
   under a retired sense. None is dropped or altered, and its history only grows.
-- A retired sense names the newer senses that replaced it, and that record never changes. A split
-  records each test with the sense that it was stated for.
-- A quotation that's being filed, or whose sense is retired, follows merges, and passes a split just
-  when one successor is picked. Otherwise it goes to review. Reading a test, working out whether it
-  passes, and what a history says are only tested.
-- A merge sends nothing to review, and moves only what was under the merged senses.
-- Renumbering moves nothing, and doesn't change where any filing will go. A sheet's numbers never
-  change while its batch is out. That they were right when it was taken is only tested.
+- `add` leaves none out and adds none twice, and puts each new one in a new waiting batch.
+- Only `file` moves a quotation from a batch to a sense. Taking a waiting batch moves nothing, and
+  taking a review batch moves quotations only from the spool to that batch. `release` moves just what
+  was in its batch, to a new waiting one or back to the spool. Nothing else touches a quotation
+  that's in a batch or the spool. `recall` sends just the one that it names to review.
 
-The rules on places, and that a retired sense has replacements, are also checked whenever a file is
-read. A file that breaks them is refused, and left as it is.
+**Senses**
+- No two live senses share a number, and only `renumber` changes one.
+- Only a merge or a split retires a sense, and it retires just those that it names. A retired sense
+  names the newer senses that replaced it, and that record never changes. A split records each test
+  with the sense that it was stated for.
+- A merge sends nothing to review. A merge or a split moves only what was under the senses it retires.
+- `define`, `reword`, `renumber`, `merge` and `split` are accepted just when they're valid.
+
+**Filing**
+- A new sheet has just the live senses, each with its number at the time. That never changes while
+  the batch is out.
+- `file` is accepted just when no quotation is named twice, and each filing is valid or is a repeat.
+  It then carries out every one that isn't a repeat, touches no other quotation, and closes the batch
+  just when it's empty.
+- Renumbering moves nothing. With it or without it, the same filings are accepted, and they put each
+  quotation in the same place.
+
+**Routing**
+- A quotation that's being filed, or whose sense is retired, follows merges, and passes a split just
+  when one successor is picked. Otherwise it goes to review.
+- A test passes, fails or might pass as "An editor's tests" says. This starts from a parsed test, and
+  from the words of the text and the source. Parsing and finding the words are only tested.
+- Nothing passes a split on a guess. Whatever a missing source or date, or the true year in a range,
+  turns out to be, the quotation would have gone to the same sense.
+- The history gets each filing, with its reader, and then each merge and split that the quotation
+  met, in order. If a split sends it to review, that's the last event, with each test's true verdict.
+
+**Saving**
+- The entry that a command hands over to be saved has every quotation, history and record of
+  retirement that it began with. An entry's JSON reads back as the same entry.
+- The compiler checks that files are written only by the code that starts an entry or replaces one.
+  That code's work on the disk is only tested.
+
+## What's checked when a file is read
+Each quotation is in a live sense, an open batch or the spool. Each retired sense has newer
+replacements. No two live senses share a number. A sheet names only senses that exist, and has no
+number twice. A file that breaks one of these is refused, and left as it is. Other edits by hand,
+such as deleting a quotation or swapping a sheet's numbers, aren't noticed.
 
 ## What's only tested
-- Saving. Every command that writes is tried with a simulated kill, power cut and failing disk, and
-  at the same time as every other. Real processes are also run together and killed. Network disks,
-  and sharing between different accounts, haven't been tried.
-- That no quotation is added twice, that live senses have different numbers, and that `file` acts on
-  each filing that it's given. Long random runs are compared with a simple model.
-- The command line, and all that's printed.
+- Saving, and that a refused command saves nothing. Every command that writes is tried with a
+  simulated kill, power cut and failing disk, and at the same time as every other. Real processes are
+  also run together and killed. Network disks, and sharing between different accounts, haven't been
+  tried.
+- Parsing a test and finding a text's words. Random tests of every form are compared with a model.
+- The sizes of batches, which batch or which part of the spool a reader gets, that a reader has only
+  one batch, and the rest of a history's events. Long random runs are compared with a simple model.
+- Reading quotations and the command line, passing each command its arguments, and all that's printed,
+  including the sheet.
