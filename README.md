@@ -106,9 +106,10 @@ run out, and they say nothing of a command that panics.
 **Filing**
 - A new sheet has just the live senses, each with its number at the time. That never changes while
   the batch is out.
-- `file` is accepted just when no quotation is named twice, and each filing is valid or is a repeat.
-  It then carries out every one that isn't a repeat, touches no other quotation, and closes the batch
-  just when it's empty.
+- A filing is valid if its reader holds the batch, the quotation is in it, and it names review, a
+  number on the sheet or any sense's id. `file` is accepted just when each filing is valid or is a
+  repeat, and no quotation is named twice. It then carries out every valid one, touches no other
+  quotation, and closes the batch just when it's empty.
 - Renumbering moves nothing. With it or without it, the same filings are accepted, and they put each
   quotation in the same place.
 
@@ -123,8 +124,8 @@ run out, and they say nothing of a command that panics.
   met, in order. If a split sends it to review, that's the last event, with each test's true verdict.
 
 **Saving**
-- The entry that a command hands over to be saved has every quotation, history and record of
-  retirement that it began with. An entry's JSON reads back as the same entry.
+- Each command's whole change keeps every quotation, history and record of retirement. An entry's
+  JSON reads back as the same entry. That the changed entry is what gets written is only tested.
 - The compiler checks that files are written only by the code that starts an entry or replaces one.
   That code's work on the disk is only tested.
 
