@@ -55,3 +55,9 @@ test "an ambiguous split isn't passed even if its halves have been merged again"
   _ = all.merge([s(2), s(3)], "1", "whole again", stamp)
   expect route_undated(all, "bank").end is none
 }
+
+test "a character that nobody can see doesn't decide a split" {
+  all = split_by(["river", "riverside"])
+  expect route_undated(all, "the river\u{ad}side bank").end == s(3)
+  expect route_undated(all, "I \u{2764}\u{fe0f}river banks").end == s(2)
+}
