@@ -1,6 +1,7 @@
 // Random quotations and editors' tests, which know their own verdicts. They're built from words,
 // and never taken apart, so they share nothing with the code that parses and judges them.
 import random { Rng }
+import unicode
 import ./citation { Citation, Years }
 
 // Each row is the ways to spell one word. Some words begin with an operator, or with one another.
@@ -15,10 +16,25 @@ const vocabulary: List<List<Text>> = [
   ["42"],
 ]
 
-const gaps: List<Text> = [" ", ", ", "-", "'", "\u{2014}", "\u{a0}", " (\u{201c}"]
+const gaps: List<Text> = [" ", ", ", "-", "'", "\u{2014}", "\u{a0}", " (\u{201c}", "\u{200b}"]
 const first_year = 1798
 
 fn one_of<T: Copy>(edit rng: Rng, items: [T]) -> T { items[rng.below(items.size)] }
+
+// Scatters characters that nobody can see, of any kind but the zero-width space, which is a gap.
+fn smudged(edit rng: Rng, text: Str) -> Text {
+  if rng.below(3) > 0 { return text }
+  bounds = unicode.property_ranges("Default_Ignorable_Code_Point") else panic("Unicode has it")
+  var typed = ""
+  for c in text.chars {
+    at = 2 * rng.below(bounds.size / 2)
+    code = bounds[at] + rng.below(bounds[at + 1] - bounds[at] + 1)
+    if rng.below(4) == 0 and code != 0x200b { typed.push_char(Char(code)) }
+    typed.push_char(c)
+  }
+
+  typed
+}
 
 // Words in their plainest spelling, and as someone typed them.
 data Words { plain: Text, typed: Text }
@@ -32,7 +48,7 @@ fn draw_words(edit rng: Rng, count: Int) -> Words {
     typed.add(one_of(edit rng, spellings))
   }
 
-  Words { plain: plain.join(" "), typed }
+  Words { plain: plain.join(" "), typed: smudged(edit rng, typed) }
 }
 
 // `years` are all those in which it may have been written.
