@@ -39,6 +39,8 @@ The spec is a brief. These are the readings that were chosen, and the owner may 
 - Headwords that differ in case are different words. One that begins with a dash goes after `--`.
 - A test's words are runs of letters and digits, and accents count. So a test can't find a word
   inside text that's written without spaces.
+- Invisible characters, such as soft hyphens and joiners, are ignored in a test and in what it reads.
+  The zero-width space is the exception, and parts two words.
 - Each term of a test is judged by itself. So `before:1800 or since:1800` only might pass on an
   undated quotation.
 - A `*` in a test has to follow a letter or a digit, so `"river *"` and `sand-*` are refused.

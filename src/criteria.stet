@@ -160,7 +160,7 @@ fn Phrase.is_in(self, text: Str) -> Verdict {
 
 // Returns the runs of letters and digits, with their accents and without their case.
 fn words_of(text: Str) -> List<Text> {
-  folded = unicode.name_key(text)
+  folded = unicode.name_key(visible(text))
   unicode
     .split_where(folded, c => not is_in_word(c))
     .filter(word => not word.is_empty())
@@ -172,6 +172,14 @@ fn is_in_word(c: Char) -> Bool {
     or unicode.is_digit(c)
     or unicode.category(c) is :nonspacing_mark | :spacing_mark
 }
+
+fn visible(text: Str) -> Text {
+  if text.is_ascii() { return text }
+  unicode.split_where(text, c => is_invisible(c)).join("")
+}
+
+// A soft hyphen, a joiner or the like. The zero-width space isn't one, since it parts words.
+fn is_invisible(c: Char) -> Bool { unicode.is_default_ignorable(c) and c != '\u{200b}' }
 
 pub fn parse(stated: Str) -> Test fails scan.ParseError {
   var input = scan.new(stated), alternatives = List<List<Term>>()
@@ -197,7 +205,7 @@ fn eat_operator(edit input: scan.Scanner, operator: Str) -> Bool {
 
 // Anything but these needs quotes, so that a bracket or a mistyped `befor:` isn't taken for a word.
 fn eat_bare_word(edit input: scan.Scanner) -> Str {
-  input.eat_chars_while(c => is_in_word(c) or c is '-' | '\'' | '’' | '*')
+  input.eat_chars_while(c => is_in_word(c) or is_invisible(c) or c is '-' | '\'' | '’' | '*')
 }
 
 fn parse_term(edit input: scan.Scanner) -> Term {
@@ -223,7 +231,7 @@ fn parse_year(edit input: scan.Scanner) -> Int {
 fn parse_phrase(edit input: scan.Scanner) -> Phrase {
   start = input.offset()
   is_quoted = input.eat("\"")
-  typed = if is_quoted { input.eat_until('"') } else { eat_bare_word(edit input) }
+  typed = visible(if is_quoted { input.eat_until('"') } else { eat_bare_word(edit input) })
   if is_quoted and not input.eat("\"") { fail input.error_at(start, "the quote isn't closed") }
 
   stem = typed.trim_suffix("*")

@@ -66,6 +66,8 @@ test "a mistyped test is refused, and not read as some other test" {
     "*ing",
     `"river *"`,
     "sand-*",
+    "sand-\u{fe0f}*",
+    "\u{ad}",
     "river,sea",
     "-river",
   )
