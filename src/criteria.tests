@@ -74,6 +74,11 @@ test "a mistyped test is refused, and not read as some other test" {
   expect parse(stated) fails scan.ParseError { .. }
 }
 
+test "a test that depends on a sign is refused, and not read without it" {
+  stated = each(`"C++"`, `"C#"`, `"£5"`, `"&c"`, `"Henry Ⅷ"`, `source:"H₂O"`)
+  expect parse(stated) fails scan.ParseError { .. }
+}
+
 test "any text is parsed or refused" (stated: Text) {
   parsed = parse(stated) catch _ { return }
   expect parsed.stated == stated
