@@ -79,6 +79,22 @@ test "a test that depends on a sign is refused, and not read without it" {
   expect parse(stated) fails scan.ParseError { .. }
 }
 
+test "a text that passes a test lacks nothing in it but spacing and punctuation" {
+  plain = Citation { date: none, source: none, text: "bank" }
+  var dropped = ""
+  for code in 0..=0x10ffff {
+    c = Char.of(u32(code)) else continue
+    parsed = parse("\"bank{c}\"") catch _ { continue }
+    is_blank = c.is_space() or unicode.is_default_ignorable(c)
+    is_punctuation = unicode.category(c).label.starts_with("P") and not "#%&@".contains("{c}")
+    if parsed.verdict(plain) is :yes and not is_blank and not is_punctuation {
+      dropped.push_char(c)
+    }
+  }
+
+  expect dropped.char_count() == 0
+}
+
 test "any text is parsed or refused" (stated: Text) {
   parsed = parse(stated) catch _ { return }
   expect parsed.stated == stated
