@@ -39,6 +39,8 @@ The spec is a brief. These are the readings that were chosen, and the owner may 
 - Headwords that differ in case are different words. One that begins with a dash goes after `--`.
 - A test's words are runs of letters and digits, and accents count. So a test can't find a word
   inside text that's written without spaces.
+- Punctuation in a test only parts its words. A test with any other sign, as in `"C++"`, `"£5"` or
+  `"&c"`, is refused. In a quotation, such a sign parts words as a space does.
 - Invisible characters, such as soft hyphens and joiners, are ignored in a test and in what it reads.
   The zero-width space is the exception, and parts two words.
 - Each term of a test is judged by itself. So `before:1800 or since:1800` only might pass on an

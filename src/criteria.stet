@@ -173,6 +173,13 @@ fn is_in_word(c: Char) -> Bool {
     or unicode.category(c) is :nonspacing_mark | :spacing_mark
 }
 
+// Spacing and punctuation. Unicode counts # % & and @ as punctuation, but they stand for words.
+fn is_gap(c: Char) -> Bool {
+  c.is_space()
+    or c == '\u{200b}'
+    or (unicode.category(c).label.starts_with("P") and c is not '#' | '%' | '&' | '@')
+}
+
 fn visible(text: Str) -> Text {
   if text.is_ascii() { return text }
   unicode.split_where(text, c => is_invisible(c)).join("")
@@ -247,7 +254,11 @@ fn parse_phrase(edit input: scan.Scanner) -> Phrase {
 
   if stem.has('*') { fail input.error_at(start, "a * can only come at the end") }
 
-  // Only the words are kept, so `"river *"` would be taken for `river*`, and match "riverside".
+  // Only the words are kept, so `"C++"` would be taken for `c`, and `"river *"` for `river*`.
+  if stem.char_list().first_where(c => not is_in_word(c) and not is_gap(c)) is some(sign) {
+    fail input.error_at(start, "a test can't look for {sign}, but only for words")
+  }
+
   is_prefix = stem.size < typed.size
   if is_prefix and stem.char_list().last() is some(last) and not is_in_word(last) {
     fail input.error_at(start, "a * has to follow a letter or a digit")
