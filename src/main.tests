@@ -249,6 +249,17 @@ test "a dry run and a mistyped test change nothing" with scenarios {
   })
 }
 
+test "an option isn't taken for a forgotten gloss" with scenarios {
+  command = each(
+    "merge bank s1 s2 --into 1 --help",
+    "split bank s1 --into 1a riverside river --into 1b --dry-run cloud",
+  )
+  with_bank(() => {
+    expect run_command(command).exit_code == 2
+    expect slips("retired bank") == ""
+  })
+}
+
 test "after a renumbering, a number still means what it did on the sheet" with scenarios {
   with_batch_out(() => {
     sheet = slips("sheet bank b1")
