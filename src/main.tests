@@ -413,6 +413,22 @@ fn with_work_in_hand(scene: fn()) {
   })
 }
 
+test "a command that has --help or --dry-run in any place changes nothing" with scenarios {
+  (change, flag) = (each(Change.all), each("--help", "-h", "--dry-run"))
+  with_work_in_hand(() => {
+    before = views.map(view => slips(view))
+    words = change.arguments.split(' ').list()
+    for at in 0..=words.size {
+      // It goes before a word, and then in its place.
+      for rest in at..=min(at + 1, words.size) {
+        command = "{words[..at].join(" ")} {flag} {words[rest..].join(" ")}"
+        _ = run_command(command)
+        expect (command, views.map(view => slips(view))) == (command, before)
+      }
+    }
+  })
+}
+
 test "a kill, a power cut or a failing disk leaves all of a change or none" with scenarios {
   set_time_limit(300s)
   change = each(Change.all)
