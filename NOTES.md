@@ -33,6 +33,8 @@ The spec is a brief. These are the readings that were chosen, and the owner may 
 - Quotations with the same date, source and text are the same, and `add` skips the repeats.
 - A merge or a split always makes new senses, and can't be undone. An editor who names a retired
   sense is refused, and told what replaced it. No sense can be retired without a replacement.
+- A gloss after `--into` can't begin with a dash. To give a sense such a gloss, `reword` it, with
+  `--` before the gloss.
 - What's left of a released batch goes to a new waiting batch, or to the spool if it came from there.
 - A review batch takes what has waited longest in the spool.
 - A sense's number is a digit and then any letters, digits and dots. No two live senses share one.

@@ -53,13 +53,17 @@ pub Renumbering is FromText {
   }
 }
 
+// `--into` takes whatever comes next, so an option would stand in for a forgotten gloss.
+pub type NewGloss = Gloss
+  where not it.starts_with("-"), "a new sense's gloss can't begin with a dash"
+
 pub data Merge {
-  into: (Number, Gloss),  // the new sense
+  into: (Number, NewGloss),  // the new sense
 }
 
 pub data Split {
   // a new sense and its test, such as 'river or since:1900', or '' for none
-  into: List<(Number, Gloss, Text)>,
+  into: List<(Number, NewGloss, Text)>,
   dry_run: Bool,  // print where the filed quotations would go, and change nothing
 }
 
