@@ -260,6 +260,15 @@ test "an option isn't taken for a forgotten gloss" with scenarios {
   })
 }
 
+test "two merges in one command aren't run together as one" with scenarios {
+  with_bank(() => {
+    _ = slips("define bank 3 'a row of oars'")
+    _ = slips("define bank 4 'a row of keys'")
+    expect run_command("merge bank s1 s2 --into 1 heap s3 s4 --into 2 row").exit_code == 2
+    expect slips("retired bank") == ""
+  })
+}
+
 test "after a renumbering, a number still means what it did on the sheet" with scenarios {
   with_batch_out(() => {
     sheet = slips("sheet bank b1")
