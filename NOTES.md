@@ -29,6 +29,7 @@ The spec is a brief. These are the readings that were chosen, and the owner may 
   release anyone's batch. Only the reader who is named on a batch can file from it.
 - A reader has one batch of a word at a time. Until it's filed or released, `take` prints it again.
 - A command is refused as a whole if any part of it is, such as one bad line or one bad filing.
+- An option can be given only once, apart from a split's `--into`.
 - A filing that was already made from that batch is passed over, and a different one is refused.
 - Quotations with the same date, source and text are the same, and `add` skips the repeats.
 - A merge or a split always makes new senses, and can't be undone. An editor who names a retired

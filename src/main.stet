@@ -19,7 +19,7 @@ import ./senses { Draft, Gloss, Number, Stamp }
 claim never uses files except [files.read, folder.create, folder.change]
 
 fn main() -> u8 {
-  options = cli.read<Options>("slips") catch e { return cli.report(e) }
+  options = cli.read<Options>("slips", reject_repeats: true) catch e { return cli.report(e) }
   lines = run(options) catch e {
     return complain(
       if e is Refusal(_) | folder.Problem(:no_such_word(_) | :word_exists(_)) { 1 } else { 2 },
