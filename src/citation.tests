@@ -14,6 +14,11 @@ test "blank lines, CR LF, a byte-order mark and spare spaces are ignored" {
   expect described("\u{feff}1605 \t Bacon\tthe bank\r\n\r\n\t\t\n") == ["1605, Bacon: the bank"]
 }
 
+test "a line is still blank with a byte-order mark or a no-break space on it" {
+  expect described("{each("\u{feff}", "\u{a0}")}\r\n1605\tBacon\tthe bank")
+    == ["1605, Bacon: the bank"]
+}
+
 test "an accent is the same however it was typed" {
   expect parse_lines("\t\tcafe\u{301}") == parse_lines("\t\tcaf\u{e9}")
 }
