@@ -19,6 +19,30 @@ test "a line is still blank with a byte-order mark or a no-break space on it" {
     == ["1605, Bacon: the bank"]
 }
 
+table Space | typed: Str {
+  nothing   | ""
+  plain     | " "
+  no_break  | "\u{a0}"
+  wide      | "\u{3000}"
+}
+
+// A line as some editor or spreadsheet might save it. Files that are joined keep their marks.
+data Line { is_blank: Bool, has_mark: Bool, has_tabs: Bool, has_return: Bool, space: Space }
+
+test "however a file is laid out, it gives just its quotations, in order" (lines: List<Line>) {
+  var input = "", expected = List<Text>()
+  for at, line in lines {
+    fields: List<Text> = if line.is_blank { ["", "", ""] } else { ["1605", "Bacon", "bank {at}"] }
+    padded = fields.map(field => "{line.space.typed}{field}{line.space.typed}")
+    if line.has_mark { input.add("\u{feff}") }
+    input.add(padded.join(if line.is_blank and not line.has_tabs { "" } else { "\t" }))
+    input.add(if line.has_return { "\r\n" } else { "\n" })
+    if not line.is_blank { expected.push("1605, Bacon: bank {at}") }
+  }
+
+  expect described(input) == expected
+}
+
 test "an accent is the same however it was typed" {
   expect parse_lines("\t\tcafe\u{301}") == parse_lines("\t\tcaf\u{e9}")
 }
