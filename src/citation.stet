@@ -34,17 +34,18 @@ BadLine is Shown {
 pub fn parse_lines(input: [u8]) -> List<Citation> {
   var citations = List<Citation>()
   for index, bytes in input.split('\n').list() {
-    if bytes.trim().is_empty() { continue }
-    citation = parse_line(bytes) catch problem { fail BadLine { number: index + 1, problem } }
-    citations.push(citation)
+    parsed = parse_line(bytes) catch problem { fail BadLine { number: index + 1, problem } }
+    if parsed is some(citation) { citations.push(citation) }
   }
 
   citations
 }
 
-fn parse_line(bytes: [u8]) -> Citation {
+// Returns none for a blank line.
+fn parse_line(bytes: [u8]) -> Citation? {
   line = bytes.utf8() else fail Problem.not_utf8
   fields = line.trim_prefix("\u{feff}").split('\t').map(field => unicode.nfc(unicode.trim(field)))
+  if fields.all(field => field.is_empty()) { return none }
   [date, source, text] = fields else fail Problem.wrong_fields
   if text.is_empty() { fail Problem.no_text }
 
