@@ -10,4 +10,9 @@ umask 077
 test "$(stat -c %a shared/bank.slips)" = 660
 test "$(ls -A shared)" = bank.slips
 
+# In a folder that's open to everyone, so is a new entry.
+mkdir -m 777 open
+"$PROGRAM" -C open new bank
+test "$(stat -c %a open/bank.slips)" = 666
+
 "$PROGRAM" --help | grep -q usage
