@@ -29,9 +29,12 @@ Problem is Shown {
 // The file gets the folder's group and permissions, so that no one's umask shuts out a colleague.
 pub fn create(folder: Path, word: Str) {
   directory = io.Folder.open_to_edit(folder)
+
+  // A sticky folder, such as /tmp, doesn't let strangers replace a file, so they can't write it.
+  is_sticky = file_details.metadata_of(directory).mode & 0o1000 != 0
   (draft_name, draft) = file_changes.create_temp(folder)
   {
-    _ = file_details.copy_permissions(directory, draft, mask: 0o664)
+    _ = file_details.copy_permissions(directory, draft, mask: if is_sticky { 0o664 } else { 0o666 })
     draft.add(json.encode(Entry(unicode.nfc(word))))
     draft.sync()
     directory.rename_new(draft_name, file_name(word))
