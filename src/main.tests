@@ -1,4 +1,5 @@
 // These tests run the real main on a simulated machine.
+import file_details
 import time
 import server/scenarios {
   CommandResult, check_all_or_nothing, check_concurrent, read_file, run_command, start_command,
@@ -442,6 +443,24 @@ test "a kill, a power cut or a failing disk leaves all of a change or none" with
   set_time_limit(300s)
   change = each(Change.all)
   with_work_in_hand(() => check_all_or_nothing(change.arguments, reads: views))
+}
+
+// Leaves this empty file, which can be removed but not opened, as if it were private to a
+// colleague.
+fn leave_private(name: Str) {
+  write_file(name, "")
+  scenarios.main_host().run_function(() => file_details.chmod("./{name}", 0))
+}
+
+// A command that's killed just after making its lock leaves this, with mode 600.
+const abandoned_lock = ".bank.slips.4aac2f3babc3dc9a.saving~"
+
+test "a lock that a colleague's killed command left doesn't stop a filing" with scenarios {
+  with_batch_out(() => {
+    leave_private(abandoned_lock)
+    expect run_command("file bank b1 q1=1 --by ann").stdout
+      == "q1 is under 1 [s1] a slope or heap\n"
+  })
 }
 
 test "two changes at once act as if one came after the other" with scenarios {
