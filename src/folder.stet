@@ -2,6 +2,7 @@
 // that word wait. So a quotation never moves between files, and a crash can't catch it halfway.
 import file_changes
 import file_details
+import file_trees
 import io
 import json
 import unicode
@@ -56,6 +57,35 @@ pub fn load(folder: Path, word: Str) -> Entry {
 // Every change goes through here. It returns the lines that `apply` has to print, once the change
 // is on the disk. If `apply` fails, nothing is saved.
 pub fn change<E>(
+  folder: Path,
+  word: Str,
+  apply: readonly fn(edit Entry) -> List<Text> fails E,
+) -> List<Text> {
+  {
+    _with_others = io.lock("{folder}/", shared: true)
+    update(folder, word, apply)
+  } catch io.Error { reason: :denied, .. } {
+    // A word's lock is private for an instant after it's made, and stays so if its command dies
+    // then. With the folder to ourselves, no command is in that instant.
+    _alone = io.lock("{folder}/")
+    remove_abandoned_lock(folder, word)
+    update(folder, word, apply)
+  }
+}
+
+// One that can be opened is left to `io.update`, which can tell whether it's still in use.
+fn remove_abandoned_lock(folder: Path, word: Str) {
+  for name in io.list_names(folder) {
+    if name.starts_with(".{file_name(word)}.") and file_trees.is_unfinished(name) {
+      path: Path = "{folder}/{name}"
+      _ = io.open(path) catch e {
+        if e.reason is :denied { io.remove(path) }
+      }
+    }
+  }
+}
+
+fn update<E>(
   folder: Path,
   word: Str,
   apply: readonly fn(edit Entry) -> List<Text> fails E,

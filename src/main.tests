@@ -463,6 +463,19 @@ test "a lock that a colleague's killed command left doesn't stop a filing" with 
   })
 }
 
+test "two colleagues can clear away such a lock at once, or be killed as they do" with scenarios {
+  set_time_limit(300s)
+  is_killed = each(false, true)
+  with_work_in_hand(() => {
+    leave_private(abandoned_lock)
+    if is_killed {
+      check_all_or_nothing(Change.file.arguments, reads: views)
+    } else {
+      check_concurrent(Change.file.arguments, Change.split.arguments, reads: views)
+    }
+  })
+}
+
 test "two changes at once act as if one came after the other" with scenarios {
   set_time_limit(300s)
   (first, second) = (each(Change.all), each(Change.all))
