@@ -423,6 +423,15 @@ fn with_work_in_hand(scene: fn()) {
   })
 }
 
+test "the commands that relabel or add senses move no quotation" with scenarios {
+  change = each(Change.define, Change.reword, Change.renumber)
+  with_work_in_hand(() => {
+    before = slips("list bank")
+    _ = slips(change.arguments)
+    expect slips("list bank") == before
+  })
+}
+
 test "a command that has --help or --dry-run in any place changes nothing" with scenarios {
   (change, flag) = (each(Change.all), each("--help", "-h", "--dry-run"))
   with_work_in_hand(() => {
