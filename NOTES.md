@@ -13,6 +13,17 @@ The spec is a brief. These are the readings that were chosen, and the owner may 
   a split.
 - **What of quotations that were filed before a revision?** They're treated just as late filings are.
 - **Where is a quotation before anyone takes it?** In a batch that waits for a reader.
+- **Is the dictionary of a language that's written without spaces?** It's assumed not. A test can't
+  find a word inside such text, so `銀行` fails on 私は銀行へ行く, and `not 銀行` files it with no
+  review. The alternative is to match those scripts a character at a time.
+- **Does a zero-width space part two words?** Yes, as Unicode intends and Thai and Khmer need. So
+  `river` passes on "riverside" with one in its middle. The alternative is that the test only might
+  pass, which sends the quotation to review.
+- **Is the folder shared between machines?** It's assumed not. The library promises turns only on one
+  machine, so two machines that change a word at once might lose one of the changes.
+- **Should edits by hand be caught?** Only those that break a rule are. Deleting a quotation shifts
+  the later ids, so a late filing then lands on the wrong one. A checksum would catch that, but would
+  also stop repairs by hand.
 
 ## What must always hold
 1. Every quotation is in exactly one sense, batch or review spool. None is lost or doubled, even by
@@ -40,14 +51,17 @@ The spec is a brief. These are the readings that were chosen, and the owner may 
 - A review batch takes what has waited longest in the spool.
 - A sense's number is a digit and then any letters, digits and dots. No two live senses share one.
 - Headwords that differ in case are different words. One that begins with a dash goes after `--`.
-- A test's words are runs of letters and digits, and accents count. So a test can't find a word
-  inside text that's written without spaces.
+- A test's words are runs of letters and digits, and accents count.
 - Punctuation in a test only parts its words. A test with any other sign, as in `"C++"`, `"£5"` or
   `"&c"`, is refused. In a quotation, such a sign parts words as a space does.
 - Invisible characters, such as soft hyphens and joiners, are ignored in a test and in what it reads.
-  The zero-width space is the exception, and parts two words.
 - Each term of a test is judged by itself. So `before:1800 or since:1800` only might pass on an
   undated quotation.
 - A `*` in a test has to follow a letter or a digit, so `"river *"` and `sand-*` are refused.
 - The dates in histories are in UTC. Control characters are printed as U+FFFD.
+- A saved split keeps the words that its tests were parsed into, even if they'd now be refused or read
+  in another way.
+- In a sticky folder that's open to everyone, such as /tmp, a new entry isn't writable by strangers.
+- After a colleague's crash, a command may say that it's blocked by a hidden file. It then removes
+  that file itself, and carries on.
 - A crash during `new` may leave a file named tmp-…, which is ignored and can be deleted.

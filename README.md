@@ -61,7 +61,8 @@ a date or a source empty if it's unknown.
 
 The folder is `-C DIR`, or `$SLIPS_FOLDER`, or the current one. You are `--by NAME`, or `$USER`. The
 exit code is 1 if a request is refused, 2 for bad input or trouble with a file, and 3 if the work was
-done but its output was lost.
+done but its output was lost, or 141 if that went to a closed pipe. If the disk fails at the last
+step, a change may have been made although the code is 2. Running the command again is safe.
 
 ## An editor's tests
 | Test | Passes if |
@@ -78,13 +79,17 @@ A successor is picked only if its test passes, and no other's does or might.
 Each word is one JSON file, such as bank.slips. A command locks it, writes and syncs a new copy, and
 renames that into place. The kernel drops the lock of a command that dies, so there's nothing to
 repair after a crash. Run the command again. To share a folder with a group, give it that group and
-mode 2770, and new entries will follow it.
+mode 2770, and new entries will follow it. Everyone has to work on one machine, since commands on
+different machines aren't promised to take turns.
 
-On a word with 100,000 quotations, a command takes up to about a second and 260 MB.
+On a word with 100,000 quotations, most commands take under a second and about 260 MB. Each merge or
+split that moves them all adds some 30 MB to that. Splitting them all also takes up to 0.1 s for
+each term in the tests.
 
 ## What's proved
 The proofs are about a word's entry in memory. They assume Stet's libraries, and that memory doesn't
-run out, and they say nothing of a command that panics.
+run out, and they say nothing of a command that panics. Outside "Saving", they're about the operation
+that a command is named for. That the command does this and nothing else is only tested.
 
 **Places**
 - Every quotation has one place: a live sense, an open batch or the review spool. So nothing stays
@@ -138,8 +143,9 @@ such as deleting a quotation or swapping a sheet's numbers, aren't noticed.
 ## What's only tested
 - Saving, and that a refused command saves nothing. Every command that writes is tried with a
   simulated kill, power cut and failing disk, and at the same time as every other. Real processes are
-  also run together and killed. Network disks, and sharing between different accounts, haven't been
-  tried.
+  also run together and killed. Network disks and real second accounts haven't been tried. The
+  modes that let colleagues in are tested, and so is carrying on past files that one can't open.
+- That `--dry-run` and `--help` change nothing.
 - Parsing a test and finding a text's words. Random tests of every form are compared with a model.
 - The sizes of batches, which batch or which part of the spool a reader gets, that a reader has only
   one batch, and the rest of a history's events. Long random runs are compared with a simple model.
