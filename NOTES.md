@@ -1,53 +1,64 @@
 # Notes
 
 ## Open questions
-The spec is a brief. These are the readings that were chosen, and the owner may want others.
-- **What is an editor's test?** A condition on a quotation's words, source and date, which the
-  program can apply without a person.
-- **What if a test can't be decided,** as when it asks for a date that the quotation lacks? Then it
-  might hold, so no other successor is picked either, and the quotation goes to review.
-- **What if only some successors have a test?** One with no test is never picked, and doesn't stand
-  in the way of one whose test passes.
-- **What if the halves of a split are merged again** before a late filing arrives? If the tests
-  don't pick one half, the quotation still goes to review, since the spec allows no other way past
-  a split.
-- **What of quotations that were filed before a revision?** They're treated just as late filings are.
-- **Where is a quotation before anyone takes it?** In a batch that waits for a reader.
-- **Is the dictionary of a language that's written without spaces?** It's assumed not. A test can't
-  find a word inside such text, so `銀行` fails on 私は銀行へ行く, and `not 銀行` files it with no
-  review. The alternative is to match those scripts a character at a time.
-- **Does a zero-width space part two words?** Yes, as Unicode intends and Thai and Khmer need. So
-  `river` passes on "riverside" with one in its middle. The alternative is that the test only might
-  pass, which sends the quotation to review.
-- **Is the folder shared between machines?** It's assumed not. The library promises turns only on one
-  machine, so two machines that change a word at once might lose one of the changes.
-- **Should edits by hand be caught?** Only those that break a rule are. Deleting a quotation shifts
-  the later ids, so a late filing then lands on the wrong one. A checksum would catch that, but would
-  also stop repairs by hand.
+- **What's the exit code for `--rest` twice in one command?** It's 2, as for any repeated option.
+  Exit 1 is for a rest when an earlier round of the split has one.
+- **Should a round that repeats the last one be refused?** It isn't. So a `refine` that's run again
+  after a crash may add a round that picks nothing, or be refused for its second rest.
 
 ## What must always hold
 1. Every quotation is in exactly one sense, batch or review spool. None is lost or doubled, even by
    a crash, or by people working at the same time.
 2. Nothing stays filed under a retired sense.
-3. Every retired sense says what replaced it, and that record never changes.
+3. Every retired sense says what replaced it. That record never changes, except that a split may
+   gain rounds. Refining never changes an earlier round, or a pick that one makes.
 4. A filing follows merges by itself.
-5. An ambiguous split is never guessed. A quotation passes a split only if the editor's tests pick
-   one successor. Otherwise it goes to review, with its history.
+5. An ambiguous split is never guessed. A quotation passes a split only if one of its rounds picks a
+   successor, by a test or as the rest. Otherwise it goes to review, with its history. Whatever its
+   unknown date or source turns out to be, it would have gone to the same sense.
 6. Renumbering never sends work back, and never changes what a reader's filing means.
+7. Refining never moves a quotation that's filed, is in a batch, or was sent to review by a person.
+8. A filing ends in the same place whether it came before or after a refinement, unless someone has
+   since taken or recalled the quotation.
+
+## Rounds
+- A split's own tests are round 1, and each `refine` adds a round. The rounds are tried in order, and
+  in each the first of these that applies decides:
+  1. One test passes, and no other does or might: that successor is picked.
+  2. Some test might pass, and fewer than two do: review, whatever later rounds say.
+  3. The round has a rest, and every test in it and in all earlier rounds fails: the rest is picked.
+  4. Otherwise the next round is tried. After the last, review.
+- A quotation waits on the split that last sent it to review, until a reader files it again. One that
+  a person sent there waits on none. `refine` routes those in the spool that wait on its split, and
+  `release` routes those that were out in a review batch.
+- A round names only the split's direct successors, even retired ones, and has one test at most for
+  each. It needs a test or a rest, and its tests can't be blank. A split has one rest at most.
+- A split's `--rest` is its last successor, and counts toward the two that it needs.
+- Whatever `refine` leaves in the spool keeps its turn, even if it now waits on another split.
+- A history says which later round picked a successor, or that the rest did. While a quotation waits,
+  its history has the verdicts of every round tried, each once.
 
 ## Other rules
+- A successor with no test in a round doesn't stand in the way of one whose test passes, or of the
+  rest. It's picked in that round only if it's the rest.
+- If no round picks a successor, the quotation goes to review even if they've all been merged again.
+- Quotations that were filed before a revision are treated just as late filings are.
+- Until someone takes it, a quotation is in a batch that waits for a reader.
+- A test can't find a word inside text that's written without spaces.
+- A zero-width space parts two words, so `river` passes on "riverside" with one in its middle.
 - Names aren't checked, and there are no roles. Anyone who can write to the folder may edit, and may
   release anyone's batch. Only the reader who is named on a batch can file from it.
 - A reader has one batch of a word at a time. Until it's filed or released, `take` prints it again.
 - A command is refused as a whole if any part of it is, such as one bad line or one bad filing.
-- An option can be given only once, apart from a split's `--into`.
+- An option can be given only once, apart from a split's `--into` and a round's `--for`.
 - A filing that was already made from that batch is passed over, and a different one is refused.
 - Quotations with the same date, source and text are the same, and `add` skips the repeats.
 - A merge or a split always makes new senses, and can't be undone. An editor who names a retired
   sense is refused, and told what replaced it. No sense can be retired without a replacement.
-- A gloss after `--into` can't begin with a dash. To give a sense such a gloss, `reword` it, with
-  `--` before the gloss.
-- What's left of a released batch goes to a new waiting batch, or to the spool if it came from there.
+- A gloss after `--into` or `--rest` can't begin with a dash. To give a sense such a gloss, `reword`
+  it, with `--` before the gloss.
+- What's left of a released batch goes to a new waiting batch, or to the back of the spool if it came
+  from there.
 - A review batch takes what has waited longest in the spool.
 - A sense's number is a digit and then any letters, digits and dots. No two live senses share one.
 - Headwords that differ in case are different words. One that begins with a dash goes after `--`.
