@@ -133,9 +133,9 @@ pub fn retirement(senses: Senses, id: SenseId) -> List<Text> {
       "{sense(senses, id)}: merged {stamped(stamp)}",
       "  into {sense(senses, into)}",
     ]
-    :split(successors, stamp) => {
-      var lines: List<Text> = ["{sense(senses, id)}: split {stamped(stamp)}"]
-      for successor in successors {
+    :split(rounds) => {
+      var lines: List<Text> = ["{sense(senses, id)}: split {stamped(rounds[0].stamp)}"]
+      for successor in rounds[0].successors {
         condition = if successor.criterion is some(criterion) {
           "if {criterion.stated}"
         } else {

@@ -39,7 +39,8 @@ pub spec fn destination(senses: Senses, id: SenseId, citation: Citation) -> Sens
   match (try senses.all.get(Int(id))).fate {
     :live => id
     :merged(into, _) => destination(senses, into, citation)
-    :split(successors, _) => {
+    :split(rounds) => {
+      successors = rounds[0].successors
       at = try picked(successors, citation)
       destination(senses, successors[at].sense, citation)
     }
@@ -66,12 +67,12 @@ pub spec fn Hop.is_true(self, senses: Senses, citation: Citation) -> Bool {
 
   senses.all.get(Int(@start())) is some(sense) and match self {
     :merged(_, into) => sense.fate is :merged(recorded, _) and recorded == into
-    :picked(_, into) => sense.fate is :split(successors, _)
-      and picked(successors, citation) is some(at)
-      and successors[at].sense == into
-    :undecided(_, findings) => sense.fate is :split(successors, _)
-      and picked(successors, citation) is none
-      and are_true(findings, successors, citation)
+    :picked(_, into) => sense.fate is :split(rounds)
+      and picked(rounds[0].successors, citation) is some(at)
+      and rounds[0].successors[at].sense == into
+    :undecided(_, findings) => sense.fate is :split(rounds)
+      and picked(rounds[0].successors, citation) is none
+      and are_true(findings, rounds[0].successors, citation)
   }
 }
 
@@ -120,8 +121,8 @@ pub fn route(senses: Senses, start: SenseId, citation: Citation) -> Route {
         hops.push(:merged(id, into))
         id = into
       }
-      :split(successors, _) => {
-        hop = hop_at_split(id, successors, citation)
+      :split(rounds) => {
+        hop = hop_at_split(id, rounds[0].successors, citation)
         prove hop.is_true(senses, citation)
         hops.push(hop)
         :picked(_, into) = hop else return Route { hops, end: none }
@@ -170,7 +171,8 @@ pub proof fn nothing_is_guessed(senses: Senses, id: SenseId, known: Citation, tr
 
   if senses.all.get(Int(id)) is some(sense) {
     if sense.fate is :merged(into, _) { nothing_is_guessed(senses, into, known, truth) }
-    if sense.fate is :split(successors, _) {
+    if sense.fate is :split(rounds) {
+      successors = rounds[0].successors
       prove every successor in successors {
         (if successor.fits(known) { successor.fits(truth) })
           and (if successor.is_ruled_out(known) { successor.is_ruled_out(truth) })
@@ -196,6 +198,6 @@ pub proof fn numbers_are_ignored(a: Senses, b: Senses, id: SenseId, citation: Ci
 
 // Where no sense has been split, no filing is sent back.
 pub proof fn merges_send_nothing_back(senses: Senses, id: SenseId, citation: Citation) {
-  require senses.has(id), every sense in senses.all { sense.fate is not :split(_, _) }
+  require senses.has(id), every sense in senses.all { sense.fate is not :split(_) }
   claim destination(senses, id, citation) is not none
 }

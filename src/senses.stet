@@ -16,7 +16,12 @@ pub type Gloss = Text where not it.is_blank(), "a sense needs a definition"
 pub data Stamp is Json { by: Text, at: Moment }
 
 pub data Sense is Json { number: Number, gloss: Gloss, fate: Fate = :live }
-pub type Fate = live | merged(into: SenseId, Stamp) | split(successors: List<Successor>, Stamp)
+pub type Fate = live | merged(into: SenseId, Stamp) | split(Rounds)
+
+// The first round is the split's own, and lists all of its successors.
+pub type Rounds = List<Round> where it.size > 0
+
+pub data Round { successors: List<Successor>, stamp: Stamp }
 
 // A successor with no test is never picked.
 pub data Successor { sense: SenseId, criterion: Test? }
@@ -30,8 +35,9 @@ pub type Senses { pub readonly all: List<Sense> = [] }
     match sense.fate {
       :live => true
       :merged(into, _) => at < Int(into) < @all.size
-      :split(successors, _) => successors.size >= 2
-        and every successor in successors { at < Int(successor.sense) < @all.size }
+      :split(rounds) => rounds[0].successors.size >= 2 and every round in rounds {
+        every successor in round.successors { at < Int(successor.sense) < @all.size }
+      }
     }
   },
     "a retired sense has no proper replacement"
@@ -41,6 +47,34 @@ pub type Senses { pub readonly all: List<Sense> = [] }
   claim every method { keeps_records(old self, self) }
 
 pub Senses is Json
+
+// A plain split is saved as it was before there were rounds. Any other has a case of its own, which
+// an older build refuses to read. Given a new field, that build would save the entry without it.
+pub type SavedFate =
+  | live
+  | merged(into: SenseId, Stamp)
+  | split(successors: List<Successor>, Stamp)
+  | split_in_rounds(Rounds)
+
+pub Fate is StandIn {
+  fn stand_in(self) -> SavedFate {
+    match self {
+      :live => :live
+      :merged(into, stamp) => :merged(into, stamp)
+      :split([only]) => :split(only.successors, only.stamp)
+      :split(rounds) => :split_in_rounds(rounds)
+    }
+  }
+
+  fn from_stand_in(take saved: SavedFate) -> Fate? {
+    match saved {
+      :live => Fate.live
+      :merged(into, stamp) => Fate.merged(into, stamp)
+      :split(successors, stamp) => Fate.split([Round { successors, stamp }])
+      :split_in_rounds(rounds) => Fate.split(rounds)
+    }
+  }
+}
 
 spec fn has_distinct_numbers(all: [Sense]) -> Bool {
   every at, sense in all {
@@ -93,8 +127,7 @@ pub fn Senses.has(self, id: SenseId) -> Bool { Int(id) < @all.size }
 
 pub fn Senses.is_live(self, id: SenseId) -> Bool {
   // Many claims call this, so a slip in it would change them too.
-  claim result
-    == (@all.get(Int(id)) is some(sense) and sense.fate is not :merged(_, _) | :split(_, _))
+  claim result == (@all.get(Int(id)) is some(sense) and sense.fate is not :merged(_, _) | :split(_))
 
   @has(id) and @all[Int(id)].fate is :live
 }
@@ -227,19 +260,20 @@ pub fn Senses.split(edit self, id: SenseId, drafts: [Draft], stamp: Stamp) {
     @all.push(Sense { number: draft.number, gloss: draft.gloss })
   }
 
-  @all[Int(id)].fate = :split(successors, stamp)
+  @all[Int(id)].fate = :split([Round { successors, stamp }])
 }
 
 // Each of the editor's tests is recorded with the sense that it was stated for. Those are the
 // newest senses, in the order of their drafts.
 pub spec fn Senses.records_split(self, id: SenseId, drafts: [Draft]) -> Bool {
   @all.get(Int(id)) is some(whole)
-    and whole.fate is :split(recorded, _)
-    and recorded.size == drafts.size
+    and whole.fate is :split([round])
+    and round.successors.size == drafts.size
     and every at, draft in drafts {
-      recorded[at].criterion == draft.criterion
-        and Int(recorded[at].sense) == @all.size - drafts.size + at
-        and @all.get(Int(recorded[at].sense)) == Sense { number: draft.number, gloss: draft.gloss }
+      round.successors[at].criterion == draft.criterion
+        and Int(round.successors[at].sense) == @all.size - drafts.size + at
+        and @all.get(Int(round.successors[at].sense))
+          == Sense { number: draft.number, gloss: draft.gloss }
     }
 }
 
@@ -282,7 +316,7 @@ pub fn Senses.check_live(self, named: [SenseId]) {
     match sense.fate {
       :live => if named[..at].has(id) { fail Refusal.named_twice(id) }
       :merged(into, _) => fail Refusal.retired(id, [into])
-      :split(successors, _) => fail Refusal.retired(id, successors.map(each => each.sense))
+      :split(rounds) => fail Refusal.retired(id, rounds[0].successors.map(each => each.sense))
     }
   }
 }
