@@ -7,6 +7,9 @@ pub type Refusal =
   | named_twice(SenseId)
   | number_in_use(Text)
   | too_few_senses
+  | not_split(SenseId)
+  | not_successor(SenseId, split: SenseId)
+  | second_rest(split: SenseId, rest: SenseId)
   | nothing_waiting
   | spool_is_empty
   | not_filed(QuotationId)
@@ -27,6 +30,9 @@ Refusal is Shown {
       :named_twice(id) => "{id} is named twice"
       :number_in_use(number) => "two senses would have the number {number}"
       :too_few_senses => "a merge or a split needs at least two senses"
+      :not_split(id) => "{id} wasn't split"
+      :not_successor(id, split) => "{id} isn't one of the senses that {split} was split into"
+      :second_rest(split, rest) => "the rest of {split} already goes to {rest}"
       :nothing_waiting => "no batch is waiting for a reader"
       :spool_is_empty => "the review spool is empty"
       :not_filed(id) => "{id} isn't filed under a sense"

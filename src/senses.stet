@@ -21,9 +21,10 @@ pub type Fate = live | merged(into: SenseId, Stamp) | split(Rounds)
 // The first round is the split's own, and lists all of its successors.
 pub type Rounds = List<Round> where it.size > 0
 
-pub data Round { successors: List<Successor>, stamp: Stamp }
+// `rest` is for a quotation that fails every test in this round and in the earlier ones.
+pub data Round { successors: List<Successor>, rest: SenseId?, stamp: Stamp }
 
-// A successor with no test is never picked.
+// A successor with no test is never picked, except as the rest.
 pub data Successor { sense: SenseId, criterion: Test? }
 
 // A successor as the editor describes it, before it has an id.
@@ -36,15 +37,18 @@ pub type Senses { pub readonly all: List<Sense> = [] }
       :live => true
       :merged(into, _) => at < Int(into) < @all.size
       :split(rounds) => rounds[0].successors.size >= 2 and every round in rounds {
-        every successor in round.successors { at < Int(successor.sense) < @all.size }
+        (every successor in round.successors { at < Int(successor.sense) < @all.size })
+          and if round.rest is some(rest) { at < Int(rest) < @all.size }
       }
     }
   },
     "a retired sense has no proper replacement"
   // allow(slow-guard): the longest entries in a dictionary have some hundreds of senses.
   claim has_distinct_numbers(@all), "two live senses have the same number"
-  // No sense is forgotten, and the record of a retired one never changes.
-  claim every method { keeps_records(old self, self) }
+  // No sense is forgotten, and the record of a retired one never changes, except that `refine` adds
+  // a round to a split.
+  claim every method { extends_records(old self, self) }
+  claim every method except [refine] { keeps_records(old self, self) }
 
 pub Senses is Json
 
@@ -61,7 +65,7 @@ pub Fate is StandIn {
     match self {
       :live => :live
       :merged(into, stamp) => :merged(into, stamp)
-      :split([only]) => :split(only.successors, only.stamp)
+      :split([only]) if only.rest is none => :split(only.successors, only.stamp)
       :split(rounds) => :split_in_rounds(rounds)
     }
   }
@@ -70,7 +74,7 @@ pub Fate is StandIn {
     match saved {
       :live => Fate.live
       :merged(into, stamp) => Fate.merged(into, stamp)
-      :split(successors, stamp) => Fate.split([Round { successors, stamp }])
+      :split(successors, stamp) => Fate.split([Round { successors, rest: none, stamp }])
       :split_in_rounds(rounds) => Fate.split(rounds)
     }
   }
@@ -89,6 +93,20 @@ spec fn has_distinct_numbers(all: [Sense]) -> Bool {
 pub spec fn keeps_records(before: Senses, after: Senses) -> Bool {
   after.all.size >= before.all.size
     and every at, sense in before.all { sense.fate is :live or after.all[at] == sense }
+}
+
+// Like `keeps_records`, but a split may have more rounds after those that it had.
+pub spec fn extends_records(before: Senses, after: Senses) -> Bool {
+  after.all.size >= before.all.size and every at, sense in before.all {
+    match sense.fate {
+      :live => true
+      :merged(_, _) => after.all[at] == sense
+      :split(earlier) => after.all[at].number == sense.number
+        and after.all[at].gloss == sense.gloss
+        and after.all[at].fate is :split(rounds)
+        and earlier.is_prefix_of(rounds)
+    }
+  }
 }
 
 pub spec fn keeps_fates(before: Senses, after: Senses) -> Bool {
@@ -260,7 +278,7 @@ pub fn Senses.split(edit self, id: SenseId, drafts: [Draft], stamp: Stamp) {
     @all.push(Sense { number: draft.number, gloss: draft.gloss })
   }
 
-  @all[Int(id)].fate = :split([Round { successors, stamp }])
+  @all[Int(id)].fate = :split([Round { successors, rest: none, stamp }])
 }
 
 // Each of the editor's tests is recorded with the sense that it was stated for. Those are the
@@ -274,6 +292,66 @@ pub spec fn Senses.records_split(self, id: SenseId, drafts: [Draft]) -> Bool {
         and Int(round.successors[at].sense) == @all.size - drafts.size + at
         and @all.get(Int(round.successors[at].sense))
           == Sense { number: draft.number, gloss: draft.gloss }
+    }
+}
+
+// Adds a round to the split of this sense, and returns the round's number.
+pub fn Senses.refine(edit self, id: SenseId, round: Round) -> Int {
+  claim succeeds == (old self).can_refine(id, round)
+  claim if fails { identical(self, old self) }
+  claim if succeeds { adds_round(old self, self, id, round) }
+  claim if succeeds {
+    @all[Int(id)].fate is :split(rounds) and result == rounds.size
+  }
+
+  :split(earlier) =
+    (@all.get(Int(id)) else fail Refusal.no_such_sense(id)).fate else fail Refusal.not_split(id)
+  check_round(id, earlier, round)
+
+  number = earlier.size + 1
+  @all[Int(id)].fate = :split(earlier + [round])
+  number
+}
+
+fn check_round(id: SenseId, earlier: Rounds, round: Round) {
+  claim succeeds == can_follow(earlier, round)
+
+  direct = earlier[0].successors.map(each => each.sense)
+  tested = round.successors.map(each => each.sense)
+  for at, sense in tested {
+    if not direct.has(sense) { fail Refusal.not_successor(sense, id) }
+    if tested[..at].has(sense) { fail Refusal.named_twice(sense) }
+  }
+
+  rest = round.rest else return
+  if not direct.has(rest) { fail Refusal.not_successor(rest, id) }
+  for each in earlier {
+    if each.rest is some(named) { fail Refusal.second_rest(id, named) }
+  }
+}
+
+// True if all that differs is that the split of this sense has this round after its others.
+pub spec fn adds_round(before: Senses, after: Senses, id: SenseId, round: Round) -> Bool {
+  after.all.size == before.all.size
+    and (every at, sense in before.all { at == Int(id) or after.all[at] == sense })
+    and before.all.get(Int(id)) is some(whole)
+    and whole.fate is :split(earlier)
+    and after.all[Int(id)].fate is :split(rounds)
+    and rounds == earlier + [round]
+}
+
+pub spec fn Senses.can_refine(self, id: SenseId, round: Round) -> Bool {
+  @all.get(Int(id)) is some(whole) and whole.fate is :split(earlier) and can_follow(earlier, round)
+}
+
+// The round names only the split's own successors, tests none twice, and isn't a second rest.
+spec fn can_follow(earlier: Rounds, round: Round) -> Bool {
+  direct = earlier[0].successors.map(each => each.sense)
+  tested = round.successors.map(each => each.sense)
+  has_no_repeats(tested)
+    and (every sense in tested { direct.has(sense) })
+    and if round.rest is some(rest) {
+      direct.has(rest) and every each in earlier { each.rest is none }
     }
 }
 

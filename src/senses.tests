@@ -47,5 +47,44 @@ test "a revision that makes no sense is refused" {
   expect senses == three_senses()
 }
 
+fn round_for(tested: [Int], rest: SenseId? = none) -> Round {
+  successors = tested.map(n => Successor { sense: s(n), criterion: criteria.parse("word") })
+  Round { successors, rest, stamp }
+}
+
+// s1 is split into s4 and s5, and then s5 is merged with s2 into s6.
+fn revised_senses() -> Senses {
+  var senses = three_senses()
+  senses.split(s(1), [draft("1a"), draft("1b")], stamp)
+  _ = senses.merge([s(2), s(5)], "2", "both", stamp)
+  senses
+}
+
+test "a round may name a retired successor, and the same one as its rest" {
+  var senses = revised_senses()
+  expect senses.refine(s(1), round_for([5, 4])) == 2
+  expect senses.refine(s(1), round_for([5], rest: s(5))) == 3
+  expect senses.refine(s(1), round_for([4], rest: s(4))) fails Refusal.second_rest(s(1), s(5))
+  expect senses.refine(s(1), round_for([4])) == 4
+  expect json.decode<Senses>(json.encode(senses)) == senses
+}
+
+test "a round that makes no sense is refused" {
+  var senses = revised_senses()
+  (unsplit, stranger) = (s(each(2, 3, 5)), each(1, 3, 6, 9))
+  expect senses.refine(s(9), round_for([4])) fails Refusal.no_such_sense(s(9))
+  expect senses.refine(unsplit, round_for([6])) fails Refusal.not_split(unsplit)
+  expect senses.refine(s(1), round_for([4, stranger])) fails Refusal.not_successor(
+    s(stranger),
+    s(1),
+  )
+  expect senses.refine(s(1), round_for([4], rest: s(stranger))) fails Refusal.not_successor(
+    s(stranger),
+    s(1),
+  )
+  expect senses.refine(s(1), round_for([4, 5, 4])) fails Refusal.named_twice(s(4))
+  expect senses == revised_senses()
+}
+
 expect is_number(each("1", "2b", "10.3.A"))
 expect not is_number(each("", "s1", "review", "1=2", "1 a"))
