@@ -35,7 +35,8 @@ pub fn Quotation.settle(edit self, senses: Senses, id: SenseId, stamp: Stamp) {
 
   // One that goes to review has the reason at the end of its history.
   claim if @place is :review {
-    @history.last() is some(event) and event.step is :redirected(:undecided(_, _))
+    @history.last() is some(event)
+      and event.step is :redirected(:undecided(_, _) | :undecided_in(_, _))
   }
 
   found = route(senses, id, @citation)

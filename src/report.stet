@@ -3,7 +3,7 @@ import time
 import ./entry { Entry }
 import ./ids { BatchId, QuotationId, SenseId }
 import ./quotation { Place, Step }
-import ./routing { Finding, Hop }
+import ./routing { Finding, Hop, Trial }
 import ./senses { Senses, Stamp }
 
 pub fn overview(entry: Entry) -> List<Text> {
@@ -104,10 +104,27 @@ fn hop_text(hop: Hop) -> Text {
   match hop {
     :merged(from, into) => "it followed the merge of {from} into {into}"
     :picked(from, into) => "{from} was split, and the tests picked {into}"
-    :undecided(from, findings) => {
-      "{from} was split, and the tests left it for review: {findings.map(finding => finding_text(finding)).join(", ")}"
+    :picked_in(from, pick) => {
+      how = if pick.is_rest { " as the rest" } else { "" }
+      "{from} was split, and round {pick.round} picked {pick.into}{how}"
     }
+    :undecided(from, findings) => left_for_review(from, findings_text(findings))
+    :undecided_in(from, trials) =>
+      left_for_review(from, trials.map(trial => trial_text(trial)).join("; "))
   }
+}
+
+fn left_for_review(split: SenseId, verdicts: Str) -> Text {
+  "{split} was split, and the tests left it for review: {verdicts}"
+}
+
+fn trial_text(trial: Trial) -> Text {
+  if trial.findings.is_empty() { return "round {trial.round} has no tests" }
+  "in round {trial.round}, {findings_text(trial.findings)}"
+}
+
+fn findings_text(findings: [Finding]) -> Text {
+  findings.map(finding => finding_text(finding)).join(", ")
 }
 
 fn finding_text(finding: Finding) -> Text {

@@ -3,16 +3,24 @@ import json { Json }
 import ./citation { Citation }
 import ./criteria { Verdict }
 import ./ids { SenseId }
-import ./senses { Senses, Successor, has_same_fates }
+import ./senses { Round, Rounds, Senses, Successor, has_same_fates }
 
 // What a successor's test said of a quotation. The verdict is none if it has no test.
 pub data Finding { sense: SenseId, verdict: Verdict? }
 
-// What happened to a quotation at one retired sense.
+// What the tests of one round said. Rounds are numbered from 1.
+pub data Trial { round: Int, findings: List<Finding> }
+
+pub data Pick { round: Int, into: SenseId, is_rest: Bool }
+
+// What happened to a quotation at one retired sense. `picked` and `undecided` are for when the
+// tests of the first round are all that mattered.
 pub type Hop is Json =
   | merged(from: SenseId, into: SenseId)
   | picked(from: SenseId, into: SenseId)
   | undecided(from: SenseId, findings: List<Finding>)
+  | picked_in(from: SenseId, Pick)
+  | undecided_in(from: SenseId, List<Trial>)
 
 // `end` is none if the quotation has to go to review.
 pub data Route { hops: List<Hop>, end: SenseId? }
@@ -30,6 +38,45 @@ spec fn picked(successors: [Successor], citation: Citation) -> Int? {
   range_list(0, successors.size).find_where(at => is_picked(successors, at, citation))
 }
 
+// Some test might pass, and fewer than two do.
+spec fn is_in_doubt(successors: [Successor], citation: Citation) -> Bool {
+  (any each in successors { not each.fits(citation) and not each.is_ruled_out(citation) })
+    and not two_fit(successors, citation)
+}
+
+spec fn two_fit(successors: [Successor], citation: Citation) -> Bool {
+  any later in 0..successors.size {
+    successors[later].fits(citation) and any each in 0..later { successors[each].fits(citation) }
+  }
+}
+
+spec fn all_fail(round: Round, citation: Citation) -> Bool {
+  every each in round.successors { each.is_ruled_out(citation) }
+}
+
+// What a round picks if it's reached: by its tests, or else as its rest.
+spec fn picked_by(rounds: [Round], at: Int, citation: Citation) -> SenseId? {
+  round = try rounds.get(at)
+  if picked(round.successors, citation) is some(found) { return round.successors[found].sense }
+  if every each in 0..=at { all_fail(rounds[each], citation) } { round.rest } else { none }
+}
+
+spec fn decides(rounds: [Round], at: Int, citation: Citation) -> Bool {
+  rounds.get(at) is some(round)
+    and (picked_by(rounds, at, citation) is not none or is_in_doubt(round.successors, citation))
+}
+
+// The rounds are tried in order, until one decides or none is left.
+spec fn last_tried(rounds: Rounds, citation: Citation) -> Int {
+  claim 0 <= result < rounds.size
+
+  range_list(0, rounds.size).find_where(at => decides(rounds, at, citation)) else (rounds.size - 1)
+}
+
+spec fn chosen(rounds: Rounds, citation: Citation) -> SenseId? {
+  picked_by(rounds, last_tried(rounds, citation), citation)
+}
+
 // The rule for late filings. It's none if the quotation meets a split that doesn't pick a
 // successor.
 pub spec fn destination(senses: Senses, id: SenseId, citation: Citation) -> SenseId? {
@@ -39,25 +86,23 @@ pub spec fn destination(senses: Senses, id: SenseId, citation: Citation) -> Sens
   match (try senses.all.get(Int(id))).fate {
     :live => id
     :merged(into, _) => destination(senses, into, citation)
-    :split(rounds) => {
-      successors = rounds[0].successors
-      at = try picked(successors, citation)
-      destination(senses, successors[at].sense, citation)
-    }
+    :split(rounds) => destination(senses, try chosen(rounds, citation), citation)
   }
 }
 
 pub spec fn Hop.start(self) -> SenseId {
   match self {
     :merged(from, _) | :picked(from, _) | :undecided(from, _) => from
+    :picked_in(from, _) | :undecided_in(from, _) => from
   }
 }
 
 // It's none if the hop ends in review.
-pub spec fn Hop.end(self) -> SenseId? {
+pub fn Hop.end(self) -> SenseId? {
   match self {
     :merged(_, into) | :picked(_, into) => into
-    :undecided(_, _) => none
+    :picked_in(_, pick) => pick.into
+    :undecided(_, _) | :undecided_in(_, _) => none
   }
 }
 
@@ -65,14 +110,29 @@ pub spec fn Hop.end(self) -> SenseId? {
 pub spec fn Hop.is_true(self, senses: Senses, citation: Citation) -> Bool {
   opaque
 
-  senses.all.get(Int(@start())) is some(sense) and match self {
-    :merged(_, into) => sense.fate is :merged(recorded, _) and recorded == into
-    :picked(_, into) => sense.fate is :split(rounds)
-      and picked(rounds[0].successors, citation) is some(at)
-      and rounds[0].successors[at].sense == into
-    :undecided(_, findings) => sense.fate is :split(rounds)
-      and picked(rounds[0].successors, citation) is none
-      and are_true(findings, rounds[0].successors, citation)
+  senses.all.get(Int(@start())) is some(sense) and match sense.fate {
+    :live => false
+    :merged(recorded, _) => self is :merged(_, into) and recorded == into
+    :split(rounds) => @is_true_of(rounds, citation)
+  }
+}
+
+spec fn Hop.is_true_of(self, rounds: Rounds, citation: Citation) -> Bool {
+  last = last_tried(rounds, citation)
+  is_by_test = picked(rounds[last].successors, citation) is not none
+  @end() == chosen(rounds, citation) and match self {
+    :merged(_, _) => false
+    :picked(_, _) => last == 0 and is_by_test
+    :picked_in(_, pick) => pick.round == last + 1 and pick.is_rest != is_by_test
+    :undecided(_, findings) => last == 0 and are_true(findings, rounds[0].successors, citation)
+    :undecided_in(_, trials) => trials.size == last + 1 and are_trials_of(trials, rounds, citation)
+  }
+}
+
+// True if these are the true verdicts of the first rounds, in order.
+spec fn are_trials_of(trials: [Trial], rounds: [Round], citation: Citation) -> Bool {
+  trials.size <= rounds.size and every at, trial in trials {
+    trial.round == at + 1 and are_true(trial.findings, rounds[at].successors, citation)
   }
 }
 
@@ -107,7 +167,10 @@ pub fn route(senses: Senses, start: SenseId, citation: Citation) -> Route {
   claim result.end == destination(senses, start, citation)
 
   // A quotation that goes to review is always given the reason.
-  claim if result.end is none { result.hops.last() is some(:undecided(_, _)) }
+  claim if result.end is none {
+    result.hops.last() is some(:undecided(_, _) | :undecided_in(_, _))
+  }
+
   claim is_trail(result.hops, start, result.end, senses, citation)
 
   var hops = List<Hop>(), id = start
@@ -122,28 +185,45 @@ pub fn route(senses: Senses, start: SenseId, citation: Citation) -> Route {
         id = into
       }
       :split(rounds) => {
-        hop = hop_at_split(id, rounds[0].successors, citation)
+        hop = hop_at_split(id, rounds, citation)
         prove hop.is_true(senses, citation)
         hops.push(hop)
-        :picked(_, into) = hop else return Route { hops, end: none }
-        id = into
+        id = hop.end() else return Route { hops, end: none }
       }
     }
   }
 }
 
-fn hop_at_split(id: SenseId, successors: [Successor], citation: Citation) -> Hop {
-  claim if picked(successors, citation) is some(at) {
-    result == :picked(id, successors[at].sense)
-  } else {
-    result is :undecided(from, findings) and from == id and are_true(findings, successors, citation)
+fn hop_at_split(id: SenseId, rounds: Rounds, citation: Citation) -> Hop {
+  claim result.start() == id and result.is_true_of(rounds, citation)
+
+  var trials = List<Trial>(), has_failed_all = true
+  for at, round in rounds {
+    findings =
+      round.successors.map(each => Finding { sense: each.sense, verdict: each.verdict(citation) })
+    if pick(findings) is some(found) {
+      into = findings[found].sense
+      if at == 0 { return :picked(id, into) }
+      return :picked_in(id, Pick { round: at + 1, into, is_rest: false })
+    }
+
+    has_failed_all = has_failed_all and findings.all(each => each.verdict is some(:no) | none)
+    if has_failed_all and round.rest is some(into) {
+      return :picked_in(id, Pick { round: at + 1, into, is_rest: true })
+    }
+
+    is_last = leaves_doubt(findings)
+    trials.push(Trial { round: at + 1, findings })
+    if is_last { break }
   }
 
-  findings = successors.map(each => Finding { sense: each.sense, verdict: each.verdict(citation) })
-  prove are_true(findings, successors, citation)
-  found = pick(findings)
-  prove every at in 0..successors.size { is_picked(successors, at, citation) == (found == at) }
-  if found is some(at) { :picked(id, successors[at].sense) } else { :undecided(id, findings) }
+  if trials is [only] { :undecided(id, only.findings) } else { :undecided_in(id, trials) }
+}
+
+// Such a round might have picked a successor, had more been known, so no later round may.
+fn leaves_doubt(findings: [Finding]) -> Bool {
+  findings.any(each => each.verdict is some(:unknown))
+    and findings.count(each => each.verdict is some(:yes)) < 2
 }
 
 fn pick(findings: [Finding]) -> Size? {
@@ -171,23 +251,16 @@ pub proof fn nothing_is_guessed(senses: Senses, id: SenseId, known: Citation, tr
 
   if senses.all.get(Int(id)) is some(sense) {
     if sense.fate is :merged(into, _) { nothing_is_guessed(senses, into, known, truth) }
-    if sense.fate is :split(rounds) {
-      successors = rounds[0].successors
-      prove every successor in successors {
-        (if successor.fits(known) { successor.fits(truth) })
-          and (if successor.is_ruled_out(known) { successor.is_ruled_out(truth) })
-      } by {
-        if successor.criterion is some(criterion) {
-          criteria.verdicts_stand(criterion, known, truth)
-        }
-      }
-
-      if picked(successors, known) is some(at) {
-        prove is_picked(successors, at, truth)
-        nothing_is_guessed(senses, successors[at].sense, known, truth)
-      }
+    if sense.fate is :split(rounds) and chosen(rounds, known) is some(into) {
+      choices_stand(rounds, known, truth)
+      nothing_is_guessed(senses, into, known, truth)
     }
   }
+}
+
+proof fn choices_stand(rounds: Rounds, known: Citation, truth: Citation) {
+  require truth.fills_in(known)
+  claim if chosen(rounds, known) is some(into) { chosen(rounds, truth) == into }
 }
 
 // However senses are numbered or worded, every filing ends up in the same place.

@@ -61,3 +61,64 @@ test "a character that nobody can see doesn't decide a split" {
   expect route_undated(all, "the river\u{ad}side bank").end == s(3)
   expect route_undated(all, "I \u{2764}\u{fe0f}river banks").end == s(2)
 }
+
+// Adds a round to the split of s1, with these tests for s2, s3 and so on.
+fn Senses.add_round(edit self, tests: [Str], rest: SenseId? = none) {
+  var successors = List<Successor>()
+  for at, stated in tests {
+    if not stated.is_empty() {
+      successors.push(Successor { sense: s(at + 2), criterion: criteria.parse(stated) })
+    }
+  }
+
+  _ = @refine(s(1), Round { successors, rest, stamp })
+}
+
+test "a later round is tried if no test passes or two do, and overturns no pick" {
+  var all = split_by(["river", "money"])
+  all.add_round(["", "bank"])
+  expect route_undated(all, each("bank", "bank by the river of money")).hops
+    == [:picked_in(s(1), Pick { round: 2, into: s(3), is_rest: false })]
+  expect route_undated(all, "river bank").hops == [:picked(s(1), s(2))]
+}
+
+test "a test that might pass shuts out the later rounds and the rest, unless two others do pass" {
+  var all = split_by(["river", "money", "since:1900"])
+  all.add_round(["bank"], rest: s(3))
+  expect route_undated(all, each("bank", "river bank", "heap")).hops is [:undecided(_, _)]
+  expect route_undated(all, "bank by the river of money").end == s(2)
+}
+
+test "the rest is only for what has failed every test so far" {
+  var all = split_by(["river", "money", ""])
+  all.add_round(["mud", "gold"])
+  all.add_round([], rest: s(4))
+  expect route_undated(all, "bank").hops
+    == [:picked_in(s(1), Pick { round: 3, into: s(4), is_rest: true })]
+  expect route_undated(all, each("river of money", "mud and gold")).end is none
+
+  all.add_round(["", "bank"])
+  expect route_undated(all, "bank").end == s(4)
+  expect route_undated(all, "bank of mud and gold").end == s(3)
+}
+
+test "a test that might pass isn't guessed at, even if its successor is also the rest" {
+  var all = split_by(["river", "money"])
+  all.add_round(["since:1900"], rest: s(2))
+  expect route_undated(all, "bank").end is none
+}
+
+test "a quotation that's left for review has the verdicts of just the rounds that were tried" {
+  var all = split_by(["river", ""])
+  all.add_round(["", "source:Mill"])
+  all.add_round(["bank"])
+  first: List<Finding> = [
+    Finding { sense: s(2), verdict: :no },
+    Finding { sense: s(3), verdict: none },
+  ]
+  trials: List<Trial> = [
+    Trial { round: 1, findings: first },
+    Trial { round: 2, findings: [Finding { sense: s(3), verdict: :unknown }] },
+  ]
+  expect route_undated(all, "bank") == Route { hops: [:undecided_in(s(1), trials)], end: none }
+}
