@@ -232,17 +232,17 @@ pub fn Entry.merge(
   into
 }
 
-pub fn Entry.split(edit self, id: SenseId, drafts: [Draft], stamp: Stamp) {
+pub fn Entry.split(edit self, id: SenseId, drafts: [Draft], stamp: Stamp, has_rest: Bool = false) {
   claim succeeds == (old @senses).can_split(id, drafts)
 
   // A split retires one sense. It leaves every other as it is, and moves nothing from elsewhere.
-  claim if succeeds { @senses.records_split(id, drafts) }
+  claim if succeeds { @senses.records_split(id, drafts, has_rest) }
   claim every at, sense in old @senses.all { at == Int(id) or @senses.all[at] == sense }
   claim every at, earlier in old @quotations {
     earlier.place == :sense(id) or @quotations[at].place == earlier.place
   }
 
-  @senses.split(id, drafts, stamp)
+  @senses.split(id, drafts, stamp, has_rest)
   resettle(edit @quotations, @senses, stamp)
 }
 

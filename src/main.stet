@@ -72,18 +72,17 @@ fn run(options: Options) -> List<Text> {
       ["merged {ids.listed(merged)} into {report.sense(entry.senses, into)}"]
     })
     :split(word, id, split) => {
-      drafts = split.into.map(((number, gloss, stated)) => draft(number, gloss, stated))
-      if not split.dry_run {
-        return folder.change(
-          shared,
-          word,
-          (edit entry) => split_sense(edit entry, id, drafts, stamp_now(options)),
-        )
+      var drafts = split.into.map(((number, gloss, stated)) => draft(number, gloss, stated))
+      if split.rest is some((number, gloss)) {
+        drafts.push(Draft { number, gloss, criterion: none })
       }
 
-      var trial = folder.load(shared, word)
-      split_sense(edit trial, id, drafts, stamp_now(options))
-        + ["This was a dry run, so nothing has changed."]
+      change_or_try(shared, word, split.dry_run, (edit entry) => {
+        filed = entry.quotations_in(:sense(id))
+        entry.split(id, drafts, stamp_now(options), has_rest: split.rest is not none)
+        report.retirement(entry.senses, id)
+          + filed.map(quotation => report.whereabouts(entry, quotation))
+      })
     }
     :add(word, file, add) => {
       // The input is read before taking a turn, since it may be slow to come.
@@ -119,10 +118,16 @@ fn run(options: Options) -> List<Text> {
   }
 }
 
-fn split_sense(edit entry: Entry, id: SenseId, drafts: [Draft], stamp: Stamp) -> List<Text> {
-  filed = entry.quotations_in(:sense(id))
-  entry.split(id, drafts, stamp)
-  report.retirement(entry.senses, id) + filed.map(quotation => report.whereabouts(entry, quotation))
+// A dry run makes the change to a copy of the entry, which isn't saved.
+fn change_or_try<E>(
+  shared: Path,
+  word: Str,
+  is_dry_run: Bool,
+  apply: readonly fn(edit Entry) -> List<Text> fails E,
+) -> List<Text> {
+  if not is_dry_run { return folder.change(shared, word, apply) }
+  var trial = folder.load(shared, word)
+  apply(edit trial) + ["This was a dry run, so nothing has changed."]
 }
 
 fn draft(number: Number, gloss: Gloss, stated: Str) -> Draft {

@@ -235,6 +235,34 @@ test "a split sorts by its tests, whether a filing came before or after" with sc
   })
 }
 
+test "a split's rest is made last, and gets what fails every test" with scenarios {
+  with_batch_out(() => {
+    _ = slips("file bank b1 q1=1 q2=1 q3=1 --by ann")
+    printed = slips("split bank s1 --rest 1c other --into 1a x river --into 1b y source:Mill")
+    expect printed.replace(today(), "DAY") == """
+      1 [s1] a slope or heap: split by ed on DAY
+        into 1a [s3] x (if river)
+        into 1b [s4] y (if source:Mill)
+        into 1c [s5] other (the rest)
+      q1 is under 1a [s3] x
+      q2 is under 1c [s5] other
+      q3 is in review
+
+      """
+    expect slips("history bank q2").ends_with("s1 was split, and round 1 picked s5 as the rest\n")
+    refused("list bank s1", "s1 is retired, and was replaced by s3, s4, s5")
+  })
+}
+
+test "a rest counts toward the two successors that a split needs" with scenarios {
+  with_batch_out(() => {
+    refused("split bank s1 --rest 1b other", "a merge or a split needs at least two senses")
+    refused("split bank s1 --into 1a x river --rest 2 y", "two senses would have the number 2")
+    _ = slips("split bank s1 --into 1a riverside river --rest 1b other")
+    expect slips("file bank b1 q2=1 --by ann") == "q2 is under 1b [s4] other\n"
+  })
+}
+
 test "a dry run and a mistyped test change nothing" with scenarios {
   with_batch_out(() => {
     _ = slips("file bank b1 q1=1 --by ann")
@@ -254,6 +282,7 @@ test "an option isn't taken for a forgotten gloss" with scenarios {
   command = each(
     "merge bank s1 s2 --into 1 --help",
     "split bank s1 --into 1a riverside river --into 1b --dry-run cloud",
+    "split bank s1 --into 1a riverside river --rest 1b --dry-run",
   )
   with_bank(() => {
     expect run_command(command).exit_code == 2

@@ -53,7 +53,8 @@ pub Renumbering is FromText {
   }
 }
 
-// `--into` takes whatever comes next, so an option would stand in for a forgotten gloss.
+// `--into` and `--rest` take whatever comes next, so an option would stand in for a forgotten
+// gloss.
 pub type NewGloss = Gloss
   where not it.starts_with("-"), "a new sense's gloss can't begin with a dash"
 
@@ -64,7 +65,8 @@ pub data Merge {
 pub data Split {
   // a new sense and its test, such as 'river or since:1900', or '' for none
   into: List<(Number, NewGloss, Text)>,
-  dry_run: Bool,  // print where the filed quotations would go, and change nothing
+  rest: (Number, NewGloss)?,  // one more new sense, for what fails every test
+  dry_run: Bool,              // print where the filed quotations would go, and change nothing
 }
 
 pub data Take {
@@ -83,5 +85,9 @@ pub Options is cli.Cli {
 
 pub Command is cli.Cli { take_batch as "take" }
 pub Merge is cli.Cli { into as "--into NUMBER GLOSS" }
-pub Split is cli.Cli { into as "--into NUMBER GLOSS TEST" }
+
+pub Split is cli.Cli {
+  into as "--into NUMBER GLOSS TEST", rest as "--rest NUMBER GLOSS"
+}
+
 pub Take is cli.Cli { review as "--review COUNT" }

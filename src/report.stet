@@ -4,7 +4,7 @@ import ./entry { Entry }
 import ./ids { BatchId, QuotationId, SenseId }
 import ./quotation { Place, Step }
 import ./routing { Finding, Hop, Trial }
-import ./senses { Senses, Stamp }
+import ./senses { Round, Senses, Stamp }
 
 pub fn overview(entry: Entry) -> List<Text> {
   var counts = Map<Place, Int>()
@@ -152,19 +152,24 @@ pub fn retirement(senses: Senses, id: SenseId) -> List<Text> {
     ]
     :split(rounds) => {
       var lines: List<Text> = ["{sense(senses, id)}: split {stamped(rounds[0].stamp)}"]
-      for successor in rounds[0].successors {
-        condition = if successor.criterion is some(criterion) {
-          "if {criterion.stated}"
-        } else {
-          "no test"
-        }
-
-        lines.push("  into {sense(senses, successor.sense)} ({condition})")
-      }
-
+      lines.append(round_lines(senses, rounds[0]).map(line => "  {line}"))
       lines
     }
   }
+}
+
+fn round_lines(senses: Senses, round: Round) -> List<Text> {
+  var lines = List<Text>()
+  for successor in round.successors {
+    if successor.criterion is some(criterion) {
+      lines.push("into {sense(senses, successor.sense)} (if {criterion.stated})")
+    } else if round.rest != successor.sense {
+      lines.push("into {sense(senses, successor.sense)} (no test)")
+    }
+  }
+
+  if round.rest is some(rest) { lines.push("into {sense(senses, rest)} (the rest)") }
+  lines
 }
 
 fn stamped(stamp: Stamp) -> Text { "by {stamp.by} on {time.date(stamp.at)}" }

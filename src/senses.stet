@@ -243,8 +243,8 @@ pub fn Senses.merge(
   into
 }
 
-// Retires this sense in favor of a new sense for each draft.
-pub fn Senses.split(edit self, id: SenseId, drafts: [Draft], stamp: Stamp) {
+// Retires this sense in favor of a new sense for each draft. If `has_rest`, the last is the rest.
+pub fn Senses.split(edit self, id: SenseId, drafts: [Draft], stamp: Stamp, has_rest: Bool = false) {
   claim succeeds == (old self).can_split(id, drafts)
   claim if fails { identical(self, old self) }
 
@@ -252,7 +252,7 @@ pub fn Senses.split(edit self, id: SenseId, drafts: [Draft], stamp: Stamp) {
   claim every at, sense in old @all { at == Int(id) or @all[at] == sense }
   claim if succeeds { @all.size == old @all.size + drafts.size }
 
-  claim if succeeds { @records_split(id, drafts) }
+  claim if succeeds { @records_split(id, drafts, has_rest) }
 
   if drafts.size < 2 { fail Refusal.too_few_senses }
   @check_live([id])
@@ -278,15 +278,21 @@ pub fn Senses.split(edit self, id: SenseId, drafts: [Draft], stamp: Stamp) {
     @all.push(Sense { number: draft.number, gloss: draft.gloss })
   }
 
-  @all[Int(id)].fate = :split([Round { successors, rest: none, stamp }])
+  rest = if has_rest { SenseId(@all.size - 1) } else { none }
+  @all[Int(id)].fate = :split([Round { successors, rest, stamp }])
 }
 
 // Each of the editor's tests is recorded with the sense that it was stated for. Those are the
 // newest senses, in the order of their drafts.
-pub spec fn Senses.records_split(self, id: SenseId, drafts: [Draft]) -> Bool {
+pub spec fn Senses.records_split(self, id: SenseId, drafts: [Draft], has_rest: Bool) -> Bool {
   @all.get(Int(id)) is some(whole)
     and whole.fate is :split([round])
     and round.successors.size == drafts.size
+    and (if round.rest is some(rest) {
+      has_rest and Int(rest) == @all.size - 1
+    } else {
+      not has_rest
+    })
     and every at, draft in drafts {
       round.successors[at].criterion == draft.criterion
         and Int(round.successors[at].sense) == @all.size - drafts.size + at
