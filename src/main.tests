@@ -425,6 +425,26 @@ test "a recalled quotation goes to review, and back there if its batch is releas
   })
 }
 
+test "the spool's quotations are counted by the split that they wait on" with scenarios {
+  with_batch_out(() => {
+    _ = slips("file bank b1 q1=2 q2=review q3=1 q4=1 --by ann")
+    _ = slips("split bank s2 --into 2a lender lend --into 2b fund save")
+    _ = slips("split bank s1 --into 1a riverside river --into 1b cloudy cloud")
+    counts = "  review (4)\n    waiting on s1 (2)\n    waiting on s2 (1)\n"
+    expect slips("show bank").ends_with(counts)
+
+    _ = slips("take bank --review 9 --by bo")
+    expect slips("show bank").ends_with("  review (0)\n")
+    _ = slips("release bank b3")
+    expect slips("show bank").ends_with(counts)
+
+    _ = slips("take bank --review 9 --by bo")
+    _ = slips("file bank b4 q1=review q2=s2 q3=1a --by bo")
+    _ = slips("recall bank q3")
+    expect slips("show bank").ends_with("  review (3)\n    waiting on s2 (1)\n")
+  })
+}
+
 // Every command that writes, as it can be run in `with_work_in_hand`.
 table Change  | arguments: Str {
   new         | "new set"

@@ -67,6 +67,13 @@ spec fn Quotation.reached(self, since: Int, at: Int, start: SenseId) -> SenseId?
   if (try @history.get(at - 1)).step is :redirected(hop) { hop.end() } else { none }
 }
 
+// The split that last sent it to review, until a reader files it again. It's none if a person did.
+pub fn Quotation.waits_on(self) -> SenseId? {
+  // Going out in a review batch and coming back changes nothing.
+  event = try @history.last_where(event => event.step is not :taken(_) | :released(_))
+  if event.step is :redirected(hop) and hop.end() is none { hop.start() } else { none }
+}
+
 pub fn Quotation.last_moved(self) -> Moment { @history[@history.size - 1].stamp.at }
 
 pub fn Quotation.was_filed(self, batch: BatchId, choice: Choice) -> Bool {

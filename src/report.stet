@@ -7,8 +7,13 @@ import ./routing { Finding, Hop, Trial }
 import ./senses { Round, Senses, Stamp }
 
 pub fn overview(entry: Entry) -> List<Text> {
-  var counts = Map<Place, Int>()
-  for quotation in entry.quotations { counts.increment(quotation.place) }
+  var counts = Map<Place, Int>(), waiting = Map<SenseId, Int>()
+  for quotation in entry.quotations {
+    counts.increment(quotation.place)
+    if quotation.place is :review and quotation.waits_on() is some(split) {
+      waiting.increment(split)
+    }
+  }
 
   var lines: List<Text> = ["{entry.word}: {quotations(entry.quotations.size)}"]
   for id in in_order(entry.senses) {
@@ -26,6 +31,10 @@ pub fn overview(entry: Entry) -> List<Text> {
   }
 
   lines.push("  review ({counts.get(:review) else 0})")
+  for split in waiting.keys().sorted_by(id => Int(id)) {
+    lines.push("    waiting on {split} ({waiting[split]})")
+  }
+
   lines
 }
 

@@ -90,7 +90,7 @@ pub spec fn destination(senses: Senses, id: SenseId, citation: Citation) -> Sens
   }
 }
 
-pub spec fn Hop.start(self) -> SenseId {
+pub fn Hop.start(self) -> SenseId {
   match self {
     :merged(from, _) | :picked(from, _) | :undecided(from, _) => from
     :picked_in(from, _) | :undecided_in(from, _) => from
