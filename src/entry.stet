@@ -7,8 +7,8 @@ import ./quotation { Event, Place, Quotation, resting_place }
 import ./refusal { Refusal }
 import ./routing
 import ./senses {
-  Draft, Gloss, Number, Sense, Senses, Stamp, has_no_repeats, has_same_fates, keeps_fates,
-  keeps_numbers, keeps_records,
+  Draft, Gloss, Number, Round, Sense, Senses, Stamp, adds_round, extends_records, has_no_repeats,
+  has_same_fates, keeps_fates, keeps_numbers, keeps_records,
 }
 
 // A batch is taken only once, so its id always stands for the same sheet of numbers.
@@ -44,18 +44,22 @@ pub type Entry {
   claim every method { keeps_all(old @quotations, @quotations) }
   // Only `add` brings in a quotation.
   claim every method except [add] { @quotations.size == old @quotations.size }
-  // The record of a retired sense never changes.
-  claim every method { keeps_records(old @senses, @senses) }
+  // The record of a retired sense never changes, except that `refine` adds a round to a split.
+  claim every method { extends_records(old @senses, @senses) }
+  claim every method except [refine] { keeps_records(old @senses, @senses) }
   // Only a merge or a split retires a sense, and only a renumbering changes a sense's number.
-  claim every method except [merge, split] { keeps_fates(old @senses, @senses) }
+  claim every method except [merge, split, refine] { keeps_fates(old @senses, @senses) }
   claim every method except [renumber] { keeps_numbers(old @senses, @senses) }
   // Unless someone recalls it, a filed quotation goes just where the records of retirement lead,
   // and its history says how.
   claim every method except [recall] { follows_records(old @quotations, @quotations, @senses) }
-  // Only a reader's filing takes a quotation from a batch or the spool to a sense.
-  claim every method except [file, file_one] { files_nothing(old @quotations, @quotations) }
+  // Only a reader's filing, or a later round, takes a quotation from a batch or the spool to a
+  // sense.
+  claim every method except [file, file_one, refine, release] {
+    files_nothing(old @quotations, @quotations)
+  }
   // Only these touch a quotation that's in a batch or the spool, and each says how.
-  claim every method except [take_batch, take_review, release, file, file_one] {
+  claim every method except [take_batch, take_review, release, file, file_one, refine] {
     leaves_unfiled(old @quotations, @quotations)
   }
   // A sheet's numbers never change their meaning, and a closed batch is never used again.
@@ -134,7 +138,7 @@ spec fn is_sheet_of(numbering: [Numbered], senses: Senses) -> Bool {
 pub spec fn Entry.continues(self, earlier: Entry) -> Bool {
   @word == earlier.word
     and keeps_all(earlier.quotations, @quotations)
-    and keeps_records(earlier.senses, @senses)
+    and extends_records(earlier.senses, @senses)
     and keeps_sheets(earlier.batches, @batches)
 }
 
@@ -244,6 +248,29 @@ pub fn Entry.split(edit self, id: SenseId, drafts: [Draft], stamp: Stamp, has_re
 
   @senses.split(id, drafts, stamp, has_rest)
   resettle(edit @quotations, @senses, stamp)
+}
+
+// Adds a round to a split, routes what waits on it in the spool, and returns the round's number.
+pub fn Entry.refine(edit self, id: SenseId, round: Round) -> Int {
+  claim succeeds == (old @senses).can_refine(id, round)
+  claim if succeeds { adds_round(old @senses, @senses, id, round) } else { @senses == old @senses }
+
+  // Nothing else is touched.
+  claim @batches == old @batches
+  claim every at, earlier in old @quotations {
+    if succeeds and earlier.is_spooled_for(id) {
+      @quotations[at].place == resting_place(@senses, id, earlier.citation)
+    } else {
+      @quotations[at] == earlier
+    }
+  }
+
+  number = @senses.refine(id, round)
+  for edit quotation in @quotations {
+    if quotation.is_spooled_for(id) { quotation.reroute(@senses, id, round.stamp) }
+  }
+
+  number
 }
 
 // What was filed before a revision goes the same way as what's filed after it.
@@ -367,7 +394,8 @@ pub fn Entry.take_review(edit self, size: BatchSize, stamp: Stamp) -> BatchId {
 }
 
 // Closes a batch, and returns where its unfiled quotations have gone: back to the spool if they
-// came from there, or else to a new waiting batch, which will have its own sheet.
+// came from there, or else to a new waiting batch, which will have its own sheet. One that waits on
+// a refined split then goes on from the spool, since it may have missed a round.
 pub fn Entry.release(edit self, batch: BatchId, stamp: Stamp) -> Place {
   claim succeeds == ((old @batches).get(Int(batch)) is some(:taken(_)))
   claim if succeeds {
@@ -376,10 +404,17 @@ pub fn Entry.release(edit self, batch: BatchId, stamp: Stamp) -> Place {
       and if loan.is_review { result is :review } else { @is_new_batch(result, old @batches.size) }
   }
 
-  // What was in the batch goes there, and nothing else is touched.
+  // What was in the batch goes there, or on from there, and nothing else is touched.
   claim every at, earlier in old @quotations {
     if succeeds and earlier.place == :batch(batch) {
-      @quotations[at].place == result
+      @quotations[at].place
+        == if result is :review
+            and earlier.waits_on() is some(split)
+            and @senses.is_refined(split) {
+              resting_place(@senses, split, earlier.citation)
+            } else {
+              result
+            }
     } else {
       @quotations[at] == earlier
     }
@@ -388,7 +423,12 @@ pub fn Entry.release(edit self, batch: BatchId, stamp: Stamp) -> Place {
   place: Place = if @loan(batch).is_review { :review } else { :batch(BatchId(@batches.size)) }
   if place is :batch(_) { @batches.push(:waiting) }
   for edit quotation in @quotations {
-    if quotation.place == :batch(batch) { quotation.move(place, :released(batch), stamp) }
+    if quotation.place == :batch(batch) {
+      quotation.move(place, :released(batch), stamp)
+      if place is :review and quotation.waits_on() is some(split) and @senses.is_refined(split) {
+        quotation.reroute(@senses, split, stamp)
+      }
+    }
   }
 
   @batches[Int(batch)] = :closed

@@ -4,14 +4,19 @@ import random
 import ./criteria
 import ./report
 import ./samples { Rule, Slip }
+import ./senses { Successor }
 
-type Revision = merged(List<Int>, into: Int) | split(Int, List<(Int, Rule)>)
+type Revision = merged(List<Int>, into: Int) | split(Int, rounds: List<Tests>)
+data Tests { parts: List<(Int, Rule)>, rest: Int? }
+data Wait { split: Int, rounds_tried: List<Int> }
 data Sheet { batch: Int, numbers: Map<Text, Int>, is_review: Bool }
 
 type Model {
   slips: List<Slip> = [],
   places: List<Text> = [],
   moved_at: List<Int> = [],
+  filed_under: List<Int?> = [],  // the sense that a reader meant, unless it's been recalled since
+  waits: List<Wait?> = [],
   deeds: List<List<Text>> = [],  // who did what to each quotation
   now: Int = 0,
   numbers: Map<Text, Int> = Map(),  // of the live senses
@@ -31,18 +36,48 @@ fn Model.put(edit self, quotation: Int, start: Int) {
   var sense = start
   for revision in @log {
     if revision is :merged(merged, into) and merged.has(sense) { sense = into }
-    if revision is :split(whole, parts) and whole == sense {
-      possible = parts.filter(part => part.1.may_pass(@slips[quotation]))
-      if possible.size != 1 or not possible[0].1.must_pass(@slips[quotation]) {
+    if revision is :split(whole, rounds) and whole == sense {
+      var rounds_tried = List<Int>()
+      sense = successor_for(@slips[quotation], rounds, edit rounds_tried) else {
         @move(quotation, "review")
+        @waits[quotation] = Wait { split: whole, rounds_tried }
         return
       }
-
-      sense = possible[0].0
     }
   }
 
   @move(quotation, "sense {sense}")
+  @waits[quotation] = none
+}
+
+fn successor_for(slip: Slip, rounds: [Tests], edit tried: List<Int>) -> Int? {
+  for at, round in rounds {
+    tried.push(at + 1)
+    passing = round.parts.filter(part => part.1.must_pass(slip))
+    doubts = round.parts.count(part => part.1.may_pass(slip)) - passing.size
+    if passing.size == 1 and doubts == 0 { return passing[0].0 }
+    if doubts > 0 and passing.size < 2 { return none }
+
+    so_far = rounds[..at + 1].flat_map(each => each.parts)
+    if round.rest is not none and not so_far.any(part => part.1.may_pass(slip)) {
+      return round.rest
+    }
+  }
+
+  none
+}
+
+// Plays the reader's filing again from the start, as if it had only just come in.
+fn Model.put_again(edit self, quotation: Int) {
+  turn = @moved_at[quotation]
+  @put(quotation, @filed_under[quotation] else return)
+  if @places[quotation] == "review" { @moved_at[quotation] = turn }
+}
+
+fn Model.send_to_review(edit self, quotation: Int) {
+  @move(quotation, "review")
+  @filed_under[quotation] = none
+  @waits[quotation] = none
 }
 
 fn Model.at(self, place: Str) -> List<Int> {
@@ -78,6 +113,7 @@ type Action =
   | reword
   | merge
   | split
+  | refine
 
 type Run { entry: Entry, model: Model, rng: random.Rng }
 
@@ -93,7 +129,7 @@ fn Run.step(edit self, action: Action, stamp: Stamp) {
     :release => @release(stamp)
     :recall => if @model.places.find_where(place => place.starts_with("sense")) is some(at) {
       @entry.recall(QuotationId(at), stamp)
-      @model.move(at, "review")
+      @model.send_to_review(at)
       @model.deeds[at].push("{stamp.by} recalled")
     }
     :renumber => {
@@ -107,7 +143,12 @@ fn Run.step(edit self, action: Action, stamp: Stamp) {
       @model.revise(:merged(merged, @model.sense_count), merged)
       _ = @entry.merge(merged.map(sense => SenseId(sense)), @model.new_sense(), "gloss", stamp)
     }
-    :split => if live.first() is some(sense) { @split(sense, stamp) }
+    :split => {
+      // It's likely to be one that has quotations.
+      in_use = live.first_where(sense => @rng.below(2) == 0 and @model.places.has("sense {sense}"))
+      if (in_use else live.first()) is some(sense) { @split(sense, stamp) }
+    }
+    :refine => @refine(stamp)
   }
 }
 
@@ -125,6 +166,8 @@ fn Run.add(edit self, stamp: Stamp) {
     @model.slips.push(slip)
     @model.places.push("batch {@model.batch_count - 1}")
     @model.moved_at.push(@model.now)
+    @model.filed_under.push(none)
+    @model.waits.push(none)
     @model.deeds.push(["{stamp.by} added"])
   }
 
@@ -187,9 +230,10 @@ fn Run.file(edit self, stamp: Stamp) {
     pick = @rng.below(numbers.size + 1)
     choice: Choice = if numbers.get(pick) is some(number) {
       @model.put(quotation, sheet.numbers[number])
+      @model.filed_under[quotation] = sheet.numbers[number]
       if @rng.below(4) == 0 { :sense(SenseId(sheet.numbers[number])) } else { :number(number) }
     } else {
-      @model.move(quotation, "review")
+      @model.send_to_review(quotation)
       :review
     }
 
@@ -209,6 +253,7 @@ fn Run.release(edit self, stamp: Stamp) {
   for quotation in @model.at("batch {sheet.batch}") {
     @model.move(quotation, if sheet.is_review { "review" } else { "batch {@model.batch_count}" })
     @model.deeds[quotation].push("{stamp.by} released")
+    if sheet.is_review { @model.put_again(quotation) }
   }
 
   if not sheet.is_review {
@@ -223,15 +268,52 @@ fn Run.split(edit self, sense: Int, stamp: Stamp) {
     rules.push(if @rng.below(5) == 0 { Rule.untested() } else { Rule.draw(edit @rng) })
   }
 
+  has_rest = @rng.below(5) == 0
+  if has_rest { rules[rules.size - 1] = Rule.untested() }
+
   parts = List.filled_by(rules.size, at => (@model.sense_count + at, rules[at]))
-  @model.revise(:split(sense, parts), [sense])
+  rest = if has_rest { parts[parts.size - 1].0 } else { none }
+  @model.revise(:split(sense, [Tests { parts, rest }]), [sense])
   drafts = rules.map(rule => Draft {
     number: @model.new_sense(),
     gloss: "gloss",
     criterion: if rule.stated().is_empty() { none } else { criteria.parse(rule.stated()) },
   })
 
-  @entry.split(SenseId(sense), drafts, stamp)
+  @entry.split(SenseId(sense), drafts, stamp, has_rest)
+}
+
+fn Run.refine(edit self, stamp: Stamp) {
+  var splits = @model.log.filter_map(each => if each is :split(whole, _) { whole } else { none })
+  splits.extend(@model.waits.filter_map(wait => wait?.split))  // These are the likeliest.
+  if splits.is_empty() { return }
+  sense = splits[@rng.below(splits.size)]
+
+  for edit revision in @model.log {
+    if edit revision is :split(whole, rounds) and whole == sense {
+      var direct = rounds[0].parts.map(part => part.0), parts = List<(Int, Rule)>()
+      @rng.shuffle(edit direct)
+      has_rest = @rng.below(3) == 0 and rounds.all(round => round.rest is none)
+      for successor in direct.first_items(@rng.below(3) + if has_rest { 0 } else { 1 }) {
+        parts.push((successor, Rule.draw(edit @rng)))
+      }
+
+      rest = if has_rest { direct[@rng.below(direct.size)] } else { none }
+      successors = parts.map(((id, rule)) => Successor {
+        sense: SenseId(id),
+        criterion: criteria.parse(rule.stated()),
+      })
+
+      rounds.push(Tests { parts, rest })
+      round = Round { successors, rest: rest.map(id => SenseId(id)), stamp }
+      expect @entry.refine(SenseId(sense), round) == rounds.size
+    }
+  }
+
+  // Each filing ends where it would have if it had come later, unless a reader has it now.
+  for quotation in 0..@model.places.size {
+    if not @model.places[quotation].starts_with("batch") { @model.put_again(quotation) }
+  }
 }
 
 fn Entry.places(self) -> List<Text> {
@@ -242,6 +324,21 @@ fn Entry.places(self) -> List<Text> {
   })
 }
 
+// What the history says that the quotation waits on, with each round that it has verdicts for.
+fn wait(quotation: Quotation) -> Wait? {
+  split = try quotation.waits_on()
+  filed = try quotation.history.find_last_where(event => event.step is :filed(_, _, _))
+  var rounds_tried = List<Int>()
+  for event in quotation.history[filed..] {
+    if event.step is :redirected(hop) | :rerouted(hop) and hop.start() == split {
+      if hop is :undecided(_, _) { rounds_tried.push(1) }
+      if hop is :undecided_in(_, trials) { rounds_tried.extend(trials.map(trial => trial.round)) }
+    }
+  }
+
+  Wait { split: Int(split), rounds_tried }
+}
+
 fn deed(event: Event) -> Text? {
   verb = match event.step {
     :added(_) => "added"
@@ -249,22 +346,27 @@ fn deed(event: Event) -> Text? {
     :filed(_, _, _) => "filed"
     :released(_) => "released"
     :recalled(_) => "recalled"
-    :redirected(_) => return none
+    :redirected(_) | :rerouted(_) => return none
   }
 
   "{event.stamp.by} {verb}"
 }
 
-fn checked_run(seed: Int) -> Entry {
+// A long run that favors these keeps the spool busy.
+const refining: List<Action> = [:file, :file, :split, :refine, :refine, :take_review, :release]
+
+fn checked_run(seed: Int, favored: [Action] = [], steps: Int = 120) -> Entry {
   var run = Run { entry: Entry("bank"), model: Model {}, rng: random.new(seed) }
-  actions: List<Action> = Action.all + [:take_batch, :file, :file, :file, :merge]
-  for now in 0..120 {
+  actions: List<Action> =
+    Action.all + [:take_batch, :file, :file, :file, :merge] + favored + favored
+  for now in 0..steps {
     run.model.now = now
     action = actions[run.rng.below(actions.size)]
     run.step(action, Stamp { by: "reader {run.rng.below(3)}", at: Moment.epoch() + 1ms * now })
 
     senses = run.entry.senses
     expect run.entry.places() == run.model.places
+    expect run.entry.quotations.map(each => wait(each)) == run.model.waits
     expect senses.live().size == run.model.numbers.size
     expect run.model.numbers.all((number, sense) => senses.all[sense].number == number)
   }
@@ -277,6 +379,10 @@ fn checked_run(seed: Int) -> Entry {
 
 test "three readers and their editors leave each quotation where the model does" (seed: Int) {
   _ = checked_run(seed)
+}
+
+test "so do editors who keep refining their splits" (seed: Int) {
+  _ = checked_run(seed, refining, steps: 600)
 }
 
 test "those runs often follow a merge, pass a split and stop at one" {
@@ -293,4 +399,23 @@ test "those runs often follow a merge, pass a split and stop at one" {
   }
 
   expect merged >= 20 and picked >= 20 and undecided >= 20
+}
+
+test "they often refine a split, and so file a quotation, keep it waiting or pass it to a rest" {
+  var by_test = 0, as_rest = 0, waiting = 0, on_release = 0
+  for seed in 0..20 {
+    for quotation in checked_run(seed, refining, steps: 600).quotations {
+      for at, event in quotation.history {
+        :rerouted(hop) = event.step else continue
+        if quotation.history[at - 1].step is :released(_) { on_release += 1 }
+        match hop {
+          :picked_in(_, pick) => if pick.is_rest { as_rest += 1 } else { by_test += 1 }
+          :undecided_in(_, _) => waiting += 1
+          else => {}
+        }
+      }
+    }
+  }
+
+  expect by_test >= 20 and as_rest >= 20 and waiting >= 20 and on_release >= 20
 }

@@ -14,6 +14,7 @@ pub type Step =
   | taken(BatchId)
   | filed(BatchId, Choice, meant: SenseId?)
   | redirected(Hop)
+  | rerouted(Hop)  // when it was in the spool already
   | released(BatchId)
   | recalled(SenseId)
 
@@ -44,6 +45,23 @@ pub fn Quotation.settle(edit self, senses: Senses, id: SenseId, stamp: Stamp) {
   @history.append(found.hops.map(hop => Event { step: :redirected(hop), stamp }))
 }
 
+// Routes the quotation on from the split that it waits on, which may have gained rounds.
+pub fn Quotation.reroute(edit self, senses: Senses, split: SenseId, stamp: Stamp) {
+  require senses.has(split)
+
+  found = route(senses, split, @citation)
+  @place = if found.end is some(end) { :sense(end) } else { :review }
+  if found.hops is [only] and only.end() is none {
+    // It's still waiting, and its history has the verdicts of the rounds that it had met.
+    tried = @rounds_tried()
+    :undecided_in(_, trials) = only else return
+    news = trials.filter(trial => trial.round > tried)
+    if not news.is_empty() { @move(:review, :rerouted(:undecided_in(split, news)), stamp) }
+  } else {
+    @history.append(found.hops.map(hop => Event { step: :rerouted(hop), stamp }))
+  }
+}
+
 pub spec fn resting_place(senses: Senses, id: SenseId, citation: Citation) -> Place {
   if destination(senses, id, citation) is some(end) { :sense(end) } else { :review }
 }
@@ -53,7 +71,7 @@ pub spec fn resting_place(senses: Senses, id: SenseId, citation: Citation) -> Pl
 pub spec fn Quotation.records_route(self, since: Int, start: SenseId, senses: Senses) -> Bool {
   0 <= since <= @history.size
     and (every at in since..@history.size {
-      @history[at].step is :redirected(hop)
+      @history[at].step is :redirected(hop) | :rerouted(hop)
         and hop.is_true(senses, @citation)
         and @reached(since, at, start) == hop.start()
     })
@@ -64,17 +82,38 @@ pub spec fn Quotation.records_route(self, since: Int, start: SenseId, senses: Se
 // The sense that such a route had reached before the event at `at`.
 spec fn Quotation.reached(self, since: Int, at: Int, start: SenseId) -> SenseId? {
   if at == since { return start }
-  if (try @history.get(at - 1)).step is :redirected(hop) { hop.end() } else { none }
+  if (try @history.get(at - 1)).step is :redirected(hop) | :rerouted(hop) {
+    hop.end()
+  } else {
+    none
+  }
 }
 
 // The split that last sent it to review, until a reader files it again. It's none if a person did.
 pub fn Quotation.waits_on(self) -> SenseId? {
-  // Going out in a review batch and coming back changes nothing.
-  event = try @history.last_where(event => event.step is not :taken(_) | :released(_))
-  if event.step is :redirected(hop) and hop.end() is none { hop.start() } else { none }
+  hop = try @last_hop()
+  if hop.end() is none { hop.start() } else { none }
 }
 
-pub fn Quotation.last_moved(self) -> Moment { @history[@history.size - 1].stamp.at }
+pub fn Quotation.is_spooled_for(self, split: SenseId) -> Bool {
+  @place is :review and @waits_on() == split
+}
+
+// How many rounds it has met of the split that it waits on.
+fn Quotation.rounds_tried(self) -> Int {
+  if @last_hop() is some(:undecided_in(_, [.., last])) { last.round } else { 1 }
+}
+
+// It's none if someone has filed or recalled the quotation since. Review batches don't count.
+fn Quotation.last_hop(self) -> read Hop? {
+  event = try @history.last_where(event => event.step is not :taken(_) | :released(_))
+  if event.step is :redirected(hop) | :rerouted(hop) { hop } else { none }
+}
+
+// This sets its turn in the spool, so being rerouted doesn't count.
+pub fn Quotation.last_moved(self) -> Moment {
+  (@history.last_where(event => event.step is not :rerouted(_)) else @history[0]).stamp.at
+}
 
 pub fn Quotation.was_filed(self, batch: BatchId, choice: Choice) -> Bool {
   @history.any(

@@ -103,7 +103,7 @@ fn step_text(step: Step) -> Text {
     :filed(batch, :number(number), some(meant)) =>
       "filed it from {batch} under {meant}, as sense {number}"
     :filed(batch, _, some(meant)) => "filed it from {batch} under {meant}"
-    :redirected(hop) => hop_text(hop)
+    :redirected(hop) | :rerouted(hop) => hop_text(hop)
     :released(batch) => "released it from {batch}"
     :recalled(from) => "recalled it from {from} to review"
   }

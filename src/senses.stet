@@ -150,6 +150,10 @@ pub fn Senses.is_live(self, id: SenseId) -> Bool {
   @has(id) and @all[Int(id)].fate is :live
 }
 
+pub fn Senses.is_refined(self, id: SenseId) -> Bool {
+  @all.get(Int(id)) is some(sense) and sense.fate is :split(rounds) and rounds.size > 1
+}
+
 pub fn Senses.live(self) -> List<SenseId> {
   claim has_no_repeats(result) and every id in result { @is_live(id) }
   claim every at, sense in @all {
