@@ -163,6 +163,10 @@ pub fn Entry.quotations_in(self, place: Place) -> List<QuotationId> {
   found
 }
 
+pub fn Entry.filed_among(self, named: [QuotationId]) -> List<QuotationId> {
+  named.filter(id => @quotations[Int(id)].place is :sense(_))
+}
+
 pub fn Entry.quotation(self, id: QuotationId) -> read Quotation {
   @quotations.get(Int(id)) else fail Refusal.no_such_quotation(id)
 }

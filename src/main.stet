@@ -6,14 +6,14 @@ import printf
 import settings
 import system
 import ./citation
-import ./criteria
+import ./criteria { Test }
 import ./entry { Entry }
 import ./folder
 import ./ids { SenseId }
 import ./options { Command, Options }
 import ./refusal { Refusal }
 import ./report
-import ./senses { Draft, Gloss, Number, Stamp }
+import ./senses { Draft, Gloss, Number, Round, Stamp, Successor }
 
 // No command writes in any other way, so each takes its turn and is all or nothing.
 claim never uses files except [files.read, folder.create, folder.change]
@@ -84,6 +84,19 @@ fn run(options: Options) -> List<Text> {
           + filed.map(quotation => report.whereabouts(entry, quotation))
       })
     }
+    :refine(word, id, refine) => {
+      successors = refine.tests.map(((sense, stated)) => Successor {
+        sense,
+        criterion: parse_test("{sense}", stated),
+      })
+
+      change_or_try(shared, word, refine.dry_run, (edit entry) => {
+        waiting =
+          entry.quotations_in(:review).filter(each => entry.quotation(each).waits_on() == id)
+        round = entry.refine(id, Round { successors, rest: refine.rest, stamp: stamp_now(options) })
+        ["refined {id}: round {round}"] + report.outcomes(entry, waiting)
+      })
+    }
     :add(word, file, add) => {
       // The input is read before taking a turn, since it may be slow to come.
       citations = citation.parse_lines(io.reader_or_stdin(file?.path()).read_all())
@@ -108,8 +121,10 @@ fn run(options: Options) -> List<Text> {
       filings.map(filing => report.whereabouts(entry, filing.quotation))
     })
     :release(word, batch) => folder.change(shared, word, (edit entry) => {
+      left = entry.quotations_in(:batch(batch))
       place = entry.release(batch, stamp_now(options))
       ["what was left of {batch} is now in {report.place_name(place)}"]
+        + entry.filed_among(left).map(quotation => report.whereabouts(entry, quotation))
     })
     :recall(word, id) => folder.change(shared, word, (edit entry) => {
       entry.recall(id, stamp_now(options))
@@ -132,13 +147,15 @@ fn change_or_try<E>(
 
 fn draft(number: Number, gloss: Gloss, stated: Str) -> Draft {
   if stated.is_blank() { return Draft { number, gloss, criterion: none } }
-  criterion = criteria.parse(stated) catch e {
+  Draft { number, gloss, criterion: parse_test(number, stated) }
+}
+
+fn parse_test(successor: Str, stated: Str) -> Test {
+  criteria.parse(stated) catch e {
     fail error.other(
-      "the test for {number}, at column {e.column}: {system.unquoted_line(e.message)}"
+      "the test for {successor}, at column {e.column}: {system.unquoted_line(e.message)}"
     )
   }
-
-  Draft { number, gloss, criterion }
 }
 
 fn stamp_now(options: Options) -> Stamp {

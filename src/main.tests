@@ -453,6 +453,7 @@ table Change  | arguments: Str {
   renumber    | "renumber bank s1=2 s2=1"
   merge       | "merge bank s1 s2 --into 1 any"
   split       | "split bank s1 --into 1a riverside river --into 1b cloudy cloud"
+  refine      | "refine bank s3 --for s4 money --rest s5"
   add         | "add bank more"
   take_batch  | "take bank --by bo"
   take_review | "take bank --review 5 --by cy"
@@ -463,10 +464,13 @@ table Change  | arguments: Str {
 
 const views: List<Text> = ["words", "show bank", "list bank", "retired bank", "review bank"]
 
-// There are quotations under a sense, in a reader's batch, in a waiting batch and in review.
+// There are quotations under a sense, in a reader's batch, in a waiting batch and in review, where
+// q4 waits on the split of s3.
 fn with_work_in_hand(scene: fn()) {
   with_batch_out(() => {
-    _ = slips("file bank b1 q1=1 q4=review --by ann")
+    _ = slips("define bank 4 fund")
+    _ = slips("split bank s3 --into 4a savings save --into 4b loans lend")
+    _ = slips("file bank b1 q1=1 q4=s3 --by ann")
     write_file("more", "1950\tOrwell\tthe bank closed")
     scene()
   })
@@ -549,7 +553,7 @@ test "a file that has a quotation under a retired sense is refused" with scenari
   with_work_in_hand(() => {
     _ = slips(split_slope)
     saved = read_file("bank.slips") else panic("with_bank saved it")
-    write_file("bank.slips", saved.replace(`"place":{"sense":"s3"}`, `"place":{"sense":"s1"}`))
+    write_file("bank.slips", saved.replace(`"place":{"sense":"s6"}`, `"place":{"sense":"s1"}`))
     result = run_command("show bank")
     expect result.exit_code == 2 and result.stderr.contains("a quotation is under a retired sense")
   })
@@ -585,5 +589,168 @@ test "a file that breaks a rule is refused, and left as it is" with scenarios {
     result = run_command("define bank 9 x")
     expect result.exit_code == 2 and result.stderr.contains(damage.message)
     expect read_file("bank.slips") == damaged
+  })
+}
+
+// A release without rounds wrote this. s1 is split into s3 and s4, and s4 is merged into s5. q2 to
+// q5 wait on s1 in the spool, and q7 in bo's b2. A reader sent q6 to review, and ann has q8 and q9.
+const before_rounds: [u8] = embed "golden/before_rounds.slips"
+
+fn with_old_split(scene: fn()) {
+  with_bank(() => {
+    write_file("bank.slips", before_rounds)
+    scene()
+  })
+}
+
+test "an old split is refined, for the spool, late filings and a released batch" with scenarios {
+  with_old_split(() => {
+    expect slips("refine bank s1 --rest s3 --dry-run") == """
+      refined s1: round 2
+      q2 is in review
+      q3 is under 1a [s3] a slope
+      q4 is under 1a [s3] a slope
+      q5 is under 1a [s3] a slope
+      3 filed, 1 left in review
+      This was a dry run, so nothing has changed.
+
+      """
+    expect slips("refine bank s1 --for s4 'fog or mist'") == """
+      refined s1: round 2
+      q2 is in review
+      q3 is under 2 [s5] cloud or haze
+      q4 is in review
+      q5 is in review
+      1 filed, 3 left in review
+
+      """
+    expect slips("file bank b1 q8=1 q9=1 --by ann") == """
+      q8 is under 2 [s5] cloud or haze
+      q9 is in review
+
+      """
+    expect slips("release bank b2 --by bo") == """
+      what was left of b2 is now in review
+      q7 is under 2 [s5] cloud or haze
+
+      """
+    expect slips("refine bank s1 --for s4 since:1800 --rest s3") == """
+      refined s1: round 3
+      q2 is in review
+      q4 is under 1a [s3] a slope
+      q5 is in review
+      q9 is under 1a [s3] a slope
+      2 filed, 2 left in review
+
+      """
+    expect slips("refine bank s1 --for s3 'steep or over'") == """
+      refined s1: round 4
+      q2 is under 1a [s3] a slope
+      q5 is in review
+      1 filed, 1 left in review
+
+      """
+    refused("refine bank s1 --rest s4", "the rest of s1 already goes to s3")
+    expect slips("show bank") == """
+      bank: 9 quotations
+        1a [s3] a slope (4)
+        2 [s5] cloud or haze (3)
+        review (2)
+          waiting on s1 (1)
+
+      """
+  })
+}
+
+test "each round is on record, and so is what it did to each quotation" with scenarios {
+  with_old_split(() => {
+    _ = slips("refine bank s1 --for s4 'fog or mist' --for s3 steps --by flo")
+    _ = slips("refine bank s1 --rest s3 --by gil")
+    _ = slips("refine bank s1 --for s3 over --for s4 cloud --by hal")
+    expect slips("retired bank").starts_with("""
+      1 [s1] a slope or heap: split by ed on 2027-01-09
+        into 1a [s3] a slope (if river)
+        into 1b [s4] a mass of cloud (if cloud*)
+        round 2 by flo on {today()}
+          into 1b [s4] a mass of cloud (if fog or mist)
+          into 1a [s3] a slope (if steps)
+        round 3 by gil on {today()}
+          into 1a [s3] a slope (the rest)
+        round 4 by hal on {today()}
+      """)
+    expect slips("history bank q2").replace(today(), "DAY").ends_with("""
+      s3 fits, s4 fits
+        DAY flo: s1 was split, and the tests left it for review: in round 2, s4 doesn't fit, s3 doesn't fit
+        DAY gil: s1 was split, and the tests left it for review: round 3 has no tests
+        DAY hal: s1 was split, and the tests left it for review: in round 4, s3 fits, s4 fits
+
+      """)
+    expect slips("history bank q3").replace(today(), "DAY").ends_with("""
+        DAY flo: s1 was split, and round 2 picked s4
+        DAY flo: it followed the merge of s4 into s5
+
+      """)
+    expect slips("history bank q4")
+      .ends_with("gil: s1 was split, and round 3 picked s3 as the rest\n")
+  })
+}
+
+test "a late filing that's left for review has the verdicts of every round" with scenarios {
+  with_old_split(() => {
+    _ = slips("refine bank s1 --for s4 fog")
+    _ = slips("file bank b1 q9=1 --by ann")
+    expect slips("history bank q9")
+      .ends_with("review: in round 1, s3 doesn't fit, s4 doesn't fit; in round 2, s4 doesn't fit\n")
+  })
+}
+
+test "a round that's refused or mistyped changes nothing" with scenarios {
+  with_old_split(() => {
+    refused("refine bank s9 --rest s3", "there's no sense s9")
+    refused("refine bank s2 --rest s5", "s2 wasn't split")
+    refused("refine bank s3 --rest s3 --dry-run", "s3 wasn't split")
+    refused("refine bank s1 --for s5 fog", "s5 isn't one of the senses that s1 was split into")
+    refused("refine bank s1 --for s3 sand --for s3 steep", "s3 is named twice")
+    for options in [
+      "",
+      "--dry-run",
+      "--for s3 ''",
+      "--for s3 ' ' --rest s4",
+      "--for s3 'sand bank'",
+      "--for s3",
+      "--for s3 --dry-run",
+      "--for 1a sand",
+      "--rest s3 --rest s4",
+    ] {
+      expect (options, run_command("refine bank s1 {options}").exit_code) == (options, 2)
+    }
+
+    expect read_file("bank.slips") == before_rounds.utf8()
+  })
+}
+
+test "a split that was made with a rest can't be given another" with scenarios {
+  with_bank(() => {
+    _ = slips("split bank s1 --into 1a riverside river --rest 1b other")
+    refused("refine bank s1 --rest s3", "the rest of s1 already goes to s4")
+    expect slips("refine bank s1 --for s4 cloud")
+      == "refined s1: round 2\n0 filed, 0 left in review\n"
+  })
+}
+
+test "what a round leaves in the spool keeps its turn, even at another split" with scenarios {
+  with_batch_out(() => {
+    _ = slips(split_slope)
+    _ = slips("split bank s3 --into 1a near near --into 1c far far")
+    for filing in ["q4=1", "q3=1", "q2=review"] {
+      scenarios.wait(1m)
+      _ = slips("file bank b1 {filing} --by ann")
+    }
+
+    scenarios.wait(1m)
+    expect slips("refine bank s1 --for s3 money").ends_with("0 filed, 2 left in review\n")
+    expect slips("show bank").ends_with("waiting on s1 (1)\n    waiting on s3 (1)\n")
+    expect slips("take bank --review 1 --by bo").contains("  q4 ")
+    expect slips("take bank --review 1 --by cy").contains("  q3 ")
   })
 }

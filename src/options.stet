@@ -25,6 +25,7 @@ pub type Command =
   | renumber(word: Name, changes: Renumberings)  // give senses new numbers, as in s1=2 s2=1
   | merge(word: Name, senses: List<SenseId>, Merge)  // replace several senses with one
   | split(word: Name, sense: SenseId, Split)  // replace a sense with several
+  | refine(word: Name, sense: SenseId, Refine)  // add a round of tests to a sense's split
   // add quotations, from lines of DATE, SOURCE and TEXT with tabs between
   | add(word: Name, file: cli.File?, Add)
   | take_batch(word: Name, Take)       // take a batch, and print its sheet
@@ -69,6 +70,12 @@ pub data Split {
   dry_run: Bool,              // print where the filed quotations would go, and change nothing
 }
 
+pub data Refine {
+  tests: List<(SenseId, Text)>,  // one of the split's successors, and its test in this round
+  rest: SenseId?,                // the successor for what has failed every test so far
+  dry_run: Bool,                 // print where the waiting quotations would go, and change nothing
+} where tests.size > 0 or rest is not none, "a round needs --for or --rest"
+
 pub data Take {
   review: BatchSize?,  // take up to this many from the review spool, in place of a waiting batch
 }
@@ -90,4 +97,5 @@ pub Split is cli.Cli {
   into as "--into NUMBER GLOSS TEST", rest as "--rest NUMBER GLOSS"
 }
 
+pub Refine is cli.Cli { tests as "--for SENSE TEST", rest as "--rest SENSE" }
 pub Take is cli.Cli { review as "--review COUNT" }

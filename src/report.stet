@@ -161,7 +161,12 @@ pub fn retirement(senses: Senses, id: SenseId) -> List<Text> {
     ]
     :split(rounds) => {
       var lines: List<Text> = ["{sense(senses, id)}: split {stamped(rounds[0].stamp)}"]
-      lines.append(round_lines(senses, rounds[0]).map(line => "  {line}"))
+      for at, round in rounds {
+        if at > 0 { lines.push("  round {at + 1} {stamped(round.stamp)}") }
+        indent = if at > 0 { "    " } else { "  " }
+        lines.append(round_lines(senses, round).map(line => "{indent}{line}"))
+      }
+
       lines
     }
   }
@@ -189,6 +194,12 @@ pub fn whereabouts(entry: Entry, id: QuotationId) -> Text {
     :batch(batch) => "{id} is in batch {batch}"
     :review => "{id} is in review"
   }
+}
+
+// Where each of the quotations that a refinement tried is now, and the totals.
+pub fn outcomes(entry: Entry, tried: [QuotationId]) -> List<Text> {
+  filed = entry.filed_among(tried).size
+  tried.map(id => whereabouts(entry, id)) + ["{filed} filed, {tried.size - filed} left in review"]
 }
 
 pub fn quotations(count: Int) -> Text { count.with_noun("quotation", "quotations") }
