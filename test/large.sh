@@ -30,5 +30,15 @@ test "$(slips review set | grep -c 'left it for review')" = 25000
 slips recall set q1
 test "$(slips take set --review 100000 | grep -c '^  q')" = 25001
 slips release set b3
+
+# The 25,000 that wait on the split are dated from 1750 on. Some are out while it's refined.
+slips refine set s501 --for s502 'before:1800' | tail -1 | grep -qx '5000 filed, 20000 left in review'
+slips take set --review 100000 > /dev/null
+slips refine set s501 --for s502 'since:1900' --for s503 'since:1950' | grep -qx '0 filed, 0 left in review'
+test "$(slips release set b4 | grep -c 'is under')" = 5000
+slips refine set s501 --rest s503 | tail -1 | grep -qx '10000 filed, 5000 left in review'
+slips show set | tail -2 > shown
+printf '  review (5001)\n    waiting on s501 (5000)\n' | diff - shown
+
 slips history set q1
 slips retired set
