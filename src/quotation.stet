@@ -48,6 +48,7 @@ pub fn Quotation.settle(edit self, senses: Senses, id: SenseId, stamp: Stamp) {
 // Routes the quotation on from the split that it waits on, which may have gained rounds.
 pub fn Quotation.reroute(edit self, senses: Senses, split: SenseId, stamp: Stamp) {
   require senses.has(split)
+  claim @place == resting_place(senses, split, @citation) and @continues(old self)
 
   found = route(senses, split, @citation)
   @place = if found.end is some(end) { :sense(end) } else { :review }

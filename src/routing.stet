@@ -38,10 +38,20 @@ spec fn picked(successors: [Successor], citation: Citation) -> Int? {
   range_list(0, successors.size).find_where(at => is_picked(successors, at, citation))
 }
 
-// Some test might pass, and fewer than two do.
-spec fn is_in_doubt(successors: [Successor], citation: Citation) -> Bool {
-  (any each in successors { not each.fits(citation) and not each.is_ruled_out(citation) })
-    and not two_fit(successors, citation)
+// What a round's tests come to. It's in doubt if some test might pass, and fewer than two do.
+type Outcome = picks(SenseId) | in_doubt | all_fail | several_pass
+
+spec fn outcome(round: Round, citation: Citation) -> Outcome {
+  opaque
+
+  successors = round.successors
+  if picked(successors, citation) is some(at) { return :picks(successors[at].sense) }
+  if (any each in successors { not each.fits(citation) and not each.is_ruled_out(citation) })
+      and not two_fit(successors, citation) {
+    return :in_doubt
+  }
+
+  if every each in successors { each.is_ruled_out(citation) } { :all_fail } else { :several_pass }
 }
 
 spec fn two_fit(successors: [Successor], citation: Citation) -> Bool {
@@ -50,25 +60,30 @@ spec fn two_fit(successors: [Successor], citation: Citation) -> Bool {
   }
 }
 
-spec fn all_fail(round: Round, citation: Citation) -> Bool {
-  every each in round.successors { each.is_ruled_out(citation) }
-}
-
 // What a round picks if it's reached: by its tests, or else as its rest.
 spec fn picked_by(rounds: [Round], at: Int, citation: Citation) -> SenseId? {
   round = try rounds.get(at)
-  if picked(round.successors, citation) is some(found) { return round.successors[found].sense }
-  if every each in 0..=at { all_fail(rounds[each], citation) } { round.rest } else { none }
+  if outcome(round, citation) is :picks(into) { return into }
+  if fails_all(rounds, at + 1, citation) { round.rest } else { none }
+}
+
+// True if every test in the first `count` rounds fails.
+spec fn fails_all(rounds: [Round], count: Int, citation: Citation) -> Bool {
+  every at, round in rounds { at >= count or outcome(round, citation) is :all_fail }
 }
 
 spec fn decides(rounds: [Round], at: Int, citation: Citation) -> Bool {
   rounds.get(at) is some(round)
-    and (picked_by(rounds, at, citation) is not none or is_in_doubt(round.successors, citation))
+    and (picked_by(rounds, at, citation) is not none or outcome(round, citation) is :in_doubt)
 }
 
 // The rounds are tried in order, until one decides or none is left.
 spec fn last_tried(rounds: Rounds, citation: Citation) -> Int {
+  opaque
+
   claim 0 <= result < rounds.size
+  claim every at in 0..result { not decides(rounds, at, citation) }
+  claim decides(rounds, result, citation) or result == rounds.size - 1
 
   range_list(0, rounds.size).find_where(at => decides(rounds, at, citation)) else (rounds.size - 1)
 }
@@ -119,7 +134,7 @@ pub spec fn Hop.is_true(self, senses: Senses, citation: Citation) -> Bool {
 
 spec fn Hop.is_true_of(self, rounds: Rounds, citation: Citation) -> Bool {
   last = last_tried(rounds, citation)
-  is_by_test = picked(rounds[last].successors, citation) is not none
+  is_by_test = outcome(rounds[last], citation) is :picks(_)
   @end() == chosen(rounds, citation) and match self {
     :merged(_, _) => false
     :picked(_, _) => last == 0 and is_by_test
@@ -137,6 +152,8 @@ spec fn are_trials_of(trials: [Trial], rounds: [Round], citation: Citation) -> B
 }
 
 spec fn are_true(findings: [Finding], successors: [Successor], citation: Citation) -> Bool {
+  opaque
+
   findings.size == successors.size and every at, successor in successors {
     findings[at].sense == successor.sense
       and (findings[at].verdict is none) == (successor.criterion is none)
@@ -199,47 +216,59 @@ fn hop_at_split(id: SenseId, rounds: Rounds, citation: Citation) -> Hop {
 
   var trials = List<Trial>(), has_failed_all = true
   for at, round in rounds {
-    findings =
-      round.successors.map(each => Finding { sense: each.sense, verdict: each.verdict(citation) })
-    if pick(findings) is some(found) {
-      into = findings[found].sense
+    invariant trials.size == at and are_trials_of(trials, rounds, citation)
+    invariant every earlier in 0..at { not decides(rounds, earlier, citation) }
+    invariant has_failed_all == fails_all(rounds, at, citation)
+
+    (findings, found) = try_round(round, citation)
+    has_failed_all = has_failed_all and found is :all_fail
+    prove has_failed_all == fails_all(rounds, at + 1, citation)
+    prove if decides(rounds, at, citation) { last_tried(rounds, citation) == at }
+    if found is :picks(into) {
       if at == 0 { return :picked(id, into) }
       return :picked_in(id, Pick { round: at + 1, into, is_rest: false })
     }
 
-    has_failed_all = has_failed_all and findings.all(each => each.verdict is some(:no) | none)
     if has_failed_all and round.rest is some(into) {
       return :picked_in(id, Pick { round: at + 1, into, is_rest: true })
     }
 
-    is_last = leaves_doubt(findings)
     trials.push(Trial { round: at + 1, findings })
-    if is_last { break }
+
+    // Had more been known, this round might have picked a successor, so no later one may.
+    if found is :in_doubt { break }
   }
 
   if trials is [only] { :undecided(id, only.findings) } else { :undecided_in(id, trials) }
 }
 
-// Such a round might have picked a successor, had more been known, so no later round may.
-fn leaves_doubt(findings: [Finding]) -> Bool {
-  findings.any(each => each.verdict is some(:unknown))
-    and findings.count(each => each.verdict is some(:yes)) < 2
-}
+fn try_round(round: Round, citation: Citation) -> (List<Finding>, Outcome) {
+  claim are_true(result.0, round.successors, citation) and result.1 == outcome(round, citation)
 
-fn pick(findings: [Finding]) -> Size? {
-  claim if result is some(at) { at < findings.size }
-  claim every at, finding in findings {
-    (result == at)
-      == (finding.verdict is some(:yes)
-        and every other, rival in findings { other == at or rival.verdict is some(:no) | none })
+  successors = round.successors
+  findings = successors.map(each => Finding { sense: each.sense, verdict: each.verdict(citation) })
+  prove are_true(findings, successors, citation)
+  first = findings.find_where(each => each.verdict is some(:yes))
+  last = findings.find_last_where(each => each.verdict is some(:yes))
+  is_unsure = findings.any(each => each.verdict is some(:unknown))
+  prove (first != last) == two_fit(successors, citation)
+  prove is_unsure
+    == any each in successors { not each.fits(citation) and not each.is_ruled_out(citation) }
+  prove every at in 0..successors.size {
+    is_picked(successors, at, citation) == (first == at and last == at and not is_unsure)
   }
 
-  at = try findings.find_where(finding => finding.verdict is some(:yes))
-  for other, finding in findings {
-    if other != at and finding.verdict is some(:yes | :unknown) { return none }
+  found: Outcome = if first != last {
+    :several_pass
+  } else if is_unsure {
+    :in_doubt
+  } else if first is some(at) {
+    :picks(findings[at].sense)
+  } else {
+    :all_fail
   }
 
-  at
+  (findings, found)
 }
 
 // Nothing is filed on a guess. Whatever its missing date or source turns out to be, a quotation
@@ -261,6 +290,56 @@ pub proof fn nothing_is_guessed(senses: Senses, id: SenseId, known: Citation, tr
 proof fn choices_stand(rounds: Rounds, known: Citation, truth: Citation) {
   require truth.fills_in(known)
   claim if chosen(rounds, known) is some(into) { chosen(rounds, truth) == into }
+
+  prove every round in rounds {
+    outcome(round, known) is :in_doubt or outcome(round, truth) == outcome(round, known)
+  } by {
+    outcomes_stand(round, known, truth)
+  }
+
+  last = last_tried(rounds, known)
+  if chosen(rounds, known) is some(into) {
+    prove every at in 0..=last { outcome(rounds[at], truth) == outcome(rounds[at], known) }
+    prove every at in 0..=last {
+      fails_all(rounds, at + 1, truth) == fails_all(rounds, at + 1, known)
+    }
+
+    prove every at in 0..=last { picked_by(rounds, at, truth) == picked_by(rounds, at, known) }
+    prove every at in 0..=last { decides(rounds, at, truth) == decides(rounds, at, known) }
+    prove last_tried(rounds, truth) == last
+  }
+}
+
+// A round that's not in doubt comes to the same, whatever the truth is.
+proof fn outcomes_stand(round: Round, known: Citation, truth: Citation) {
+  require truth.fills_in(known)
+  claim outcome(round, known) is :in_doubt or outcome(round, truth) == outcome(round, known)
+
+  prove every successor in round.successors {
+    (if successor.fits(known) { successor.fits(truth) and not successor.is_ruled_out(truth) })
+      and (if successor.is_ruled_out(known) {
+        successor.is_ruled_out(truth) and not successor.fits(truth)
+      })
+      and not (successor.fits(known) and successor.is_ruled_out(known))
+  } by {
+    if successor.criterion is some(criterion) { criteria.verdicts_stand(criterion, known, truth) }
+  }
+
+  if two_fit(round.successors, known) {
+    prove two_fit(round.successors, truth)
+    prove picked(round.successors, known) is none and picked(round.successors, truth) is none
+    prove outcome(round, known) is :several_pass and outcome(round, truth) is :several_pass
+  } else if picked(round.successors, known) is some(at) {
+    prove is_picked(round.successors, at, truth)
+    prove picked(round.successors, truth) == at
+  } else if outcome(round, known) is not :in_doubt {
+    prove every at, each in round.successors {
+      if each.fits(known) { is_picked(round.successors, at, known) }
+    }
+
+    prove every each in round.successors { each.is_ruled_out(known) }
+    prove picked(round.successors, truth) is none
+  }
 }
 
 // However senses are numbered or worded, every filing ends up in the same place.
