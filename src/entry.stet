@@ -262,8 +262,8 @@ pub fn Entry.refine(edit self, id: SenseId, round: Round) -> Int {
   // Nothing else is touched.
   claim @batches == old @batches
   claim every at, earlier in old @quotations {
-    if succeeds and earlier.is_spooled_for(id) {
-      @quotations[at].place == resting_place(@senses, id, earlier.citation)
+    if succeeds and earlier.place is :review and earlier.waits_on() == id {
+      @quotations[at].is_rerouted(earlier, id, @senses)
     } else {
       @quotations[at] == earlier
     }
@@ -271,7 +271,9 @@ pub fn Entry.refine(edit self, id: SenseId, round: Round) -> Int {
 
   number = @senses.refine(id, round)
   for edit quotation in @quotations {
-    if quotation.is_spooled_for(id) { quotation.reroute(@senses, id, round.stamp) }
+    if quotation.place is :review and quotation.waits_on() == id {
+      quotation.reroute(@senses, id, round.stamp)
+    }
   }
 
   number
@@ -444,7 +446,7 @@ pub fn Entry.recall(edit self, id: QuotationId, stamp: Stamp) {
   claim succeeds == ((old @quotations).get(Int(id)) is some(named) and named.place is :sense(_))
   claim every at, earlier in old @quotations {
     if succeeds and at == Int(id) {
-      @quotations[at].place is :review
+      @quotations[at].place is :review and @quotations[at].waits_on() is none
     } else {
       @quotations[at] == earlier
     }
@@ -610,12 +612,18 @@ spec fn is_carried_out(filing: Filing, batch: BatchId, before: Entry, after: [Qu
 spec fn is_filed_as(quotation: Quotation, choice: Choice, sheet: Loan, senses: Senses) -> Bool {
   match choice {
     :number(number) => any each in sheet.numbering {
-      each.number == number
-        and quotation.place == resting_place(senses, each.sense, quotation.citation)
+      each.number == number and is_routed_from(quotation, each.sense, senses)
     }
-    :sense(id) => quotation.place == resting_place(senses, id, quotation.citation)
-    :review => quotation.place is :review
+    :sense(id) => is_routed_from(quotation, id, senses)
+    :review => quotation.place is :review and quotation.waits_on() is none
   }
+}
+
+spec fn is_routed_from(quotation: Quotation, id: SenseId, senses: Senses) -> Bool {
+  quotation.place == resting_place(senses, id, quotation.citation)
+    and if quotation.place is :review {
+      quotation.waits_on() == routing.obstacle(senses, id, quotation.citation)
+    }
 }
 
 // True if the history, from the event at `since` on, has the filing and then its route.
@@ -687,4 +695,41 @@ pub fn renumbering_changes_no_filing(
 
   renumbered.file(batch, filings, stamp) catch _ { return proof_only(false) }
   proof_only(every at, each in plain.quotations { renumbered.quotations[at].place == each.place })
+}
+
+// Nor does anything call this. It's a proof that filings which come before a refinement put each
+// quotation in the same place as they do if they come after it.
+pub fn refining_first_changes_no_filing(
+  entry: Entry,
+  split: SenseId,
+  round: Round,
+  batch: BatchId,
+  filings: [Filing],
+  stamp: Stamp,
+) -> ProofOnly<Bool> {
+  claim result
+
+  var early = copy entry, late = copy entry
+  _ = late.refine(split, round) catch _ { return proof_only(true) }
+  spec refined = late
+  prove every id: SenseId, citation: Citation {
+    resting_place(refined.senses, id, citation)
+      == if routing.obstacle(entry.senses, id, citation) == split {
+        resting_place(refined.senses, split, citation)
+      } else {
+        resting_place(entry.senses, id, citation)
+      }
+  } by {
+    routing.refining_resumes(entry.senses, refined.senses, split, round, id, citation)
+  }
+
+  early.file(batch, filings, stamp) catch _ { return proof_only(true) }
+  late.file(batch, filings, stamp) catch _ { return proof_only(false) }
+  _ = early.refine(split, round) catch _ { return proof_only(false) }
+  prove early.senses == refined.senses
+  proof_only(
+    every filing in filings {
+      early.quotations[Int(filing.quotation)].place == late.quotations[Int(filing.quotation)].place
+    }
+  )
 }

@@ -3,7 +3,7 @@ import json { Json }
 import ./citation { Citation }
 import ./ids { BatchId, SenseId }
 import ./filing { Choice }
-import ./routing { Hop, destination, route }
+import ./routing { Hop, destination, obstacle, route }
 import ./senses { Senses, Stamp }
 
 // Senses, batches and the spool keep no lists of their own, so this is the quotation's only place.
@@ -33,6 +33,7 @@ pub fn Quotation.settle(edit self, senses: Senses, id: SenseId, stamp: Stamp) {
   require senses.has(id)
   claim @place == resting_place(senses, id, @citation) and @continues(old self)
   claim @records_route(old @history.size, id, senses)
+  claim if @place is :review { @waits_on() == obstacle(senses, id, @citation) }
 
   // One that goes to review has the reason at the end of its history.
   claim if @place is :review {
@@ -48,7 +49,8 @@ pub fn Quotation.settle(edit self, senses: Senses, id: SenseId, stamp: Stamp) {
 // Routes the quotation on from the split that it waits on, which may have gained rounds.
 pub fn Quotation.reroute(edit self, senses: Senses, split: SenseId, stamp: Stamp) {
   require senses.has(split)
-  claim @place == resting_place(senses, split, @citation) and @continues(old self)
+  proved require @waits_on() == split
+  claim @is_rerouted(old self, split, senses) and @continues(old self)
 
   found = route(senses, split, @citation)
   @place = if found.end is some(end) { :sense(end) } else { :review }
@@ -61,6 +63,21 @@ pub fn Quotation.reroute(edit self, senses: Senses, split: SenseId, stamp: Stamp
   } else {
     @history.append(found.hops.map(hop => Event { step: :rerouted(hop), stamp }))
   }
+}
+
+// True if this is where `earlier` goes from the split, with its turn in the spool kept. If it has
+// passed that split, its history says how.
+pub spec fn Quotation.is_rerouted(
+  self,
+  earlier: Quotation,
+  split: SenseId,
+  senses: Senses,
+) -> Bool {
+  stop = obstacle(senses, split, earlier.citation)
+  @place == resting_place(senses, split, earlier.citation)
+    and (if @place is :review { @waits_on() == stop })
+    and @last_moved() == earlier.last_moved()
+    and (stop == split or @records_route(earlier.history.size, split, senses))
 }
 
 pub spec fn resting_place(senses: Senses, id: SenseId, citation: Citation) -> Place {
@@ -92,12 +109,14 @@ spec fn Quotation.reached(self, since: Int, at: Int, start: SenseId) -> SenseId?
 
 // The split that last sent it to review, until a reader files it again. It's none if a person did.
 pub fn Quotation.waits_on(self) -> SenseId? {
+  claim (result is not none) == any at, event in @history {
+    event.step is :redirected(sent) | :rerouted(sent)
+      and sent is :undecided(_, _) | :undecided_in(_, _)
+      and every later in at + 1..@history.size { @history[later].step is :taken(_) | :released(_) }
+  }
+
   hop = try @last_hop()
   if hop.end() is none { hop.start() } else { none }
-}
-
-pub fn Quotation.is_spooled_for(self, split: SenseId) -> Bool {
-  @place is :review and @waits_on() == split
 }
 
 // How many rounds it has met of the split that it waits on.

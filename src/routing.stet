@@ -3,7 +3,7 @@ import json { Json }
 import ./citation { Citation }
 import ./criteria { Verdict }
 import ./ids { SenseId }
-import ./senses { Round, Rounds, Senses, Successor, has_same_fates }
+import ./senses { Round, Rounds, Senses, Successor, adds_round, has_same_fates }
 
 // What a successor's test said of a quotation. The verdict is none if it has no test.
 pub data Finding { sense: SenseId, verdict: Verdict? }
@@ -105,6 +105,24 @@ pub spec fn destination(senses: Senses, id: SenseId, citation: Citation) -> Sens
   }
 }
 
+// The split that sends such a filing to review, if one does.
+pub spec fn obstacle(senses: Senses, id: SenseId, citation: Citation) -> SenseId? {
+  decreases senses.all.size - Int(id)
+  claim if result is some(split) {
+    Int(split) >= Int(id) and destination(senses, id, citation) is none
+  }
+
+  match (try senses.all.get(Int(id))).fate {
+    :live => none
+    :merged(into, _) => obstacle(senses, into, citation)
+    :split(rounds) => if chosen(rounds, citation) is some(into) {
+      obstacle(senses, into, citation)
+    } else {
+      id
+    }
+  }
+}
+
 pub fn Hop.start(self) -> SenseId {
   match self {
     :merged(from, _) | :picked(from, _) | :undecided(from, _) => from
@@ -188,11 +206,16 @@ pub fn route(senses: Senses, start: SenseId, citation: Citation) -> Route {
     result.hops.last() is some(:undecided(_, _) | :undecided_in(_, _))
   }
 
+  claim if result.end is none {
+    result.hops.last() is some(last) and last.start() == obstacle(senses, start, citation)
+  }
+
   claim is_trail(result.hops, start, result.end, senses, citation)
 
   var hops = List<Hop>(), id = start
   loop {
     invariant destination(senses, id, citation) == destination(senses, start, citation)
+    invariant obstacle(senses, id, citation) == obstacle(senses, start, citation)
     invariant is_trail(hops, start, id, senses, citation)
 
     match senses.all[Int(id)].fate {
@@ -339,6 +362,54 @@ proof fn outcomes_stand(round: Round, known: Citation, truth: Citation) {
 
     prove every each in round.successors { each.is_ruled_out(known) }
     prove picked(round.successors, truth) is none
+  }
+}
+
+// A new round changes the route of just the filings that its split had sent to review, and they go
+// on from that split. So every pick stands.
+pub proof fn refining_resumes(
+  before: Senses,
+  after: Senses,
+  split: SenseId,
+  round: Round,
+  id: SenseId,
+  citation: Citation,
+) {
+  require adds_round(before, after, split, round)
+  decreases before.all.size - Int(id)
+  claim destination(after, id, citation)
+    == if obstacle(before, id, citation) == split {
+      destination(after, split, citation)
+    } else {
+      destination(before, id, citation)
+    }
+
+  if before.all.get(Int(id)) is some(sense) {
+    if sense.fate is :merged(into, _) {
+      refining_resumes(before, after, split, round, into, citation)
+    }
+
+    if sense.fate is :split(earlier) and chosen(earlier, citation) is some(into) {
+      if after.all[Int(id)].fate is :split(rounds) { picks_stand(earlier, rounds, citation) }
+      refining_resumes(before, after, split, round, into, citation)
+    }
+  }
+}
+
+proof fn picks_stand(earlier: Rounds, rounds: Rounds, citation: Citation) {
+  require earlier.is_prefix_of(rounds)
+  claim if chosen(earlier, citation) is some(into) { chosen(rounds, citation) == into }
+
+  prove every at in 0..earlier.size {
+    fails_all(rounds, at + 1, citation) == fails_all(earlier, at + 1, citation)
+  }
+
+  prove every at in 0..earlier.size {
+    picked_by(rounds, at, citation) == picked_by(earlier, at, citation)
+  }
+
+  prove every at in 0..earlier.size {
+    decides(rounds, at, citation) == decides(earlier, at, citation)
   }
 }
 

@@ -151,6 +151,9 @@ pub fn Senses.is_live(self, id: SenseId) -> Bool {
 }
 
 pub fn Senses.is_refined(self, id: SenseId) -> Bool {
+  // The claim on `Entry.release` calls this, so a slip in it would change that too.
+  claim result == any at, each in @all { at == Int(id) and each.fate is :split([_, _, ..]) }
+
   @all.get(Int(id)) is some(sense) and sense.fate is :split(rounds) and rounds.size > 1
 }
 
