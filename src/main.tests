@@ -754,3 +754,27 @@ test "what a round leaves in the spool keeps its turn, even at another split" wi
     expect slips("take bank --review 1 --by cy").contains("  q3 ")
   })
 }
+
+test "no quotation misses a round that's added as it's filed, taken or released" with scenarios {
+  other = each("file bank b1 q8=1 --by ann", "take bank --review 2 --by cy", "release bank b2")
+  with_old_split(() => check_concurrent("refine bank s1 --for s4 fog", other, reads: views))
+}
+
+test "a release sends nothing on from a split that was never refined" with scenarios {
+  with_old_split(() => {
+    // An earlier release saw no "cloud" in this, and so sent q7 to review.
+    write_file("bank.slips", before_rounds.utf8_lossy().replace("fog at dawn", "clo\u{ad}ud"))
+    expect slips("release bank b2") == "what was left of b2 is now in review\n"
+    expect slips("history bank q7").ends_with("released it from b2\n")
+  })
+}
+
+test "a file whose rest would lead in a circle is refused" with scenarios {
+  with_old_split(() => {
+    _ = slips("refine bank s1 --rest s3")
+    saved = read_file("bank.slips") else panic("with_old_split saved it")
+    write_file("bank.slips", saved.replace(`"rest":"s3"`, `"rest":"s1"`))
+    result = run_command("show bank")
+    expect result.exit_code == 2 and result.stderr.contains("has no proper replacement")
+  })
+}
