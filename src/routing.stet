@@ -216,6 +216,8 @@ pub fn route(senses: Senses, start: SenseId, citation: Citation) -> Route {
   loop {
     invariant destination(senses, id, citation) == destination(senses, start, citation)
     invariant obstacle(senses, id, citation) == obstacle(senses, start, citation)
+
+    // The hops so far are a true account of the way here.
     invariant is_trail(hops, start, id, senses, citation)
 
     match senses.all[Int(id)].fate {
@@ -226,7 +228,6 @@ pub fn route(senses: Senses, start: SenseId, citation: Citation) -> Route {
       }
       :split(rounds) => {
         hop = hop_at_split(id, rounds, citation)
-        prove hop.is_true(senses, citation)
         hops.push(hop)
         id = hop.end() else return Route { hops, end: none }
       }
@@ -245,8 +246,6 @@ fn hop_at_split(id: SenseId, rounds: Rounds, citation: Citation) -> Hop {
 
     (findings, found) = try_round(round, citation)
     has_failed_all = has_failed_all and found is :all_fail
-    prove has_failed_all == fails_all(rounds, at + 1, citation)
-    prove if decides(rounds, at, citation) { last_tried(rounds, citation) == at }
     if found is :picks(into) {
       if at == 0 { return :picked(id, into) }
       return :picked_in(id, Pick { round: at + 1, into, is_rest: false })
@@ -319,18 +318,6 @@ proof fn choices_stand(rounds: Rounds, known: Citation, truth: Citation) {
   } by {
     outcomes_stand(round, known, truth)
   }
-
-  last = last_tried(rounds, known)
-  if chosen(rounds, known) is some(into) {
-    prove every at in 0..=last { outcome(rounds[at], truth) == outcome(rounds[at], known) }
-    prove every at in 0..=last {
-      fails_all(rounds, at + 1, truth) == fails_all(rounds, at + 1, known)
-    }
-
-    prove every at in 0..=last { picked_by(rounds, at, truth) == picked_by(rounds, at, known) }
-    prove every at in 0..=last { decides(rounds, at, truth) == decides(rounds, at, known) }
-    prove last_tried(rounds, truth) == last
-  }
 }
 
 // A round that's not in doubt comes to the same, whatever the truth is.
@@ -399,18 +386,6 @@ pub proof fn refining_resumes(
 proof fn picks_stand(earlier: Rounds, rounds: Rounds, citation: Citation) {
   require earlier.is_prefix_of(rounds)
   claim if chosen(earlier, citation) is some(into) { chosen(rounds, citation) == into }
-
-  prove every at in 0..earlier.size {
-    fails_all(rounds, at + 1, citation) == fails_all(earlier, at + 1, citation)
-  }
-
-  prove every at in 0..earlier.size {
-    picked_by(rounds, at, citation) == picked_by(earlier, at, citation)
-  }
-
-  prove every at in 0..earlier.size {
-    decides(rounds, at, citation) == decides(earlier, at, citation)
-  }
 }
 
 // However senses are numbered or worded, every filing ends up in the same place.
