@@ -330,9 +330,11 @@ fn wait(quotation: Quotation) -> Wait? {
   filed = try quotation.history.find_last_where(event => event.step is :filed(_, _, _))
   var rounds_tried = List<Int>()
   for event in quotation.history[filed..] {
-    if event.step is :redirected(hop) | :rerouted(hop) and hop.start() == split {
-      if hop is :undecided(_, _) { rounds_tried.push(1) }
-      if hop is :undecided_in(_, trials) { rounds_tried.extend(trials.map(trial => trial.round)) }
+    if event.step is :redirected(hop) | :rerouted(hop) {
+      if hop is :undecided(from, _) and from == split { rounds_tried.push(1) }
+      if hop is :undecided_in(from, trials) and from == split {
+        rounds_tried.extend(trials.map(trial => trial.round))
+      }
     }
   }
 

@@ -54,7 +54,7 @@ pub fn Quotation.reroute(edit self, senses: Senses, split: SenseId, stamp: Stamp
 
   found = route(senses, split, @citation)
   @place = if found.end is some(end) { :sense(end) } else { :review }
-  if found.hops is [only] and only.end() is none {
+  if found.hops is [only] and only is :undecided(_, _) | :undecided_in(_, _) {
     // It's still waiting, and its history has the verdicts of the rounds that it had met.
     tried = @rounds_tried()
     :undecided_in(_, trials) = only else return
@@ -115,8 +115,7 @@ pub fn Quotation.waits_on(self) -> SenseId? {
       and every later in at + 1..@history.size { @history[later].step is :taken(_) | :released(_) }
   }
 
-  hop = try @last_hop()
-  if hop.end() is none { hop.start() } else { none }
+  if @last_hop() is some(:undecided(split, _) | :undecided_in(split, _)) { split } else { none }
 }
 
 // How many rounds it has met of the split that it waits on.

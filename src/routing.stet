@@ -123,7 +123,7 @@ pub spec fn obstacle(senses: Senses, id: SenseId, citation: Citation) -> SenseId
   }
 }
 
-pub fn Hop.start(self) -> SenseId {
+pub spec fn Hop.start(self) -> SenseId {
   match self {
     :merged(from, _) | :picked(from, _) | :undecided(from, _) => from
     :picked_in(from, _) | :undecided_in(from, _) => from
@@ -131,7 +131,7 @@ pub fn Hop.start(self) -> SenseId {
 }
 
 // It's none if the hop ends in review.
-pub fn Hop.end(self) -> SenseId? {
+pub spec fn Hop.end(self) -> SenseId? {
   match self {
     :merged(_, into) | :picked(_, into) => into
     :picked_in(_, pick) => pick.into
@@ -229,7 +229,11 @@ pub fn route(senses: Senses, start: SenseId, citation: Citation) -> Route {
       :split(rounds) => {
         hop = hop_at_split(id, rounds, citation)
         hops.push(hop)
-        id = hop.end() else return Route { hops, end: none }
+        match hop {
+          :picked(_, into) => id = into
+          :picked_in(_, pick) => id = pick.into
+          else => return Route { hops, end: none }
+        }
       }
     }
   }
