@@ -21,30 +21,18 @@
 8. A filing ends in the same place whether it came before or after a refinement, unless someone has
    since taken or recalled the quotation.
 
-## Rounds
-- A split's own tests are round 1, and each `refine` adds a round. The rounds are tried in order, and
-  in each the first of these that applies decides:
-  1. One test passes, and no other does or might: that successor is picked.
-  2. Some test might pass, and fewer than two do: review, whatever later rounds say.
-  3. The round has a rest, and every test in it and in all earlier rounds fails: the rest is picked.
-  4. Otherwise the next round is tried. After the last, review.
-- A quotation waits on the split that last sent it to review, until a reader files it again. One that
-  a person sent there waits on none. `refine` routes those in the spool that wait on its split, and
-  `release` routes those that were out in a review batch.
-- A round names only the split's direct successors, even retired ones, and has one test at most for
-  each. It needs a test or a rest, and its tests can't be blank. A split has one rest at most.
-- A split's `--rest` is its last successor, and counts toward the two that it needs.
-- Whatever `refine` leaves in the spool keeps its turn, even if it now waits on another split.
-- A history says which later round picked a successor, or that the rest did. While a quotation waits,
-  its history has the verdicts of every round tried, each once.
-
 ## Other rules
 - A successor with no test in a round doesn't stand in the way of one whose test passes, or of the
   rest. It's picked in that round only if it's the rest.
 - If no round picks a successor, the quotation goes to review even if they've all been merged again.
 - Quotations that were filed before a revision are treated just as late filings are.
 - Until someone takes it, a quotation is in a batch that waits for a reader.
-- A test can't find a word inside text that's written without spaces.
+- A later round has one test at most for each successor. It needs a test or a rest, and its tests
+  can't be blank. Its rest may be a successor that it also tests.
+- A quotation that `refine` sends on to wait on another split keeps its turn too, and is counted as
+  left in review.
+- While a quotation waits, its history has the verdicts of every round tried, each once. A round that
+  it doesn't reach adds nothing.
 - A zero-width space parts two words, so `river` passes on "riverside" with one in its middle.
 - Names aren't checked, and there are no roles. Anyone who can write to the folder may edit, and may
   release anyone's batch. Only the reader who is named on a batch can file from it.

@@ -2,7 +2,8 @@
 
 Lets readers file quotations under a word's senses while editors split, merge and renumber those
 senses. A late filing follows merges by itself. After a split it moves only if the editor's tests
-pick one successor, and otherwise it goes to a review spool with its history.
+pick one successor, and otherwise it goes to a review spool with its history. Editors can add
+further rounds of tests afterwards, and say where the rest go.
 
 Everyone runs separate commands in a shared folder, and there's no server. It runs on Linux.
 
@@ -49,7 +50,8 @@ slips show bank
 | File some or all of it | `file WORD b1 q1=2b q2=s7 q3=review` |
 | Hand back a batch, or a wrong filing | `release WORD b1`, `recall WORD q1` |
 | Merge senses | `merge WORD s1 s2 --into NUMBER GLOSS` |
-| Split a sense | `split WORD s1 --into NUMBER GLOSS TEST --into … [--dry-run]` |
+| Split a sense | `split WORD s1 --into NUMBER GLOSS TEST --into … [--rest NUMBER GLOSS] [--dry-run]` |
+| Add a round to a split | `refine WORD s1 [--for s3 TEST]… [--rest s4] [--dry-run]` |
 | Relabel senses | `renumber WORD s1=2 s2=1`, `reword WORD s1 GLOSS` |
 | Look | `words`, `show WORD`, `list WORD [s1]`, `review WORD`, `history WORD q1`, `retired WORD` |
 
@@ -62,7 +64,8 @@ a date or a source empty if it's unknown.
 The folder is `-C DIR`, or `$SLIPS_FOLDER`, or the current one. You are `--by NAME`, or `$USER`. The
 exit code is 1 if a request is refused, 2 for bad input or trouble with a file, and 3 if the work was
 done but its output was lost, or 141 if that went to a closed pipe. If the disk fails at the last
-step, a change may have been made although the code is 2. Running the command again is safe.
+step, a change may have been made although the code is 2. Running the command again is safe,
+though a repeated `refine` adds a round that picks nothing, or is refused if it has a rest.
 
 ## An editor's tests
 | Test | Passes if |
@@ -71,9 +74,33 @@ step, a change may have been made although the code is 2. Running the command ag
 | `source:Bacon`, `source:"The Times"` | the source has it |
 | `before:1800`, `since:1800` | it was written before that year, or in it or later |
 
-Join them with `not`, `and` and `or`, which bind in that order. `''` gives a successor no test.
+Join them with `not`, `and` and `or`, which bind in that order. In a `split`, `''` gives a successor
+no test. Tests can't find words in text that's written without spaces, such as Chinese or Japanese.
+So `銀行` fails on 私は銀行へ行く, and `not 銀行` or a rest would file it with no review.
+
 A test *might* pass if it turns on an unknown source or date, or on a year inside the date's range.
-A successor is picked only if its test passes, and no other's does or might.
+
+## Rounds
+A split's own tests are round 1, and each `refine` adds a round. `--for` and `--rest` name the split's
+direct successors, even ones that have since been retired. A split can have one rest, in any round.
+In `split` itself, the rest is one more successor, which is made last and counts toward the two.
+
+The rounds are tried in order. In each, the first of these that applies decides:
+1. One test passes, and no other does or might: that successor is picked.
+2. Some test might pass, and fewer than two do: review, whatever later rounds say.
+3. The round has a rest, and every test in it and in all earlier rounds fails: the rest is picked.
+4. Otherwise the next round is tried. After the last, review.
+
+A quotation *waits on* the split that last sent it to review, until a reader files it again. One that
+a person sent there, by `=review` or `recall`, waits on none. `show` counts the spool's by split.
+`refine` routes those in the spool at once, and whatever it leaves there keeps its turn. One that's
+out in a review batch stays there, and is routed if the batch is released. Late filings meet every
+round. `retired` prints the rounds, and a history says which of them picked a successor.
+
+In the example above, this would have filed q2 in place of Bo:
+```sh
+slips refine bank s1 --for s4 '"bank of cloud"' --rest s3
+```
 
 ## The shared folder
 Each word is one JSON file, such as bank.slips. A command locks it, writes and syncs a new copy, and
@@ -84,7 +111,11 @@ different machines aren't promised to take turns.
 
 On a word with 100,000 quotations, most commands take under a second and about 260 MB. Each merge or
 split that moves them all adds some 30 MB to that. Splitting them all also takes up to 0.1 s for
-each term in the tests.
+each term in the tests. So does refining a split on which they all wait, for each term in all of its
+rounds, and each round that leaves them all waiting adds some 60 MB to later commands.
+
+Entries from before there were rounds open as they are. Once a word has a rest or a later round, a
+build from before then refuses its file as damaged, and leaves it alone.
 
 ## What's proved
 The proofs are about a word's entry in memory. They assume Stet's libraries, and that memory doesn't
@@ -95,18 +126,20 @@ that a command is named for. That the command does this and nothing else is only
 - Every quotation has one place: a live sense, an open batch or the review spool. So nothing stays
   under a retired sense. None is dropped or altered, and its history only grows.
 - `add` leaves none out and adds none twice, and puts each new one in a new waiting batch.
-- Only `file` moves a quotation from a batch to a sense. Taking a waiting batch moves nothing, and
-  taking a review batch moves quotations only from the spool to that batch. `release` moves just what
-  was in its batch, to a new waiting one or back to the spool. Nothing else touches a quotation
-  that's in a batch or the spool. `recall` sends just the one that it names to review.
+- Only `file`, `refine` and `release` move a quotation from a batch or the spool to a sense. Taking a
+  waiting batch moves nothing, and taking a review batch moves quotations only from the spool to that
+  batch. `release` moves just what was in its batch, to a new waiting one or back to the spool, and
+  from there routes any that waits on a refined split. Nothing else touches a quotation that's in a
+  batch or the spool. `recall` sends just the one that it names to review.
 
 **Senses**
 - No two live senses share a number, and only `renumber` changes one.
 - Only a merge or a split retires a sense, and it retires just those that it names. A retired sense
-  names the newer senses that replaced it, and that record never changes. A split records each test
-  with the sense that it was stated for.
+  names the newer senses that replaced it. That record never changes, except that `refine` adds its
+  round after a split's others. A split records each test with the sense that it was stated for, and
+  its rest as the last successor.
 - A merge sends nothing to review. A merge or a split moves only what was under the senses it retires.
-- `define`, `reword`, `renumber`, `merge` and `split` are accepted just when they're valid.
+- `define`, `reword`, `renumber`, `merge`, `split` and `refine` are accepted just when they're valid.
 
 **Filing**
 - A new sheet has just the live senses, each with its number at the time. That never changes while
@@ -120,13 +153,23 @@ that a command is named for. That the command does this and nothing else is only
 
 **Routing**
 - A quotation that's being filed, or whose sense is retired, follows merges, and passes a split just
-  when one successor is picked. Otherwise it goes to review.
+  when a successor is picked as "Rounds" says. Otherwise it goes to review, and waits on that split.
 - A test passes, fails or might pass as "An editor's tests" says. This starts from a parsed test, and
   from the words of the text and the source. Parsing and finding the words are only tested.
-- Nothing passes a split on a guess. Whatever a missing source or date, or the true year in a range,
-  turns out to be, the quotation would have gone to the same sense.
+- Nothing passes a split on a guess, in any round or as the rest. Whatever a missing source or date,
+  or the true year in a range, turns out to be, the quotation would have gone to the same sense.
 - The history gets each filing, with its reader, and then each merge and split that the quotation
-  met, in order. If a split sends it to review, that's the last event, with each test's true verdict.
+  met, in order, with the round that picked and whether it was as the rest. If a split sends it to
+  review, that's the last event, with each test's true verdict in every round tried.
+
+**Refining**
+- `refine` routes the quotations in the spool that wait on its split, and touches no other. One that a
+  person has just sent to review waits on none. Each that's routed keeps the time that sets its turn,
+  and if it passes the split, its history says how. What the history gains if it stays at that split,
+  or if it's routed by `release`, is only tested.
+- A new round changes no pick that an earlier one makes.
+- Filings put their quotations in the same places whether they come just before a refinement or just
+  after it. With other commands in between, that's only tested.
 
 **Saving**
 - Each command's whole change keeps every quotation, history and record of retirement. An entry's
@@ -148,6 +191,7 @@ such as deleting a quotation or swapping a sheet's numbers, aren't noticed.
 - That `--dry-run` and `--help` change nothing.
 - Parsing a test and finding a text's words. Random tests of every form are compared with a model.
 - The sizes of batches, which batch or which part of the spool a reader gets, that a reader has only
-  one batch, and the rest of a history's events. Long random runs are compared with a simple model.
+  one batch, that a quotation waits on the same split after a review batch is released, and the rest
+  of a history's events. Long random runs are compared with a simple model.
 - Reading quotations and the command line, passing each command its arguments, and all that's printed,
   including the sheet.
