@@ -1,10 +1,13 @@
 # Notes
 
 ## Open questions
-- **What's the exit code for `--rest` twice in one command?** It's 2, as for any repeated option.
-  Exit 1 is for a rest when an earlier round of the split has one.
-- **Should a round that repeats the last one be refused?** It isn't. So a `refine` that's run again
-  after a crash may add a round that picks nothing, or be refused for its second rest.
+- **Should a corrected date move a quotation that met a split?** The ticket doesn't say. It does,
+  since otherwise rules 5 and 8 would break: it would stay under a sense that was picked by a date
+  that's been withdrawn. So the reader's last filing is routed again, by the new date.
+- **Should a correction be refused if it makes two quotations alike?** It isn't, since the wrong date
+  would then stay for good. Both are kept, each with its own id and place.
+- **Should `add` skip a line that has a quotation's former date?** It doesn't, since it compares
+  today's dates. So adding an uncorrected file again brings the wrong date back, as a new quotation.
 
 ## What must always hold
 1. Every quotation is in exactly one sense, batch or review spool. None is lost or doubled, even by
@@ -20,6 +23,9 @@
 7. Refining never moves a quotation that's filed, is in a batch, or was sent to review by a person.
 8. A filing ends in the same place whether it came before or after a refinement, unless someone has
    since taken or recalled the quotation.
+9. A corrected quotation keeps its id, source, text and all of its history, so every date that it has
+   had can be read there.
+10. A correction changes no other quotation, and no sense.
 
 ## Other rules
 - A successor with no test in a round doesn't stand in the way of one whose test passes, or of the
@@ -31,14 +37,25 @@
   can't be blank. Its rest may be a successor that it also tests.
 - A quotation that `refine` sends on to wait on another split keeps its turn too, and is counted as
   left in review.
-- While a quotation waits, its history has the verdicts of every round tried, each once. A round that
-  it doesn't reach adds nothing.
+- A round that repeats the last one isn't refused.
+- While a quotation waits, its history has the verdicts of every round tried, each once, unless a
+  correction has it routed again. A round that it doesn't reach adds nothing.
+- A correction leaves a quotation in its batch, and keeps its turn if it stays in the spool, even at
+  another split. One that it sends from a sense to review goes to the back of the spool.
+- A correction never moves a quotation that a person sent to review, or that has met no split since a
+  reader last filed it.
+- If a correction changes a quotation's route or a verdict on it, the history then gives the whole new
+  route. Otherwise it gains just the line about the date.
+- One that's corrected in a review batch is routed again if the batch is released, and its history
+  then gives the whole route, changed or not.
+- `1605-1605` is the same date as `1605`. Spaces around a date are ignored, so a blank one is unknown.
 - A zero-width space parts two words, so `river` passes on "riverside" with one in its middle.
 - Names aren't checked, and there are no roles. Anyone who can write to the folder may edit, and may
   release anyone's batch. Only the reader who is named on a batch can file from it.
 - A reader has one batch of a word at a time. Until it's filed or released, `take` prints it again.
 - A command is refused as a whole if any part of it is, such as one bad line or one bad filing.
-- An option can be given only once, apart from a split's `--into` and a round's `--for`.
+- An option can be given only once, apart from a split's `--into` and a round's `--for`. A repeat
+  is exit 2, even of `--rest`. Exit 1 is for a rest when an earlier round of the split has one.
 - A filing that was already made from that batch is passed over, and a different one is refused.
 - Quotations with the same date, source and text are the same, and `add` skips the repeats.
 - A merge or a split always makes new senses, and can't be undone. An editor who names a retired
