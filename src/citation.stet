@@ -49,11 +49,13 @@ fn parse_line(bytes: [u8]) -> Citation? {
   [date, source, text] = fields else fail Problem.wrong_fields
   if text.is_empty() { fail Problem.no_text }
 
-  Citation {
-    date: if date.is_empty() { none } else { parse_years(date) else fail Problem.bad_date },
-    source: if source.is_empty() { none } else { source },
-    text,
-  }
+  Citation { date: parse_date(date), source: if source.is_empty() { none } else { source }, text }
+}
+
+// Returns none for a blank, which stands for an unknown date.
+pub fn parse_date(typed: Str) -> Years? {
+  text = unicode.trim(typed)
+  if text.is_empty() { none } else { parse_years(text) else fail Problem.bad_date }
 }
 
 fn parse_years(text: Str) -> Years? {
@@ -64,12 +66,14 @@ fn parse_years(text: Str) -> Years? {
   Years { first, last }
 }
 
-pub fn Citation.describe(self) -> Text {
-  date = match @date {
+pub fn date_text(date: Years?) -> Text {
+  match date {
     some(years) if years.first == years.last => "{years.first}"
     some(years) => "{years.first}-{years.last}"
     none => "undated"
   }
+}
 
-  "{date}, {@source else "source unknown"}: {@text}"
+pub fn Citation.describe(self) -> Text {
+  "{date_text(@date)}, {@source else "source unknown"}: {@text}"
 }

@@ -56,3 +56,17 @@ test "a bad line is refused by its number" {
   date = each("c1400", "1610-1590", "1590-", "-44", "99999999999999999999")
   expect parse_lines("{date}\tBacon\tthe bank") fails BadLine { number: 1, problem: :bad_date }
 }
+
+test "a date by itself is read as it is in a line" {
+  (typed, shown) = each(
+    ("1605", "1605"),
+    ("1605-1605", "1605"),
+    (" 1590-1610\u{a0}", "1590-1610"),
+    ("", "undated"),
+    (" ", "undated"),
+  )
+  expect date_text(parse_date(typed)) == shown
+  expect described("{typed}\tBacon\tthe bank") == ["{shown}, Bacon: the bank"]
+}
+
+expect parse_date(each("undated", "1860-1840", "1590 - 1610", "+1605")) fails Problem.bad_date
