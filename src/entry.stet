@@ -1,6 +1,6 @@
 // Everything that's known about one word, and the changes that commands make to it.
 import json { Json }
-import ./citation { Citation }
+import ./citation { Citation, Years }
 import ./filing { Choice, Filing }
 import ./ids { BatchId, QuotationId, SenseId }
 import ./quotation { Event, Place, Quotation, resting_place }
@@ -40,8 +40,9 @@ pub type Entry {
     if batch is :taken(loan) { is_unambiguous(loan.numbering) }
   },
     "a batch's sheet has the same number twice"
-  // No quotation is lost or altered, and its history only grows.
+  // No quotation is lost, and its history only grows. Only `redate` alters one, and just its date.
   claim every method { keeps_all(old @quotations, @quotations) }
+  claim every method except [redate] { keeps_citations(old @quotations, @quotations) }
   // Only `add` brings in a quotation.
   claim every method except [add] { @quotations.size == old @quotations.size }
   // The record of a retired sense never changes, except that `refine` adds a round to a split.
@@ -50,16 +51,18 @@ pub type Entry {
   // Only a merge or a split retires a sense, and only a renumbering changes a sense's number.
   claim every method except [merge, split, refine] { keeps_fates(old @senses, @senses) }
   claim every method except [renumber] { keeps_numbers(old @senses, @senses) }
-  // Unless someone recalls it, a filed quotation goes just where the records of retirement lead,
-  // and its history says how.
-  claim every method except [recall] { follows_records(old @quotations, @quotations, @senses) }
+  // Unless someone recalls or corrects it, a filed quotation goes just where the records of
+  // retirement lead, and its history says how.
+  claim every method except [recall, redate] {
+    follows_records(old @quotations, @quotations, @senses)
+  }
   // Only a reader's filing, or a later round, takes a quotation from a batch or the spool to a
   // sense.
   claim every method except [file, file_one, refine, release] {
     files_nothing(old @quotations, @quotations)
   }
   // Only these touch a quotation that's in a batch or the spool, and each says how.
-  claim every method except [take_batch, take_review, release, file, file_one, refine] {
+  claim every method except [take_batch, take_review, release, file, file_one, refine, redate] {
     leaves_unfiled(old @quotations, @quotations)
   }
   // A sheet's numbers never change their meaning, and a closed batch is never used again.
@@ -85,6 +88,11 @@ spec fn is_unambiguous(numbering: [Numbered]) -> Bool {
 
 spec fn keeps_all(before: [Quotation], after: [Quotation]) -> Bool {
   after.size >= before.size and every at, earlier in before { after[at].continues(earlier) }
+}
+
+spec fn keeps_citations(before: [Quotation], after: [Quotation]) -> Bool {
+  after.size >= before.size
+    and every at, earlier in before { after[at].citation == earlier.citation }
 }
 
 spec fn follows_records(before: [Quotation], after: [Quotation], senses: Senses) -> Bool {
@@ -454,6 +462,21 @@ pub fn Entry.recall(edit self, id: QuotationId, stamp: Stamp) {
 
   :sense(sense) = @quotation(id).place else fail Refusal.not_filed(id)
   @quotations[Int(id)].move(:review, :recalled(sense), stamp)
+}
+
+// Corrects a quotation's date, wherever it is. Giving the date that it has changes nothing.
+pub fn Entry.redate(edit self, id: QuotationId, date: Years?, stamp: Stamp) {
+  claim succeeds == (Int(id) < old @quotations.size)
+  claim if succeeds { @quotations[Int(id)].citation.date == date }
+
+  // Nothing else is touched.
+  claim @senses == old @senses and @batches == old @batches
+  claim every at, earlier in old @quotations {
+    (at == Int(id) and earlier.citation.date != date) or @quotations[at] == earlier
+  }
+
+  if @quotation(id).citation.date == date { return }
+  @quotations[Int(id)].redate(date, stamp)
 }
 
 spec fn Entry.is_held_by(self, batch: BatchId, reader: Str) -> Bool {

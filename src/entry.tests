@@ -348,6 +348,7 @@ fn deed(event: Event) -> Text? {
     :filed(_, _, _) => "filed"
     :released(_) => "released"
     :recalled(_) => "recalled"
+    :redated(_, _) => "redated"
     :redirected(_) | :rerouted(_) => return none
   }
 

@@ -130,6 +130,10 @@ fn run(options: Options) -> List<Text> {
       entry.recall(id, stamp_now(options))
       [report.whereabouts(entry, id)]
     })
+    :redate(word, id, date) => folder.change(shared, word, (edit entry) => {
+      entry.redate(id, date.years, stamp_now(options))
+      [report.cited(entry, id), report.whereabouts(entry, id)]
+    })
   }
 }
 

@@ -460,6 +460,7 @@ table Change  | arguments: Str {
   file        | "file bank b1 q2=1 q3=1 --by ann"
   release     | "release bank b1"
   recall      | "recall bank q1"
+  redate      | "redate bank q2 1767"
 }
 
 const views: List<Text> = ["words", "show bank", "list bank", "retired bank", "review bank"]
@@ -776,5 +777,92 @@ test "a file whose rest would lead in a circle is refused" with scenarios {
     write_file("bank.slips", saved.replace(`"rest":"s3"`, `"rest":"s1"`))
     result = run_command("show bank")
     expect result.exit_code == 2 and result.stderr.contains("has no proper replacement")
+  })
+}
+
+// A release without `redate` wrote this. s2 is split at 1700, into s3 and s4. q1 is under s1, a
+// reader sent q2 to review, and ann has q3 and q4 in b1.
+const before_redating: [u8] = embed "golden/before_redating.slips"
+
+fn with_split_by_date(scene: fn()) {
+  with_bank(() => {
+    write_file("bank.slips", before_redating)
+    scene()
+  })
+}
+
+test "an old entry's dates are corrected under a sense, in a batch and in the spool"
+    with scenarios {
+  with_split_by_date(() => {
+    printed = "q1 1605, Bacon: the river bank\nq1 is under 1 [s1] a slope or heap\n"
+    expect slips("redate bank q1 1605") == printed
+    saved = read_file("bank.slips")
+    expect slips("redate bank q1 1605") == printed and read_file("bank.slips") == saved
+
+    expect slips("redate bank q3 1590-1610")
+      == "q3 1590-1610, Dekker: money laid in the bank\nq3 is in batch b1\n"
+    expect slips("file bank b1 q3=2 --by ann") == "q3 is under 2a [s3] a money-changer's table\n"
+    expect slips("redate bank q2 ''") == "q2 undated, Smith: upon the bank\nq2 is in review\n"
+    expect run_command("redate bank q4 1860-1840") is CommandResult { exit_code: 2, stdout: "", .. }
+    refused("redate bank q9 1605", "there's no quotation q9")
+    expect slips("list bank") == """
+      q1 1605, Bacon: the river bank (s1)
+      q2 undated, Smith: upon the bank (review)
+      q3 1590-1610, Dekker: money laid in the bank (s3)
+      q4 1850, Mill: the bank has failed (b1)
+
+      """
+  })
+}
+
+test "a history has every date that its quotation has had" with scenarios {
+  with_split_by_date(() => {
+    for date in ["''", "' '", "1590-1610", "1605 --by flo", "1605-1605"] {
+      _ = slips("redate bank q1 {date}")
+    }
+
+    expect slips("history bank q1") == """
+      q1 1605, Bacon: the river bank
+        2027-01-09 ed: added it to b1
+        2027-01-09 ann: took it in b1
+        2027-01-09 ann: filed it from b1 under s1, as sense 1
+        {today()} ed: changed its date from 1905 to undated
+        {today()} ed: changed its date from undated to 1590-1610
+        {today()} flo: changed its date from 1590-1610 to 1605
+
+      """
+  })
+}
+
+test "a date that's bad or forgotten changes nothing" with scenarios {
+  with_split_by_date(() => {
+    for date in ["", "undated", "c1400", "1590-", "-44", "1590 1610", "99999999999999999999"] {
+      expect (date, run_command("redate bank q1 {date}").exit_code) == (date, 2)
+    }
+
+    expect read_file("bank.slips") == before_redating.utf8()
+  })
+}
+
+test "a corrected quotation keeps its turn, and still waits on its split" with scenarios {
+  with_split_by_date(() => {
+    _ = slips("file bank b1 q3=2 --by ann")
+    scenarios.wait(1m)
+    _ = slips("file bank b1 q4=review --by ann")
+    scenarios.wait(1m)
+    _ = slips("redate bank q3 1690-1710")
+    expect slips("show bank").ends_with("  review (3)\n    waiting on s2 (1)\n")
+    expect not slips("take bank --review 2 --by bo").contains("  q4 ")
+  })
+}
+
+test "a repeat is judged by the corrected date, and two that become alike are both kept"
+    with scenarios {
+  with_split_by_date(() => {
+    _ = slips("redate bank q1 1605")
+    expect slips("add bank", "1605\tBacon\tthe river bank").starts_with("added 0 ")
+    expect slips("add bank", "1905\tBacon\tthe river bank").starts_with("added 1 ")
+    expect slips("redate bank q5 1605") == "q5 1605, Bacon: the river bank\nq5 is in batch b2\n"
+    expect slips("list bank s1") == "q1 1605, Bacon: the river bank\n"
   })
 }

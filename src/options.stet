@@ -1,5 +1,6 @@
 // The command line. The comments on its fields and cases are the text of --help.
 import cli
+import ./citation { Years }
 import ./entry { BatchSize }
 import ./filing { Filing }
 import ./ids { BatchId, QuotationId, SenseId }
@@ -34,6 +35,8 @@ pub type Command =
   | file(word: Name, batch: BatchId, filings: Filings)
   | release(word: Name, batch: BatchId)         // hand back what's left of a batch
   | recall(word: Name, quotation: QuotationId)  // send a filed quotation to review
+  // correct a quotation's date, to a year, a range such as 1590-1610, or '' if it's unknown
+  | redate(word: Name, quotation: QuotationId, date: Date)
 
 pub type Filings = List<Filing> where it.size > 0
 
@@ -51,6 +54,22 @@ pub Renumbering is FromText {
   fn read(text: Str) -> Renumbering? {
     (sense, number) = text.cut('=')
     Renumbering { sense: try SenseId.read(sense), number: try Number.of(try number) }
+  }
+}
+
+// The years are none if the date is unknown.
+pub data Date { years: Years? }
+
+Date is Shown {
+  fn text(self) -> Text {
+    if @years is none { "" } else { citation.date_text(@years) }
+  }
+}
+
+pub Date is FromText {
+  misfit = "must be a year such as 1605, a range such as 1590-1610, or ''"
+  fn read(text: Str) -> Date? {
+    Date { years: citation.parse_date(text) catch _ { return none } }
   }
 }
 

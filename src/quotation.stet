@@ -1,6 +1,6 @@
 // A quotation, where it is, and how it got there.
 import json { Json }
-import ./citation { Citation }
+import ./citation { Citation, Years }
 import ./ids { BatchId, SenseId }
 import ./filing { Choice }
 import ./routing { Hop, destination, obstacle, route }
@@ -17,6 +17,7 @@ pub type Step =
   | rerouted(Hop)  // when it was in the spool already
   | released(BatchId)
   | recalled(SenseId)
+  | redated(from: Years?, to: Years?)
 
 pub data Event { step: Step, stamp: Stamp }
 
@@ -26,6 +27,11 @@ pub data Quotation is Json { citation: Citation, place: Place, history: List<Eve
 pub fn Quotation.move(edit self, place: Place, step: Step, stamp: Stamp) {
   @place = place
   @history.push(Event { step, stamp })
+}
+
+pub fn Quotation.redate(edit self, date: Years?, stamp: Stamp) {
+  @history.push(Event { step: :redated(@citation.date, date), stamp })
+  @citation.date = date
 }
 
 // Puts the quotation under this sense, or wherever the records of its retirement lead.
@@ -112,7 +118,9 @@ pub fn Quotation.waits_on(self) -> SenseId? {
   claim (result is not none) == any at, event in @history {
     event.step is :redirected(sent) | :rerouted(sent)
       and sent is :undecided(_, _) | :undecided_in(_, _)
-      and every later in at + 1..@history.size { @history[later].step is :taken(_) | :released(_) }
+      and every later in at + 1..@history.size {
+        @history[later].step is :taken(_) | :released(_) | :redated(_, _)
+      }
   }
 
   if @last_hop() is some(:undecided(split, _) | :undecided_in(split, _)) { split } else { none }
@@ -123,15 +131,18 @@ fn Quotation.rounds_tried(self) -> Int {
   if @last_hop() is some(:undecided_in(_, [.., last])) { last.round } else { 1 }
 }
 
-// It's none if someone has filed or recalled the quotation since. Review batches don't count.
+// It's none if someone has filed or recalled the quotation since. Review batches and corrections
+// don't count.
 fn Quotation.last_hop(self) -> read Hop? {
-  event = try @history.last_where(event => event.step is not :taken(_) | :released(_))
+  event =
+    try @history.last_where(event => event.step is not :taken(_) | :released(_) | :redated(_, _))
   if event.step is :redirected(hop) | :rerouted(hop) { hop } else { none }
 }
 
-// This sets its turn in the spool, so being rerouted doesn't count.
+// This sets its turn in the spool, so being rerouted or corrected doesn't count.
 pub fn Quotation.last_moved(self) -> Moment {
-  (@history.last_where(event => event.step is not :rerouted(_)) else @history[0]).stamp.at
+  (@history.last_where(event => event.step is not :rerouted(_) | :redated(_, _))
+    else @history[0]).stamp.at
 }
 
 pub fn Quotation.was_filed(self, batch: BatchId, choice: Choice) -> Bool {
@@ -140,7 +151,13 @@ pub fn Quotation.was_filed(self, batch: BatchId, choice: Choice) -> Bool {
   )
 }
 
-// True if this is the same quotation as `earlier`, with all of the history that it had then.
+// True if this is the same quotation as `earlier`, with all of the history that it had then. If
+// its date has been corrected since, the history has the one that it had then.
 pub spec fn Quotation.continues(self, earlier: Quotation) -> Bool {
-  @citation == earlier.citation and earlier.history.is_prefix_of(@history)
+  @citation.source == earlier.citation.source
+    and @citation.text == earlier.citation.text
+    and earlier.history.is_prefix_of(@history)
+    and (@citation.date == earlier.citation.date or any at in earlier.history.size..@history.size {
+      @history[at].step is :redated(from, _) and from == earlier.citation.date
+    })
 }

@@ -1,5 +1,6 @@
 // What the commands print, a line at a time.
 import time
+import ./citation { date_text }
 import ./entry { Entry }
 import ./ids { BatchId, QuotationId, SenseId }
 import ./quotation { Place, Step }
@@ -106,6 +107,7 @@ fn step_text(step: Step) -> Text {
     :redirected(hop) | :rerouted(hop) => hop_text(hop)
     :released(batch) => "released it from {batch}"
     :recalled(from) => "recalled it from {from} to review"
+    :redated(from, to) => "changed its date from {date_text(from)} to {date_text(to)}"
   }
 }
 
@@ -204,7 +206,7 @@ pub fn outcomes(entry: Entry, tried: [QuotationId]) -> List<Text> {
 
 pub fn quotations(count: Int) -> Text { count.with_noun("quotation", "quotations") }
 
-fn cited(entry: Entry, id: QuotationId) -> Text {
+pub fn cited(entry: Entry, id: QuotationId) -> Text {
   "{id} {entry.quotations[Int(id)].citation.describe()}"
 }
 
