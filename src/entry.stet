@@ -56,9 +56,9 @@ pub type Entry {
   claim every method except [recall, redate] {
     follows_records(old @quotations, @quotations, @senses)
   }
-  // Only a reader's filing, or a later round, takes a quotation from a batch or the spool to a
-  // sense.
-  claim every method except [file, file_one, refine, release] {
+  // Only a reader's filing, a later round or a corrected date takes a quotation from a batch or the
+  // spool to a sense.
+  claim every method except [file, file_one, refine, release, redate] {
     files_nothing(old @quotations, @quotations)
   }
   // Only these touch a quotation that's in a batch or the spool, and each says how.
@@ -476,7 +476,7 @@ pub fn Entry.redate(edit self, id: QuotationId, date: Years?, stamp: Stamp) {
   }
 
   if @quotation(id).citation.date == date { return }
-  @quotations[Int(id)].redate(date, stamp)
+  @quotations[Int(id)].redate(@senses, date, stamp)
 }
 
 spec fn Entry.is_held_by(self, batch: BatchId, reader: Str) -> Bool {

@@ -866,3 +866,93 @@ test "a repeat is judged by the corrected date, and two that become alike are bo
     expect slips("list bank s1") == "q1 1605, Bacon: the river bank\n"
   })
 }
+
+test "a filing ends in the same place whether its date is corrected before or after"
+    with scenarios {
+  (id, first) = (each("q3", "q4"), each(0, 1))
+  (date, place) = each(
+    ("1699", "s3"),
+    ("1700", "s4"),
+    ("1699-1700", "review"),
+    ("9223372036854775807", "s4"),
+    ("''", "review"),
+  )
+  commands = ["file bank b1 {id}=2 --by ann", "redate bank {id} {date}"]
+  with_split_by_date(() => {
+    _ = slips(commands[first])
+    _ = slips(commands[1 - first])
+    expect slips("list bank")
+      .lines()
+      .any(line => line.starts_with(id) and line.ends_with("({place})"))
+  })
+}
+
+test "a history gives the route that a correction leads to, if it's a new one" with scenarios {
+  with_split_by_date(() => {
+    _ = slips("file bank b1 q4=2 --by ann")
+    _ = slips("merge bank s1 s3 --into 1 other")
+    for date in ["1805", "1690-1710", "''"] { _ = slips("redate bank q4 {date} --by flo") }
+    expect slips("redate bank q4 1650 --by flo")
+      == "q4 1650, Mill: the bank has failed\nq4 is under 1 [s5] other\n"
+    expect slips("history bank q4").replace(today(), "DAY").ends_with("""
+        DAY ann: s2 was split, and the tests picked s4
+        DAY flo: changed its date from 1850 to 1805
+        DAY flo: changed its date from 1805 to 1690-1710
+        DAY flo: s2 was split, and the tests left it for review: s3 might fit, s4 might fit
+        DAY flo: changed its date from 1690-1710 to undated
+        DAY flo: changed its date from undated to 1650
+        DAY flo: s2 was split, and the tests picked s3
+        DAY flo: it followed the merge of s3 into s5
+
+      """)
+  })
+}
+
+test "a correction doesn't overrule a person" with scenarios {
+  with_split_by_date(() => {
+    _ = slips("file bank b1 q3=2 q4=2 --by ann")
+    _ = slips("take bank --review 5 --by bo")
+    _ = slips("file bank b2 q2=review q3=2b --by bo")
+    _ = slips("recall bank q4")
+    expect slips("redate bank q3 1605").ends_with("q3 is under 2b [s4] a financial house\n")
+    for id in ["q2", "q4"] {
+      expect slips("redate bank {id} 1605").ends_with(" is in review\n")
+    }
+
+    expect slips("show bank").ends_with("  review (2)\n")
+  })
+}
+
+test "a correction can take a quotation back past the split that it waits on" with scenarios {
+  with_split_by_date(() => {
+    _ = slips("split bank s4 --into 2b lender lend --into 2c fund save")
+    _ = slips("file bank b1 q4=2 --by ann")
+    scenarios.wait(1m)
+    _ = slips("file bank b1 q3=review --by ann")
+    scenarios.wait(1m)
+    _ = slips("redate bank q4 ''")
+    expect slips("show bank").ends_with("  review (3)\n    waiting on s2 (1)\n")
+    expect slips("refine bank s4 --rest s5").ends_with("0 filed, 0 left in review\n")
+    expect slips("take bank --review 2 --by bo").contains("  q4 ")
+  })
+}
+
+test "what a correction sends to review goes to the back of the spool" with scenarios {
+  with_split_by_date(() => {
+    _ = slips("file bank b1 q3=review --by ann")
+    _ = slips("file bank b1 q4=2 --by ann")
+    scenarios.wait(1m)
+    _ = slips("recall bank q1")
+    scenarios.wait(1m)
+    _ = slips("redate bank q4 ''")
+    expect not slips("take bank --review 3 --by bo").contains("  q4 ")
+  })
+}
+
+test "a correction routes by today's tests, whatever an earlier release made of them"
+    with scenarios {
+  with_old_split(() => {
+    write_file("bank.slips", before_rounds.utf8_lossy().replace("of fog", "clo\u{ad}ud"))
+    expect slips("redate bank q3 1066").ends_with("q3 is under 2 [s5] cloud or haze\n")
+  })
+}

@@ -3,7 +3,7 @@ import json { Json }
 import ./citation { Citation, Years }
 import ./ids { BatchId, SenseId }
 import ./filing { Choice }
-import ./routing { Hop, destination, obstacle, route }
+import ./routing { Hop, Route, destination, obstacle, route }
 import ./senses { Senses, Stamp }
 
 // Senses, batches and the spool keep no lists of their own, so this is the quotation's only place.
@@ -27,11 +27,6 @@ pub data Quotation is Json { citation: Citation, place: Place, history: List<Eve
 pub fn Quotation.move(edit self, place: Place, step: Step, stamp: Stamp) {
   @place = place
   @history.push(Event { step, stamp })
-}
-
-pub fn Quotation.redate(edit self, date: Years?, stamp: Stamp) {
-  @history.push(Event { step: :redated(@citation.date, date), stamp })
-  @citation.date = date
 }
 
 // Puts the quotation under this sense, or wherever the records of its retirement lead.
@@ -69,6 +64,37 @@ pub fn Quotation.reroute(edit self, senses: Senses, split: SenseId, stamp: Stamp
   } else {
     @history.append(found.hops.map(hop => Event { step: :rerouted(hop), stamp }))
   }
+}
+
+// Any split that it has met has tested the wrong date, so it goes where the reader's filing leads
+// by the right one. In a batch it stays where it is.
+pub fn Quotation.redate(edit self, senses: Senses, date: Years?, stamp: Stamp) {
+  mistaken = @citation
+  @history.push(Event { step: :redated(mistaken.date, date), stamp })
+  @citation.date = date
+  if @place is :batch(_) { return }
+
+  start = @filed_under() else return
+  found = route(senses, start, @citation)
+  if found != route(senses, start, mistaken) or not @is_at_end_of(found) { @follow(found, stamp) }
+}
+
+// It may not be, even by its old date, if an earlier release found other words in its text.
+fn Quotation.is_at_end_of(self, found: Route) -> Bool {
+  if found.end is some(end) { return @place == :sense(end) }
+  @place is :review
+    and found.hops.last() is some(:undecided(split, _) | :undecided_in(split, _))
+    and @waits_on() == split
+}
+
+// One that was in the spool already keeps its turn there.
+fn Quotation.follow(edit self, found: Route, stamp: Stamp) {
+  is_in_spool = @place is :review
+  @place = if found.end is some(end) { :sense(end) } else { :review }
+  @history.append(found.hops.map(hop => Event {
+    step: if is_in_spool { :rerouted(hop) } else { :redirected(hop) },
+    stamp,
+  }))
 }
 
 // True if this is where `earlier` goes from the split, with its turn in the spool kept. If it has
@@ -124,6 +150,12 @@ pub fn Quotation.waits_on(self) -> SenseId? {
   }
 
   if @last_hop() is some(:undecided(split, _) | :undecided_in(split, _)) { split } else { none }
+}
+
+// The sense that a reader last filed it under. It's none if a person has sent it to review since.
+pub fn Quotation.filed_under(self) -> SenseId? {
+  event = try @history.last_where(event => event.step is :filed(_, _, _) | :recalled(_))
+  if event.step is :filed(_, _, meant) { meant } else { none }
 }
 
 // How many rounds it has met of the split that it waits on.
