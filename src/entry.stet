@@ -409,7 +409,8 @@ pub fn Entry.take_review(edit self, size: BatchSize, stamp: Stamp) -> BatchId {
 
 // Closes a batch, and returns where its unfiled quotations have gone: back to the spool if they
 // came from there, or else to a new waiting batch, which will have its own sheet. One that waits on
-// a refined split then goes on from the spool, since it may have missed a round.
+// a refined split then goes on from the spool, since it may have missed a round. One that was
+// corrected in the batch is routed again from its filing.
 pub fn Entry.release(edit self, batch: BatchId, stamp: Stamp) -> Place {
   claim succeeds == ((old @batches).get(Int(batch)) is some(:taken(_)))
   claim if succeeds {
@@ -423,12 +424,16 @@ pub fn Entry.release(edit self, batch: BatchId, stamp: Stamp) -> Place {
     if succeeds and earlier.place == :batch(batch) {
       @quotations[at].place
         == if result is :review
-            and earlier.waits_on() is some(split)
-            and @senses.is_refined(split) {
-              resting_place(@senses, split, earlier.citation)
-            } else {
-              result
-            }
+            and earlier.is_newly_redated()
+            and earlier.filed_under() is some(start) {
+              resting_place(@senses, start, earlier.citation)
+            } else if result is :review
+                and earlier.waits_on() is some(split)
+                and @senses.is_refined(split) {
+                  resting_place(@senses, split, earlier.citation)
+                } else {
+                  result
+                }
     } else {
       @quotations[at] == earlier
     }
@@ -438,8 +443,12 @@ pub fn Entry.release(edit self, batch: BatchId, stamp: Stamp) -> Place {
   if place is :batch(_) { @batches.push(:waiting) }
   for edit quotation in @quotations {
     if quotation.place == :batch(batch) {
+      is_redated = quotation.is_newly_redated()
       quotation.move(place, :released(batch), stamp)
-      if place is :review and quotation.waits_on() is some(split) and @senses.is_refined(split) {
+      if place is not :review { continue }
+      if is_redated and quotation.filed_under() is some(start) {
+        quotation.follow(routing.route(@senses, start, quotation.citation), stamp)
+      } else if quotation.waits_on() is some(split) and @senses.is_refined(split) {
         quotation.reroute(@senses, split, stamp)
       }
     }

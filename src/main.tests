@@ -956,3 +956,44 @@ test "a correction routes by today's tests, whatever an earlier release made of 
     expect slips("redate bank q3 1066").ends_with("q3 is under 2 [s5] cloud or haze\n")
   })
 }
+
+test "one that's corrected in a review batch stays there, and is routed on release" with scenarios {
+  with_split_by_date(() => {
+    _ = slips("split bank s4 --into 2b lender lend --into 2c fund save")
+    _ = slips("file bank b1 q3=2 q4=2 --by ann")
+    _ = slips("take bank --review 5 --by bo")
+    for id in ["q2", "q4"] {
+      expect slips("redate bank {id} 1650").ends_with(" is in batch b2\n")
+    }
+
+    expect slips("sheet bank b2").contains("  q4 1650, Mill: the bank has failed\n")
+
+    // q4 waited on s4, which its new date doesn't lead to.
+    _ = slips("refine bank s4 --rest s6")
+    expect slips("release bank b2")
+      == "what was left of b2 is now in review\nq4 is under 2a [s3] a money-changer's table\n"
+    expect slips("history bank q4").replace(today(), "DAY").ends_with("""
+        DAY ed: changed its date from 1850 to 1650
+        DAY ed: released it from b2
+        DAY ed: s2 was split, and the tests picked s3
+
+      """)
+    expect slips("show bank").ends_with("  review (2)\n    waiting on s2 (1)\n")
+  })
+}
+
+test "no quotation misses a correction that's made as it's filed, released or split"
+    with scenarios {
+  (id, other) = each(
+    ("q4", "file bank b1 q4=2 --by ann"),
+    ("q3", "release bank b2"),
+    ("q3", "file bank b2 q3=s2 --by bo"),
+    ("q3", "redate bank q3 1750"),
+    ("q1", "split bank s1 --into 1a early before:1700 --rest 1b late"),
+  )
+  with_split_by_date(() => {
+    _ = slips("file bank b1 q3=2 --by ann")
+    _ = slips("take bank --review 5 --by bo")
+    check_concurrent("redate bank {id} 1650", other, reads: views)
+  })
+}

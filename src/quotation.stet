@@ -88,7 +88,7 @@ fn Quotation.is_at_end_of(self, found: Route) -> Bool {
 }
 
 // One that was in the spool already keeps its turn there.
-fn Quotation.follow(edit self, found: Route, stamp: Stamp) {
+pub fn Quotation.follow(edit self, found: Route, stamp: Stamp) {
   is_in_spool = @place is :review
   @place = if found.end is some(end) { :sense(end) } else { :review }
   @history.append(found.hops.map(hop => Event {
@@ -156,6 +156,11 @@ pub fn Quotation.waits_on(self) -> SenseId? {
 pub fn Quotation.filed_under(self) -> SenseId? {
   event = try @history.last_where(event => event.step is :filed(_, _, _) | :recalled(_))
   if event.step is :filed(_, _, meant) { meant } else { none }
+}
+
+// True of one in a reader's batch if its date has been corrected since they took it.
+pub fn Quotation.is_newly_redated(self) -> Bool {
+  @history[@history.size - 1].step is :redated(_, _)
 }
 
 // How many rounds it has met of the split that it waits on.
