@@ -114,6 +114,7 @@ type Action =
   | merge
   | split
   | refine
+  | redate
 
 type Run { entry: Entry, model: Model, rng: random.Rng }
 
@@ -149,6 +150,7 @@ fn Run.step(edit self, action: Action, stamp: Stamp) {
       if (in_use else live.first()) is some(sense) { @split(sense, stamp) }
     }
     :refine => @refine(stamp)
+    :redate => @redate(stamp)
   }
 }
 
@@ -316,6 +318,28 @@ fn Run.refine(edit self, stamp: Stamp) {
   }
 }
 
+fn Run.redate(edit self, stamp: Stamp) {
+  if @model.slips.is_empty() { return }
+  quotation = @rng.below(@model.slips.size)
+  from = @model.slips[quotation].citation().date
+  @model.slips[quotation].redate(edit @rng)
+  to = @model.slips[quotation].citation().date
+  @entry.redate(QuotationId(quotation), to, stamp)
+  if to == from { return }
+
+  // Its filing ends where it would have if it had always had this date, unless a reader has it now.
+  @model.deeds[quotation].push("{stamp.by} {redating(from, to)}")
+  place = @model.places[quotation]
+  if place == "review" { @model.put_again(quotation) }
+  if place.starts_with("sense") {
+    @model.put(quotation, @model.filed_under[quotation] else panic("a reader filed it"))
+  }
+}
+
+fn redating(from: Years?, to: Years?) -> Text {
+  "redated from {citation.date_text(from)} to {citation.date_text(to)}"
+}
+
 fn Entry.places(self) -> List<Text> {
   @quotations.map(quotation => match quotation.place {
     :sense(id) => "sense {Int(id)}"
@@ -325,17 +349,23 @@ fn Entry.places(self) -> List<Text> {
 }
 
 // What the history says that the quotation waits on, with each round that it has verdicts for.
+// Those may begin again after a correction.
 fn wait(quotation: Quotation) -> Wait? {
   split = try quotation.waits_on()
   filed = try quotation.history.find_last_where(event => event.step is :filed(_, _, _))
-  var rounds_tried = List<Int>()
+  var rounds_tried = List<Int>(), is_redated = false
   for event in quotation.history[filed..] {
-    if event.step is :redirected(hop) | :rerouted(hop) {
-      if hop is :undecided(from, _) and from == split { rounds_tried.push(1) }
-      if hop is :undecided_in(from, trials) and from == split {
-        rounds_tried.extend(trials.map(trial => trial.round))
-      }
+    if event.step is :redated(_, _) { is_redated = true }
+    (:redirected(hop) | :rerouted(hop)) = event.step else continue
+    rounds: List<Int> = match hop {
+      :undecided(from, _) if from == split => [1]
+      :undecided_in(from, trials) if from == split => trials.map(trial => trial.round)
+      else => continue
     }
+
+    if is_redated and rounds[0] == 1 { rounds_tried.clear() }
+    rounds_tried.extend(rounds)
+    is_redated = false
   }
 
   Wait { split: Int(split), rounds_tried }
@@ -348,7 +378,7 @@ fn deed(event: Event) -> Text? {
     :filed(_, _, _) => "filed"
     :released(_) => "released"
     :recalled(_) => "recalled"
-    :redated(_, _) => "redated"
+    :redated(from, to) => redating(from, to)
     :redirected(_) | :rerouted(_) => return none
   }
 
@@ -357,6 +387,9 @@ fn deed(event: Event) -> Text? {
 
 // A long run that favors these keeps the spool busy.
 const refining: List<Action> = [:file, :file, :split, :refine, :refine, :take_review, :release]
+
+// And one that favors these corrects many quotations that have met a split.
+const correcting: List<Action> = [:file, :split, :redate, :redate, :redate, :take_review, :release]
 
 fn checked_run(seed: Int, favored: [Action] = [], steps: Int = 120) -> Entry {
   var run = Run { entry: Entry("bank"), model: Model {}, rng: random.new(seed) }
@@ -376,6 +409,8 @@ fn checked_run(seed: Int, favored: [Action] = [], steps: Int = 120) -> Entry {
 
   expect run.entry.quotations.map(each => each.history.filter_map(event => deed(event)))
     == run.model.deeds
+  expect run.entry.quotations.map(each => each.citation)
+    == run.model.slips.map(slip => slip.citation())
   expect json.decode_saved<Entry>(json.encode(run.entry)) == run.entry
   run.entry
 }
@@ -386,6 +421,10 @@ test "three readers and their editors leave each quotation where the model does"
 
 test "so do editors who keep refining their splits" (seed: Int) {
   _ = checked_run(seed, refining, steps: 600)
+}
+
+test "so do bibliographers who keep correcting dates" (seed: Int) {
+  _ = checked_run(seed, correcting, steps: 600)
 }
 
 test "those runs often follow a merge, pass a split and stop at one" {
@@ -421,4 +460,27 @@ test "they often refine a split, and so file a quotation, keep it waiting or pas
   }
 
   expect by_test >= 20 and as_rest >= 20 and waiting >= 20 and on_release >= 20
+}
+
+test "they often route a corrected quotation from a sense, from the spool and on a release" {
+  var from_sense = 0, from_spool = 0, on_release = 0
+  for seed in 0..20 {
+    for quotation in checked_run(seed, correcting, steps: 600).quotations {
+      for at, event in quotation.history {
+        if event.step is not :redated(_, _) { continue }
+        match quotation.history[at + 1..].filter(next => next.step is not :redated(_, _)) {
+          [next, ..] if next.stamp == event.stamp => if next.step is :redirected(_) {
+            from_sense += 1
+          } else {
+            from_spool += 1
+          }
+          [next, last, ..] if next.step is :released(_) and next.stamp == last.stamp =>
+            on_release += 1
+          else => {}
+        }
+      }
+    }
+  }
+
+  expect from_sense >= 20 and from_spool >= 20 and on_release >= 20
 }

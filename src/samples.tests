@@ -57,17 +57,20 @@ pub type Slip { text: Words, source: Words?, years: List<Int>? }
 // The serial number keeps it apart from every other slip.
 pub fn Slip.draw(edit rng: Rng, serial: Int) -> Slip {
   words = draw_words(edit rng, 1 + rng.below(6))
-  start = first_year + rng.below(3)
   Slip {
     text: Words { plain: "no{serial} {words.plain}", typed: "No{serial}: {words.typed}" },
     source: if rng.below(4) == 0 { none } else { draw_words(edit rng, 1 + rng.below(3)) },
-    years: if rng.below(4) == 0 {
-      none
-    } else {
-      List.filled_by(1 + rng.below(3), at => start + at)
-    },
+    years: draw_years(edit rng),
   }
 }
+
+fn draw_years(edit rng: Rng) -> List<Int>? {
+  start = first_year + rng.below(3)
+  if rng.below(4) == 0 { none } else { List.filled_by(1 + rng.below(3), at => start + at) }
+}
+
+// The new date may happen to be the old one.
+pub fn Slip.redate(edit self, edit rng: Rng) { @years = draw_years(edit rng) }
 
 pub fn Slip.citation(self) -> Citation {
   Citation {
