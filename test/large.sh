@@ -42,3 +42,8 @@ printf '  review (5001)\n    waiting on s501 (5000)\n' | diff - shown
 
 slips history set q1
 slips retired set
+
+# q2 is early, and passed the split by its date. Each correction routes it again.
+slips redate set q2 '' | grep -qx 'q2 is in review'
+slips redate set q2 1760 | grep -qxF 'q2 is under 1b [s502] reworded'
+slips redate set q100000 1590-1610 | grep -q '^q100000 1590-1610, '
