@@ -278,7 +278,15 @@ pub fn Entry.refine(edit self, id: SenseId, round: Round) -> Int {
   }
 
   number = @senses.refine(id, round)
-  for edit quotation in @quotations {
+  for done, edit quotation in @quotations {
+    invariant every at, earlier in old @quotations {
+      if at < done and earlier.place is :review and earlier.waits_on() == id {
+        @quotations[at].is_rerouted(earlier, id, @senses)
+      } else {
+        @quotations[at] == earlier
+      }
+    }
+
     if quotation.place is :review and quotation.waits_on() == id {
       quotation.reroute(@senses, id, round.stamp)
     }
@@ -424,7 +432,7 @@ pub fn Entry.release(edit self, batch: BatchId, stamp: Stamp) -> Place {
     if succeeds and earlier.place == :batch(batch) {
       @quotations[at].place
         == if result is :review
-            and earlier.is_newly_redated()
+            and earlier.history[earlier.history.size - 1].step is :redated(_, _)
             and earlier.filed_under() is some(start) {
               resting_place(@senses, start, earlier.citation)
             } else if result is :review
@@ -476,12 +484,15 @@ pub fn Entry.recall(edit self, id: QuotationId, stamp: Stamp) {
 // Corrects a quotation's date, wherever it is. Giving the date that it has changes nothing.
 pub fn Entry.redate(edit self, id: QuotationId, date: Years?, stamp: Stamp) {
   claim succeeds == (Int(id) < old @quotations.size)
-  claim if succeeds { @quotations[Int(id)].citation.date == date }
 
-  // Nothing else is touched.
+  // No sense is touched, and no other quotation.
   claim @senses == old @senses and @batches == old @batches
   claim every at, earlier in old @quotations {
-    (at == Int(id) and earlier.citation.date != date) or @quotations[at] == earlier
+    if at == Int(id) and earlier.citation.date != date {
+      @quotations[at].is_corrected(earlier, date, @senses, stamp)
+    } else {
+      @quotations[at] == earlier
+    }
   }
 
   if @quotation(id).citation.date == date { return }
@@ -764,4 +775,26 @@ pub fn refining_first_changes_no_filing(
       early.quotations[Int(filing.quotation)].place == late.quotations[Int(filing.quotation)].place
     }
   )
+}
+
+// Nor this. It's a proof that a mistyped date does no lasting harm: a quotation that's corrected
+// after it's filed ends in the same place as if it had been corrected before.
+pub fn correcting_first_changes_no_filing(
+  entry: Entry,
+  date: Years?,
+  batch: BatchId,
+  filing: Filing,
+  stamp: Stamp,
+) -> ProofOnly<Bool> {
+  claim result
+
+  id = filing.quotation
+  if entry.quotations.get(Int(id))?.place != :batch(batch) { return proof_only(true) }
+
+  var early = copy entry, late = copy entry
+  early.file(batch, [filing], stamp) catch _ { return proof_only(true) }
+  early.redate(id, date, stamp) catch _ { return proof_only(false) }
+  late.redate(id, date, stamp) catch _ { return proof_only(false) }
+  late.file(batch, [filing], stamp) catch _ { return proof_only(false) }
+  proof_only(early.quotations[Int(id)].place == late.quotations[Int(id)].place)
 }

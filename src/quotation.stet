@@ -33,7 +33,7 @@ pub fn Quotation.move(edit self, place: Place, step: Step, stamp: Stamp) {
 pub fn Quotation.settle(edit self, senses: Senses, id: SenseId, stamp: Stamp) {
   require senses.has(id)
   claim @place == resting_place(senses, id, @citation) and @continues(old self)
-  claim @records_route(old @history.size, id, senses)
+  claim @citation == old @citation and @records_route(old @history.size, id, senses)
   claim if @place is :review { @waits_on() == obstacle(senses, id, @citation) }
 
   // One that goes to review has the reason at the end of its history.
@@ -52,6 +52,7 @@ pub fn Quotation.reroute(edit self, senses: Senses, split: SenseId, stamp: Stamp
   require senses.has(split)
   proved require @waits_on() == split
   claim @is_rerouted(old self, split, senses) and @continues(old self)
+  claim @citation == old @citation
 
   found = route(senses, split, @citation)
   @place = if found.end is some(end) { :sense(end) } else { :review }
@@ -69,6 +70,8 @@ pub fn Quotation.reroute(edit self, senses: Senses, split: SenseId, stamp: Stamp
 // Any split that it has met has tested the wrong date, so it goes where the reader's filing leads
 // by the right one. In a batch it stays where it is.
 pub fn Quotation.redate(edit self, senses: Senses, date: Years?, stamp: Stamp) {
+  claim @is_corrected(old self, date, senses, stamp) and @continues(old self)
+
   mistaken = @citation
   @history.push(Event { step: :redated(mistaken.date, date), stamp })
   @citation.date = date
@@ -77,6 +80,30 @@ pub fn Quotation.redate(edit self, senses: Senses, date: Years?, stamp: Stamp) {
   start = @filed_under() else return
   found = route(senses, start, @citation)
   if found != route(senses, start, mistaken) or not @is_at_end_of(found) { @follow(found, stamp) }
+}
+
+// True if this is `earlier` with a new date, which its history gives beside the old one. It's where
+// its filing now leads, unless a reader has it or a person sent it to review.
+pub spec fn Quotation.is_corrected(
+  self,
+  earlier: Quotation,
+  date: Years?,
+  senses: Senses,
+  stamp: Stamp,
+) -> Bool {
+  since = earlier.history.size + 1
+  has_stayed =
+    @place == earlier.place and @history.size == since and @waits_on() == earlier.waits_on()
+  @citation == Citation { ..earlier.citation, date }
+    and @history.get(since - 1) == Event { step: :redated(earlier.citation.date, date), stamp }
+    and (if earlier.place is :review { @last_moved() == earlier.last_moved() })
+    and if earlier.place is not :batch(_) and earlier.filed_under() is some(start) {
+      @place == resting_place(senses, start, @citation)
+        and (if @place is :review { @waits_on() == obstacle(senses, start, @citation) })
+        and (has_stayed or @records_route(since, start, senses))
+    } else {
+      has_stayed
+    }
 }
 
 // It may not be, even by its old date, if an earlier release found other words in its text.
@@ -154,6 +181,20 @@ pub fn Quotation.waits_on(self) -> SenseId? {
 
 // The sense that a reader last filed it under. It's none if a person has sent it to review since.
 pub fn Quotation.filed_under(self) -> SenseId? {
+  // The claims on correcting call this, so a slip in it would change them too.
+  claim every at, event in @history {
+    if every later in at + 1..@history.size {
+      @history[later].step is not :filed(_, _, _) | :recalled(_)
+    } {
+      (if event.step is :filed(_, _, meant) { result == meant })
+        and if event.step is :recalled(_) { result is none }
+    }
+  }
+
+  claim if result is not none {
+    any event in @history { event.step is :filed(_, _, _) }
+  }
+
   event = try @history.last_where(event => event.step is :filed(_, _, _) | :recalled(_))
   if event.step is :filed(_, _, meant) { meant } else { none }
 }
