@@ -49,6 +49,7 @@ slips show bank
 | Get work | `take WORD`, `take WORD --review COUNT`, `sheet WORD b1` |
 | File some or all of it | `file WORD b1 q1=2b q2=s7 q3=review` |
 | Hand back a batch, or a wrong filing | `release WORD b1`, `recall WORD q1` |
+| Correct a quotation's date | `redate WORD q1 DATE` |
 | Merge senses | `merge WORD s1 s2 --into NUMBER GLOSS` |
 | Split a sense | `split WORD s1 --into NUMBER GLOSS TEST --into … [--rest NUMBER GLOSS] [--dry-run]` |
 | Add a round to a split | `refine WORD s1 [--for s3 TEST]… [--rest s4] [--dry-run]` |
@@ -102,6 +103,15 @@ In the example above, this would have filed q2 in place of Bo:
 slips refine bank s1 --for s4 '"bank of cloud"' --rest s3
 ```
 
+## Correcting a date
+`redate` takes a date as `add` does, or `''` if it's unknown, and works wherever the quotation is.
+Its history keeps every date that it has had. Giving the date that it has already changes nothing.
+
+A split's tests may have read the wrong date, so the reader's last filing is routed again by the new
+one. That can take the quotation to another sense, to review, or out of the spool, and `redate` prints
+where it now is. One that's in a batch stays there. If that's a review batch, it's routed if the batch
+is released.
+
 ## The shared folder
 Each word is one JSON file, such as bank.slips. A command locks it, writes and syncs a new copy, and
 renames that into place. The kernel drops the lock of a command that dies, so there's nothing to
@@ -114,8 +124,8 @@ split that moves them all adds some 30 MB to that. Splitting them all also takes
 each term in the tests. So does refining a split on which they all wait, for each term in all of its
 rounds, and each round that leaves them all waiting adds some 60 MB to later commands.
 
-Entries from before there were rounds open as they are. Once a word has a rest or a later round, a
-build from before then refuses its file as damaged, and leaves it alone.
+Entries from earlier builds open as they are. Once a word has a rest, a later round or a corrected
+date, a build from before that feature refuses its file as damaged, and leaves it alone.
 
 ## What's proved
 The proofs are about a word's entry in memory. They assume Stet's libraries, and that memory doesn't
@@ -124,13 +134,15 @@ that a command is named for. That the command does this and nothing else is only
 
 **Places**
 - Every quotation has one place: a live sense, an open batch or the review spool. So nothing stays
-  under a retired sense. None is dropped or altered, and its history only grows.
+  under a retired sense. None is dropped, and its history only grows. None is altered, except that
+  `redate` changes a date.
 - `add` leaves none out and adds none twice, and puts each new one in a new waiting batch.
-- Only `file`, `refine` and `release` move a quotation from a batch or the spool to a sense. Taking a
-  waiting batch moves nothing, and taking a review batch moves quotations only from the spool to that
-  batch. `release` moves just what was in its batch, to a new waiting one or back to the spool, and
-  from there routes any that waits on a refined split. Nothing else touches a quotation that's in a
-  batch or the spool. `recall` sends just the one that it names to review.
+- Only `file`, `refine`, `release` and `redate` move a quotation from a batch or the spool to a sense.
+  Taking a waiting batch moves nothing, and taking a review batch moves quotations only from the spool
+  to that batch. `release` moves just what was in its batch, to a new waiting one or back to the
+  spool, and from there routes any that waits on a refined split, or that a correction left to be
+  routed. Nothing else touches a quotation that's in a batch or the spool. `recall` sends just the
+  one that it names to review.
 
 **Senses**
 - No two live senses share a number, and only `renumber` changes one.
@@ -171,6 +183,17 @@ that a command is named for. That the command does this and nothing else is only
 - Filings put their quotations in the same places whether they come just before a refinement or just
   after it. With other commands in between, that's only tested.
 
+**Correcting**
+- `redate` is accepted just when the quotation exists. It changes no other quotation, no sense and no
+  batch, and nothing at all if the date is the same.
+- The quotation keeps its id, source, text and history, which gains the old date and the new one, with
+  who changed it and when. One that was in the spool keeps the time that sets its turn.
+- One that's in a batch, or that a person sent to review, stays where it is. Any other is then where
+  its last filing leads by the new date, so it's past no split on a guess. If it has moved, its
+  history says how. That the history also gives new verdicts when it hasn't moved is only tested.
+- A filing puts its quotation in the same place whether it comes just before a correction or just
+  after it. With other commands in between, that's only tested.
+
 **Saving**
 - Each command's whole change keeps every quotation, history and record of retirement. An entry's
   JSON reads back as the same entry. That the changed entry is what gets written is only tested.
@@ -181,7 +204,8 @@ that a command is named for. That the command does this and nothing else is only
 Each quotation is in a live sense, an open batch or the spool. Each retired sense has newer
 replacements. No two live senses share a number. A sheet names only senses that exist, and has no
 number twice. A file that breaks one of these is refused, and left as it is. Other edits by hand,
-such as deleting a quotation or swapping a sheet's numbers, aren't noticed.
+such as deleting a quotation or swapping a sheet's numbers, aren't noticed. If a history has been
+edited to name a sense that doesn't exist, routing it again panics, and saves nothing.
 
 ## What's only tested
 - Saving, and that a refused command saves nothing. Every command that writes is tried with a
@@ -193,5 +217,5 @@ such as deleting a quotation or swapping a sheet's numbers, aren't noticed.
 - The sizes of batches, which batch or which part of the spool a reader gets, that a reader has only
   one batch, that a quotation waits on the same split after a review batch is released, and the rest
   of a history's events. Long random runs are compared with a simple model.
-- Reading quotations and the command line, passing each command its arguments, and all that's printed,
+- Reading quotations, dates and the command line, passing each command its arguments, and all that's printed,
   including the sheet.
