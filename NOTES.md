@@ -40,14 +40,13 @@
 - A round that repeats the last one isn't refused.
 - While a quotation waits, its history has the verdicts of every round tried, each once, unless a
   correction has it routed again. A round that it doesn't reach adds nothing.
-- A correction leaves a quotation in its batch, and keeps its turn if it stays in the spool, even at
-  another split. One that it sends from a sense to review goes to the back of the spool.
-- A correction never moves a quotation that a person sent to review, or that has met no split since a
-  reader last filed it.
+- A corrected quotation that stays in the spool keeps its turn, even at another split. One that a
+  correction sends from a sense to review goes to the back of the spool.
+- A correction never moves a quotation that has met no split since a reader last filed it.
 - If a correction changes a quotation's route or a verdict on it, the history then gives the whole new
   route. Otherwise it gains just the line about the date.
-- One that's corrected in a review batch is routed again if the batch is released, and its history
-  then gives the whole route, changed or not.
+- When a release routes a quotation that was corrected in its review batch, the history gives the
+  whole route, changed or not.
 - `1605-1605` is the same date as `1605`. Spaces around a date are ignored, so a blank one is unknown.
 - A zero-width space parts two words, so `river` passes on "riverside" with one in its middle.
 - Names aren't checked, and there are no roles. Anyone who can write to the folder may edit, and may
