@@ -132,17 +132,23 @@ The proofs are about a word's entry in memory. They assume Stet's libraries, and
 run out, and they say nothing of a command that panics. Outside "Saving", they're about the operation
 that a command is named for. That the command does this and nothing else is only tested.
 
+Some rules depend on a quotation's history, which says where it was last filed, which split it waits
+on, and when its turn in the spool is. That `take`, `release` and `recall` add the right lines to a
+history is only tested.
+
 **Places**
 - Every quotation has one place: a live sense, an open batch or the review spool. So nothing stays
   under a retired sense. None is dropped, and its history only grows. None is altered, except that
   `redate` changes a date.
 - `add` leaves none out and adds none twice, and puts each new one in a new waiting batch.
 - Only `file`, `refine`, `release` and `redate` move a quotation from a batch or the spool to a sense.
-  Taking a waiting batch moves nothing, and taking a review batch moves quotations only from the spool
-  to that batch. `release` moves just what was in its batch, to a new waiting one or back to the
-  spool, and from there routes any that waits on a refined split, or that a correction left to be
-  routed. Nothing else touches a quotation that's in a batch or the spool. `recall` sends just the
-  one that it names to review.
+  Apart from those, only `take` touches one that's in a batch or the spool.
+- Taking a waiting batch moves nothing. Taking a review batch moves quotations only from the spool to
+  that batch.
+- `release` moves just what was in its batch, to a new waiting one or back to the spool. One that goes
+  back to the spool is routed again if its split has been refined, or its date was corrected in the
+  batch, unless a person had sent it to review.
+- `recall` sends just the quotation that it names to review.
 
 **Senses**
 - No two live senses share a number, and only `renumber` changes one.
@@ -151,7 +157,11 @@ that a command is named for. That the command does this and nothing else is only
   round after a split's others. A split records each test with the sense that it was stated for, and
   its rest as the last successor.
 - A merge sends nothing to review. A merge or a split moves only what was under the senses it retires.
-- `define`, `reword`, `renumber`, `merge`, `split` and `refine` are accepted just when they're valid.
+- `define`, `reword`, `renumber`, `merge` and `split` are accepted just when the senses that they
+  revise are live and named once, and no numbers would clash. A merge or a split also needs at least
+  two senses.
+- `refine` is accepted just when its sense was split, and its round names only that split's
+  successors, tests none twice and doesn't give the split a second rest.
 
 **Filing**
 - A new sheet has just the live senses, each with its number at the time. That never changes while
@@ -176,9 +186,9 @@ that a command is named for. That the command does this and nothing else is only
 
 **Refining**
 - `refine` routes the quotations in the spool that wait on its split, and touches no other. One that a
-  person has just sent to review waits on none. Each that's routed keeps the time that sets its turn,
-  and if it passes the split, its history says how. What the history gains if it stays at that split,
-  or if it's routed by `release`, is only tested.
+  person has just sent to review waits on none.
+- If a quotation then passes the split, its history says how. What the history gains if it stays at
+  that split is only tested.
 - A new round changes no pick that an earlier one makes.
 - Filings put their quotations in the same places whether they come just before a refinement or just
   after it. With other commands in between, that's only tested.
@@ -186,13 +196,19 @@ that a command is named for. That the command does this and nothing else is only
 **Correcting**
 - `redate` is accepted just when the quotation exists. It changes no other quotation, no sense and no
   batch, and nothing at all if the date is the same.
-- The quotation keeps its id, source, text and history, which gains the old date and the new one, with
-  who changed it and when. One that was in the spool keeps the time that sets its turn.
-- One that's in a batch, or that a person sent to review, stays where it is. Any other is then where
-  its last filing leads by the new date, so it's past no split on a guess. If it has moved, its
-  history says how. That the history also gives new verdicts when it hasn't moved is only tested.
+- The quotation gets the new date, and keeps its id, source, text and history. The history gains both
+  dates, with who changed it and when.
+- One that's in a batch stays there, and one that a reader sent to review stays in the spool. So does
+  one that was recalled, but that's only tested.
+- Any other goes where its last filing leads by the new date, so it's past no split on a guess. If it
+  has moved, its history says how. That it also gives new verdicts when it hasn't is only tested.
 - A filing puts its quotation in the same place whether it comes just before a correction or just
   after it. With other commands in between, that's only tested.
+
+**Turns in the spool**
+- Each quotation has a time that sets its turn. `refine` and `redate` don't change that time for one
+  that's in the spool. That it's the time of its arrival there, and that `take --review` goes by it,
+  are only tested.
 
 **Saving**
 - Each command's whole change keeps every quotation, history and record of retirement. An entry's
