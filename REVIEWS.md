@@ -1,5 +1,58 @@
 # Reviews
 
+## 2027-01-09, at dca0097, a second review after `redate`
+**Two small bugs found.** Neither loses a quotation.
+
+### Bugs, worst first
+1. **A Turkish word with a dotless ı isn't found when it's in capitals, so a rest misfiles it.**
+   ```sh
+   slips new su; slips define su 1 water
+   printf '1900\tA\t%s kenarı\n' Irmak ırmak IRMAK | slips add su
+   slips take su; slips file su b1 q1=1 q2=1 q3=1
+   slips split su s1 --into 1a river ırmak --rest 1b other
+   ```
+   All three should go to 1a. README.md says that a test finds a word "in any case", and "Irmak" is
+   just "ırmak" at the start of a sentence. Only q2 does. q1 and q3 are filed under 1b, with no review
+   or warning. In the same way, `istanbul` fails on "İstanbul".
+2. **If the folder's path ends in `/.`, no entry in it can be changed.**
+   ```sh
+   mkdir dict; slips -C dict/. new bank; slips -C dict/. define bank 1 slope
+   ```
+   That should define the sense, since `dict/.` is the same folder as `dict`, and `new`, `show` and a
+   dry run all accept it. `define` exits 2, with "(an invalid path, such as one with a name that's
+   empty, . or .., or contains a slash)", which doesn't say which path. So does `merge`, and so does
+   `define` with such a `$SLIPS_FOLDER`. A script gets such a path from `"$root/$(dirname "$file")"`.
+   `.`, `..`, `dict/` and `dict/./` all work.
+
+### What was tried
+- 600 random runs of the built program against a new model of what it prints: 80,000 lines of history,
+  `retired`, the numbers on sheets, dry runs against real ones, and commands sent twice. All agreed.
+- 1,275 runs of `new`, `file`, `split` and `redate`, each with an error or a kill injected at one real
+  system call. Each saved all of its change or none, and running it again gave the right entry.
+- Some 30 spellings of the folder, odd and long headwords, bytes that aren't UTF-8, and some 80 pairs of
+  a test and a text, in several scripts and with editors' marks.
+- Signals, a suspended command, limits on open files and file size, 200 `take`s at once, 30 `new`s at
+  once, 100 open sheets of 600 senses, and 100,000 long quotations.
+- Not tried: second accounts, network disks and power cuts. README.md's "What's proved" wasn't checked.
+
+### For the owner to decide
+These are besides the seven in the review below. All were seen, worst first.
+1. **Punctuation in a quotation can decide a split, with no review.** `"savings bank"` passes on "my
+   savings. Bank on it", and `"river bank"` on "the river […] bank". `bank` fails on "[b]ank" and
+   "ba[n]k", so a rest takes those. Should a phrase stop at a full stop or an omission, and should
+   brackets inside a word be ignored?
+2. **A source of `?`, or of just an invisible character, counts as known.** `source:Bacon` fails on it
+   and a rest files it, where an empty source would go to review. No command corrects a source.
+3. **`add` accepts a file that's cut off in its last quotation.** It adds "the bank of", and adding the
+   whole file then adds "the bank of the river" beside it. No command corrects a text or removes one.
+   Should `add` warn when the last line has no line end?
+4. **A command that's suspended in its turn, as by Ctrl-Z, holds up every change to that word.** After
+   10 s the others say that they're waiting, but not for whom. Reading, and other words, still work.
+5. **`add` alters some characters**, which neither README.md nor NOTES.md says. It stores 塚 (U+FA10) as
+   U+585A, which is another form of it. A dictionary might want the form that was printed.
+6. **A split can be slower than README.md's "up to 0.1 s for each term".** With 100,000 quotations of
+   40 words, a term took 0.14 s in English with curly quotes, and 0.38 s in Greek.
+
 ## 2027-01-09, at c622aed, after `redate`
 **No bug found.**
 
