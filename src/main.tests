@@ -856,12 +856,29 @@ test "a corrected quotation keeps its turn, and still waits on its split" with s
   })
 }
 
-test "a repeat is judged by the corrected date, and two that become alike are both kept"
-    with scenarios {
+test "a line is already there if its quotation has ever had its date" with scenarios {
+  with_bank(() => {
+    _ = slips("add bank", "1905\tBacon\tthe river bank\n\tSmith\tupon the bank")
+    for correction in ["q1 1650", "q1 1605", "q2 1776"] { _ = slips("redate bank {correction}") }
+    cards = """
+      1905\tBacon\tthe river bank
+      1650\tBacon\tthe river bank
+      1605\tBacon\tthe river bank
+      \tSmith\tupon the bank
+      1906\tBacon\tthe river bank
+      1905\tSmith\tupon the bank
+      """
+    expect slips("add bank", cards) == "added 2 quotations, and skipped 4 already there\n"
+    expect slips("list bank")
+      .ends_with("q3 1906, Bacon: the river bank (b2)\nq4 1905, Smith: upon the bank (b2)\n")
+  })
+}
+
+test "two quotations that become alike are both kept" with scenarios {
   with_split_by_date(() => {
     _ = slips("redate bank q1 1605")
     expect slips("add bank", "1605\tBacon\tthe river bank").starts_with("added 0 ")
-    expect slips("add bank", "1905\tBacon\tthe river bank").starts_with("added 1 ")
+    expect slips("add bank", "1906\tBacon\tthe river bank").starts_with("added 1 ")
     expect slips("redate bank q5 1605") == "q5 1605, Bacon: the river bank\nq5 is in batch b2\n"
     expect slips("list bank s1") == "q1 1605, Bacon: the river bank\n"
   })
