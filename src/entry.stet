@@ -309,18 +309,19 @@ fn resettle(edit quotations: List<Quotation>, senses: Senses, stamp: Stamp) {
 }
 
 // Puts the citations in new batches, and returns how many it added. It leaves out any that the
-// entry has already, so it's safe to add the same ones again after a crash.
+// entry has or once had, so it's safe to add the same ones again after a crash or a correction.
 pub fn Entry.add(edit self, citations: [Citation], size: BatchSize, stamp: Stamp) -> Int {
   // None is left out.
-  claim every citation in citations {
-    any quotation in @quotations { quotation.citation == citation }
-  }
+  claim every citation in citations { is_among(citation, @quotations) }
+
+  // Adding the same ones again adds nothing, whatever has happened since (see `added_for_good`).
+  claim if every citation in citations { is_among(citation, old @quotations) } { result == 0 }
 
   // Each new quotation is one of those, isn't a double of another, and waits in a new batch.
   claim @quotations.size == old @quotations.size + result
   claim every at in old @quotations.size..@quotations.size {
     citations.has(@quotations[at].citation)
-      and (every earlier in 0..at { @quotations[earlier].citation != @quotations[at].citation })
+      and (every earlier in 0..at { not @quotations[earlier].has_had(@quotations[at].citation) })
       and @is_new_batch(@quotations[at].place, old @batches.size)
   }
 
@@ -342,6 +343,16 @@ pub fn Entry.add(edit self, citations: [Citation], size: BatchSize, stamp: Stamp
   }
 
   fresh.size
+}
+
+spec fn is_among(citation: Citation, quotations: [Quotation]) -> Bool {
+  any quotation in quotations { quotation.has_had(citation) }
+}
+
+// No command makes an entry forget a line that it was given.
+pub proof fn added_for_good(earlier: Entry, later: Entry, citation: Citation) {
+  require later.continues(earlier)
+  claim if is_among(citation, earlier.quotations) { is_among(citation, later.quotations) }
 }
 
 // Returns each of the citations that no quotation has, once.

@@ -13,6 +13,7 @@ data Sheet { batch: Int, numbers: Map<Text, Int>, is_review: Bool }
 
 type Model {
   slips: List<Slip> = [],
+  lines: List<Citation> = [],  // every quotation, with each date that it has had
   places: List<Text> = [],
   moved_at: List<Int> = [],
   filed_under: List<Int?> = [],  // the sense that a reader meant, unless it's been recalled since
@@ -156,7 +157,7 @@ fn Run.step(edit self, action: Action, stamp: Stamp) {
 
 fn Run.add(edit self, stamp: Stamp) {
   (count, size) = (1 + @rng.below(5), 1 + @rng.below(4))
-  var citations = @model.slips.last_items(1).map(slip => slip.citation())  // This is a repeat.
+  var citations = copy @model.lines  // These are repeats.
   for at in 0..count {
     if at % size == 0 {
       @model.waiting.push(@model.batch_count)
@@ -166,6 +167,7 @@ fn Run.add(edit self, stamp: Stamp) {
     slip = Slip.draw(edit @rng, @model.slips.size)
     citations.push(slip.citation())
     @model.slips.push(slip)
+    @model.lines.push(slip.citation())
     @model.places.push("batch {@model.batch_count - 1}")
     @model.moved_at.push(@model.now)
     @model.filed_under.push(none)
@@ -326,6 +328,7 @@ fn Run.redate(edit self, stamp: Stamp) {
   to = @model.slips[quotation].citation().date
   @entry.redate(QuotationId(quotation), to, stamp)
   if to == from { return }
+  @model.lines.push(@model.slips[quotation].citation())
 
   // Its filing ends where it would have if it had always had this date, unless a reader has it now.
   @model.deeds[quotation].push("{stamp.by} {redating(from, to)}")

@@ -229,6 +229,14 @@ pub fn Quotation.was_filed(self, batch: BatchId, choice: Choice) -> Bool {
   )
 }
 
+// True if the quotation has this source and text, and has or ever had this date.
+pub spec fn Quotation.has_had(self, citation: Citation) -> Bool {
+  @citation.source == citation.source
+    and @citation.text == citation.text
+    and (@citation.date == citation.date
+      or any event in @history { event.step is :redated(from, _) and from == citation.date })
+}
+
 // True if this is the same quotation as `earlier`, with all of the history that it had then. If
 // its date has been corrected since, the history has the one that it had then.
 pub spec fn Quotation.continues(self, earlier: Quotation) -> Bool {
