@@ -1,13 +1,7 @@
 # Notes
 
 ## Open questions
-- **Should a corrected date move a quotation that met a split?** The ticket doesn't say. It does,
-  since otherwise rules 5 and 8 would break: it would stay under a sense that was picked by a date
-  that's been withdrawn. So the reader's last filing is routed again, by the new date.
-- **Should a correction be refused if it makes two quotations alike?** It isn't, since the wrong date
-  would then stay for good. Both are kept, each with its own id and place.
-- **Should `add` skip a line that has a quotation's former date?** It doesn't, since it compares
-  today's dates. So adding an uncorrected file again brings the wrong date back, as a new quotation.
+None.
 
 ## What must always hold
 1. Every quotation is in exactly one sense, batch or review spool. None is lost or doubled, even by
@@ -26,6 +20,7 @@
 9. A corrected quotation keeps its id, source, text and all of its history, so every date that it has
    had can be read there.
 10. A correction changes no other quotation, and no sense.
+11. Adding a file again adds nothing, whatever dates have been corrected since.
 
 ## Other rules
 - A successor with no test in a round doesn't stand in the way of one whose test passes, or of the
@@ -56,7 +51,6 @@
 - An option can be given only once, apart from a split's `--into` and a round's `--for`. A repeat
   is exit 2, even of `--rest`. Exit 1 is for a rest when an earlier round of the split has one.
 - A filing that was already made from that batch is passed over, and a different one is refused.
-- Quotations with the same date, source and text are the same, and `add` skips the repeats.
 - A merge or a split always makes new senses, and can't be undone. An editor who names a retired
   sense is refused, and told what replaced it. No sense can be retired without a replacement.
 - A gloss after `--into` or `--rest` can't begin with a dash. To give a sense such a gloss, `reword`

@@ -60,7 +60,8 @@ Readers use the numbers on their batch's sheet, which keep their meaning whateve
 Editors use ids, since a number could change as they type.
 
 `add` reads lines of date, source and text, with tabs between. A date is `1605` or `1590-1610`. Leave
-a date or a source empty if it's unknown.
+a date or a source empty if it's unknown. A line is skipped as already there if a quotation has its
+source and text, and has or ever had its date, even an unknown one.
 
 The folder is `-C DIR`, or `$SLIPS_FOLDER`, or the current one. You are `--by NAME`, or `$USER`. The
 exit code is 1 if a request is refused, 2 for bad input or trouble with a file, and 3 if the work was
@@ -140,7 +141,9 @@ history is only tested.
 - Every quotation has one place: a live sense, an open batch or the review spool. So nothing stays
   under a retired sense. None is dropped, and its history only grows. None is altered, except that
   `redate` changes a date.
-- `add` leaves none out and adds none twice, and puts each new one in a new waiting batch.
+- `add` skips just the lines that are already there, by today's date or a former one, and puts each
+  of the others in a new waiting batch, once. No command makes an entry forget a line, so adding the
+  same lines again adds nothing.
 - Only `file`, `refine`, `release` and `redate` move a quotation from a batch or the spool to a sense.
   Apart from those, only `take` touches one that's in a batch or the spool.
 - Taking a waiting batch moves nothing. Taking a review batch moves quotations only from the spool to

@@ -328,10 +328,13 @@ pub fn Entry.add(edit self, citations: [Citation], size: BatchSize, stamp: Stamp
   fresh = unseen(citations, @quotations)
   for done, citation in fresh {
     invariant @quotations.size == old @quotations.size + done
+    invariant every at, earlier in old @quotations { @quotations[at] == earlier }
     invariant done == 0 or (@batches.size > old @batches.size)
     invariant every at in old @batches.size..@batches.size { @batches[at] is :waiting }
     invariant every at in old @quotations.size..@quotations.size {
       @quotations[at].citation == fresh[at - old @quotations.size]
+        and @quotations[at].history is [only]
+        and only.step is :added(_)
         and @quotations[at].place is :batch(id)
         and old @batches.size <= Int(id) < @batches.size
     }
@@ -355,18 +358,16 @@ pub proof fn added_for_good(earlier: Entry, later: Entry, citation: Citation) {
   claim if is_among(citation, earlier.quotations) { is_among(citation, later.quotations) }
 }
 
-// Returns each of the citations that no quotation has, once.
+// Returns each of the citations that no quotation has ever had, once.
 fn unseen(citations: [Citation], quotations: [Quotation]) -> List<Citation> {
   claim has_no_repeats(result)
   claim every citation in result {
-    citations.has(citation) and every quotation in quotations { quotation.citation != citation }
+    citations.has(citation) and not is_among(citation, quotations)
   }
 
-  claim every citation in citations {
-    result.has(citation) or any quotation in quotations { quotation.citation == citation }
-  }
+  claim every citation in citations { result.has(citation) or is_among(citation, quotations) }
 
-  var known = Set.of(quotations.map(quotation => quotation.citation)), fresh = List<Citation>()
+  var known = all_citations(quotations), fresh = List<Citation>()
   spec had = known
   for done, citation in citations {
     invariant every each: Citation { known.has(each) == (had.has(each) or fresh.has(each)) }
@@ -376,6 +377,21 @@ fn unseen(citations: [Citation], quotations: [Quotation]) -> List<Citation> {
   }
 
   fresh
+}
+
+fn all_citations(quotations: [Quotation]) -> Set<Citation> {
+  claim every each: Citation { result.has(each) == is_among(each, quotations) }
+
+  var found = Set<Citation>()
+  for done, quotation in quotations {
+    invariant every each: Citation {
+      found.has(each) == any at in 0..done { quotations[at].has_had(each) }
+    }
+
+    found.extend(quotation.citations())
+  }
+
+  found
 }
 
 // Lends the reader the oldest waiting batch. One who already has a batch gets that again, so a

@@ -229,6 +229,20 @@ pub fn Quotation.was_filed(self, batch: BatchId, choice: Choice) -> Bool {
   )
 }
 
+// Its citation, with each date that it has had.
+pub fn Quotation.citations(self) -> List<Citation> {
+  claim every each: Citation { result.has(each) == @has_had(each) }
+
+  var all = @history.filter_map(event => if event.step is :redated(from, _) {
+    Citation { ..@citation, date: from }
+  } else {
+    none
+  })
+
+  all.push(@citation)
+  all
+}
+
 // True if the quotation has this source and text, and has or ever had this date.
 pub spec fn Quotation.has_had(self, citation: Citation) -> Bool {
   @citation.source == citation.source
