@@ -107,6 +107,8 @@ slips refine bank s1 --for s4 '"bank of cloud"' --rest s3
 ## Correcting a date
 `redate` takes a date as `add` does, or `''` if it's unknown, and works wherever the quotation is.
 Its history keeps every date that it has had. Giving the date that it has already changes nothing.
+If another quotation now has the same date, source and text, both are kept, and `redate` prints a
+third line, such as `q2 is the same as q1`. It names the lowest such id, even if nothing changed.
 
 A split's tests may have read the wrong date, so the reader's last filing is routed again by the new
 one. That can take the quotation to another sense, to review, or out of the spool, and `redate` prints
@@ -201,6 +203,7 @@ history is only tested.
   batch, and nothing at all if the date is the same.
 - The quotation gets the new date, and keeps its id, source, text and history. The history gains both
   dates, with who changed it and when.
+- The search for another quotation that reads the same finds the lowest such id, if there is one.
 - One that's in a batch stays there, and one that a reader sent to review stays in the spool. So does
   one that was recalled, but that's only tested.
 - Any other goes where its last filing leads by the new date, so it's past no split on a guess. If it

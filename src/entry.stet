@@ -179,6 +179,26 @@ pub fn Entry.quotation(self, id: QuotationId) -> read Quotation {
   @quotations.get(Int(id)) else fail Refusal.no_such_quotation(id)
 }
 
+// The first other quotation that now has the same date, source and text.
+pub fn Entry.double_of(self, id: QuotationId) -> QuotationId? {
+  require Int(id) < @quotations.size
+  claim if result is some(other) {
+    other != id and @quotations.get(Int(other))?.citation == @quotations[Int(id)].citation
+  }
+
+  claim every at, each in @quotations {
+    if at != Int(id) and each.citation == @quotations[Int(id)].citation {
+      result is some(first) and Int(first) <= at
+    }
+  }
+
+  for at, each in @quotations {
+    if at != Int(id) and each.citation == @quotations[Int(id)].citation { return QuotationId(at) }
+  }
+
+  none
+}
+
 pub fn Entry.loan(self, id: BatchId) -> Loan {
   match @batches.get(Int(id)) else fail Refusal.no_such_batch(id) {
     :taken(loan) => loan

@@ -132,7 +132,7 @@ fn run(options: Options) -> List<Text> {
     })
     :redate(word, id, date) => folder.change(shared, word, (edit entry) => {
       entry.redate(id, date.years, stamp_now(options))
-      [report.cited(entry, id), report.whereabouts(entry, id)]
+      report.correction(entry, id)
     })
   }
 }

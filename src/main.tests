@@ -879,8 +879,27 @@ test "two quotations that become alike are both kept" with scenarios {
     _ = slips("redate bank q1 1605")
     expect slips("add bank", "1605\tBacon\tthe river bank").starts_with("added 0 ")
     expect slips("add bank", "1906\tBacon\tthe river bank").starts_with("added 1 ")
-    expect slips("redate bank q5 1605") == "q5 1605, Bacon: the river bank\nq5 is in batch b2\n"
+    expect slips("redate bank q5 1605")
+      == "q5 1605, Bacon: the river bank\nq5 is in batch b2\nq5 is the same as q1\n"
     expect slips("list bank s1") == "q1 1605, Bacon: the river bank\n"
+  })
+}
+
+test "a correction names the first other quotation that now reads the same" with scenarios {
+  with_bank(() => {
+    _ = slips("add bank", "1605\tBacon\tbank\n1606\tBacon\tbank\n1607\tBacon\tbank")
+    _ = slips("add bank", "\tSmith\tbank\n\tBacon\tBank")
+    for (id, date, remarks) in [
+      ("q2", "1605", "q2 is the same as q1"),
+      ("q3", "1605", "q3 is the same as q1"),
+      ("q3", "1605", "q3 is the same as q1"),
+      ("q1", "1605", "q1 is the same as q2"),
+      ("q1", "1606", ""),
+      ("q1", "''", ""),
+      ("q3", "''", "q3 is the same as q1"),
+    ] {
+      expect slips("redate bank {id} {date}").lines()[2..].join("\n") == remarks
+    }
   })
 }
 

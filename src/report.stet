@@ -198,6 +198,12 @@ pub fn whereabouts(entry: Entry, id: QuotationId) -> Text {
   }
 }
 
+pub fn correction(entry: Entry, id: QuotationId) -> List<Text> {
+  var lines: List<Text> = [cited(entry, id), whereabouts(entry, id)]
+  if entry.double_of(id) is some(other) { lines.push("{id} is the same as {other}") }
+  lines
+}
+
 // Where each of the quotations that a refinement tried is now, and the totals.
 pub fn outcomes(entry: Entry, tried: [QuotationId]) -> List<Text> {
   filed = entry.filed_among(tried).size
