@@ -1033,3 +1033,47 @@ test "no quotation misses a correction that's made as it's filed, released or sp
     check_concurrent("redate bank {id} 1650", other, reads: views)
   })
 }
+
+// Splits s1 with these options, and files an undated quotation there for each source and text.
+// Returns the number of the sense that each goes to, or "review".
+fn sorted_by_split(options: Str, lines: [Text]) -> List<Text> {
+  _ = slips("add bank", lines.map(line => "\t{line}\n").join(""))
+  _ = slips("take bank")
+  _ = slips("split bank s1 {options}")
+  filings = List.filled_by(lines.size, at => "q{at + 1}=1")
+  slips("file bank b1 {filings.join(" ")}").lines().map(line => copy line.words().list()[3])
+}
+
+test "an editor's brackets neither hide a word nor make one" with scenarios {
+  lines: List<Text> = [
+    "A\tthe ri[v]er bank",
+    "A\t[R]iver bank",
+    "A\ta [d]river on the bank",
+    "A\tthe river[s] bank",
+    "A\tthe [river] bank",
+    "A\tthe river[\u{2026}]bank",
+  ]
+  with_bank(() => {
+    expect sorted_by_split("--into 1a riverside river --rest 1b other", lines)
+      == ["1a", "1a", "1b", "1b", "1a", "1a"]
+  })
+}
+
+// A release that took brackets for gaps wrote this. s1 is split by `"ri[v]er"` and s2 by `İzmir`,
+// each with a rest, and s3 by `source:Bacon`. q5 and q6, whose sources are ? and [?], wait on s3.
+// ann has the others in b1.
+const before_brackets: [u8] = embed "golden/before_brackets.slips"
+
+fn with_misread_splits(scene: fn()) {
+  with_bank(() => {
+    write_file("bank.slips", before_brackets)
+    scene()
+  })
+}
+
+test "brackets are ignored in a test that an earlier release saved" with scenarios {
+  with_misread_splits(() => {
+    expect slips("file bank b1 q1=1 q2=1 --by ann")
+      == "q1 is under 1a [s4] riverside\nq2 is under 1a [s4] riverside\n"
+  })
+}
