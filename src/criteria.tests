@@ -1,6 +1,6 @@
 import random
 import ./citation
-import ./samples { Rule, Slip }
+import ./samples { Rule, Slip, bracketed }
 
 fn judge(stated: Str, line: Str) -> Verdict { parse(stated).verdict(citation.parse_lines(line)[0]) }
 
@@ -17,6 +17,16 @@ test "a phrase matches in order, and a star allows any ending" {
     == :yes
   expect judge(each(`"bank sandy"`, `"the bank"`, "andy*", `"sand ba*"`, `"or"`), bacon) == :no
   expect judge(`"the river bank is long"`, undated) == :no
+}
+
+test "punctuation other than square brackets parts words, but doesn't end a phrase" {
+  text = each("savings. Bank", "savings [\u{2026}] bank", "savings(bank)", "savings\u{27e6}bank")
+  expect judge(`"savings bank"`, "\t\t{text}") == :yes
+}
+
+test "brackets anywhere in any text leave its words as they were" (text: Text, seed: Int) {
+  var rng = random.new(seed)
+  for _ in 0..10 { expect words_of(bracketed(edit rng, text)) == words_of(text) }
 }
 
 test "a test can ask about the source and the date" {
@@ -56,6 +66,12 @@ test "a mistyped test is refused, and not read as some other test" {
     "not not river",
     "river OR sea",
     "(river)",
+    "[river]",
+    "ri[v]er",
+    "river]",
+    "source:B[acon]",
+    "before:[1900]",
+    `"[]"`,
     "befor:1900",
     "before:",
     "before:19x",
@@ -100,11 +116,18 @@ test "any text is parsed or refused" (stated: Text) {
   expect parsed.stated == stated
 }
 
+// The test as it was saved by a release that took brackets for gaps, unless that refused it.
+fn saved_earlier(stated: Str) -> Test? {
+  misread = parse(stated.replace("[", " ").replace("]", " ")) catch _ { return none }
+  Test { stated, alternatives: misread.alternatives }
+}
+
 test "a test of any form, however it's spelled, is judged as its editor meant" (seed: Int) {
   var rng = random.new(seed)
   for _ in 0..10 {
     rule = Rule.draw(edit rng)
     parsed = parse(rule.stated())
+    saved = saved_earlier(rule.stated())
     for serial in 0..10 {
       slip = Slip.draw(edit rng, serial)
       expected: Verdict = if rule.must_pass(slip) {
@@ -117,6 +140,7 @@ test "a test of any form, however it's spelled, is judged as its editor meant" (
 
       expect (parsed.stated, slip.citation(), parsed.verdict(slip.citation()))
         == (rule.stated(), slip.citation(), expected)
+      if saved is some(earlier) { expect earlier.verdict(slip.citation()) == expected }
     }
   }
 }

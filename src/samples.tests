@@ -36,6 +36,21 @@ fn smudged(edit rng: Rng, text: Str) -> Text {
   typed
 }
 
+// Scatters an editor's square brackets. The last may be left open, as in a quotation that's cut.
+pub fn bracketed(edit rng: Rng, text: Str) -> Text {
+  if rng.below(3) > 0 { return text }
+  var typed = "", is_open = false
+  for c in text.chars {
+    typed.push_char(c)
+    if rng.below(4) == 0 {
+      typed.add(if is_open { "]" } else { "[" })
+      is_open = not is_open
+    }
+  }
+
+  if rng.below(4) == 0 { "[{typed}]" } else { typed }
+}
+
 // Words in their plainest spelling, and as someone typed them.
 data Words { plain: Text, typed: Text }
 
@@ -51,15 +66,21 @@ fn draw_words(edit rng: Rng, count: Int) -> Words {
   Words { plain: plain.join(" "), typed: smudged(edit rng, typed) }
 }
 
+// Words as a quotation or its source has them.
+fn draw_transcript(edit rng: Rng, count: Int) -> Words {
+  words = draw_words(edit rng, count)
+  Words { ..words, typed: bracketed(edit rng, words.typed) }
+}
+
 // `years` are all those in which it may have been written.
 pub type Slip { text: Words, source: Words?, years: List<Int>? }
 
 // The serial number keeps it apart from every other slip.
 pub fn Slip.draw(edit rng: Rng, serial: Int) -> Slip {
-  words = draw_words(edit rng, 1 + rng.below(6))
+  words = draw_transcript(edit rng, 1 + rng.below(6))
   Slip {
     text: Words { plain: "no{serial} {words.plain}", typed: "No{serial}: {words.typed}" },
-    source: if rng.below(4) == 0 { none } else { draw_words(edit rng, 1 + rng.below(3)) },
+    source: if rng.below(4) == 0 { none } else { draw_transcript(edit rng, 1 + rng.below(3)) },
     years: draw_years(edit rng),
   }
 }
@@ -99,7 +120,8 @@ fn Clause.draw(edit rng: Rng) -> Clause {
   words = draw_words(edit rng, one_of(edit rng, [1, 1, 1, 2, 2, 3]))
   (star, end) = if rng.below(3) == 0 { ("*", "") } else { ("", " ") }
   is_bare = not words.plain.has(' ') and words.plain != "or" and rng.below(2) == 0
-  phrase = if is_bare { "{words.typed}{star}" } else { "\"{words.typed}{star}\"" }
+  typed = "{words.typed}{star}"
+  phrase = if is_bare { typed } else { "\"{bracketed(edit rng, typed)}\"" }
   year = first_year + rng.below(6)
   (question, stated) = match rng.below(6) {
     0 => (Question.before(year), "before:{year}")
