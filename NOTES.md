@@ -21,6 +21,7 @@ None.
    had can be read there.
 10. A correction changes no other quotation, and no sense.
 11. Adding a file again adds nothing, whatever dates have been corrected since.
+12. Putting square brackets around letters of a text never changes where the quotation goes.
 
 ## Other rules
 - A successor with no test in a round doesn't stand in the way of one whose test passes, or of the
@@ -69,7 +70,8 @@ None.
 - A `*` in a test has to follow a letter or a digit, so `"river *"` and `sand-*` are refused.
 - The dates in histories are in UTC. Control characters are printed as U+FFFD.
 - A saved split keeps the words that its tests were parsed into, even if they'd now be refused or read
-  in another way.
+  in another way. But one that has a square bracket is read afresh from what its editor typed.
+- Only `[` and `]` are square brackets. Others, such as ⟦ and ［, part words.
 - In a sticky folder that's open to everyone, such as /tmp, a new entry isn't writable by strangers.
 - After a colleague's crash, a command may say that it's blocked by a hidden file. It then removes
   that file itself, and carries on.

@@ -80,6 +80,12 @@ Join them with `not`, `and` and `or`, which bind in that order. In a `split`, `'
 no test. Tests can't find words in text that's written without spaces, such as Chinese or Japanese.
 So `銀行` fails on 私は銀行へ行く, and `not 銀行` or a rest would file it with no review.
 
+Square brackets are ignored in a text, a source and a quoted test, as soft hyphens are. So "ri[v]er"
+and "the [river] bank" have `river`, and "river[s]" is the word "rivers". Outside quotes, a bracket in
+a test is refused. Other punctuation parts words as a space does, so "river(s)" has `river`, and a
+phrase runs across a full stop or an omission: `"savings bank"` passes on "my savings. Bank on it"
+and on "savings […] bank".
+
 A test *might* pass if it turns on an unknown source or date, or on a year inside the date's range.
 
 ## Rounds

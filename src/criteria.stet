@@ -17,13 +17,14 @@ type Condition = text_has(Phrase) | source_has(Phrase) | before(Int) | since(Int
 // Words that follow one another. If `is_prefix`, the last of them may have any ending.
 data Phrase { words: List<Text>, is_prefix: Bool } where words.size > 0
 
-// What a test means, written for the claims alone. The code shares only `words_of` with it.
+// What a test means, written for the claims alone. The code shares only `words_of` and `reread`
+// with it.
 pub spec fn Test.must_pass(self, citation: Citation) -> Bool {
-  any terms in @alternatives { all_pass(terms, citation) }
+  any terms in @reread() else @alternatives { all_pass(terms, citation) }
 }
 
 pub spec fn Test.must_fail(self, citation: Citation) -> Bool {
-  every terms in @alternatives { one_fails(terms, citation) }
+  every terms in @reread() else @alternatives { one_fails(terms, citation) }
 }
 
 spec fn all_pass(terms: [Term], citation: Citation) -> Bool {
@@ -79,8 +80,23 @@ pub fn Test.verdict(self, citation: Citation) -> Verdict {
   claim (result is :yes) == @must_pass(citation)
   claim (result is :no) == @must_fail(citation)
 
+  if @reread() is some(alternatives) { return verdict_of_any(alternatives, citation) }
+  verdict_of_any(@alternatives, citation)
+}
+
+// Earlier releases took a bracket for a gap, and a split's record never changes. So a test that may
+// have been saved with the wrong words is read again from what its editor typed.
+fn Test.reread(self) -> List<List<Term>>? {
+  if not has_brackets(@stated) { return none }
+  parse_alternatives(@stated, allows_signs: true) catch _ { none }
+}
+
+fn verdict_of_any(alternatives: [List<Term>], citation: Citation) -> Verdict {
+  claim (result is :yes) == any terms in alternatives { all_pass(terms, citation) }
+  claim (result is :no) == every terms in alternatives { one_fails(terms, citation) }
+
   var best = Verdict.no
-  for terms in @alternatives { best = either(best, verdict_of_all(terms, citation)) }
+  for terms in alternatives { best = either(best, verdict_of_all(terms, citation)) }
 
   best
 }
@@ -160,7 +176,7 @@ fn Phrase.is_in(self, text: Str) -> Verdict {
 
 // Returns the runs of letters and digits, with their accents and without their case.
 fn words_of(text: Str) -> List<Text> {
-  folded = unicode.name_key(visible(text))
+  folded = unicode.name_key(significant(text))
   unicode
     .split_where(folded, c => not is_in_word(c))
     .filter(word => not word.is_empty())
@@ -180,25 +196,33 @@ fn is_gap(c: Char) -> Bool {
     or (unicode.category(c).label.starts_with("P") and c is not '#' | '%' | '&' | '@')
 }
 
-fn visible(text: Str) -> Text {
-  if text.is_ascii() { return text }
-  unicode.split_where(text, c => is_invisible(c)).join("")
+// Leaves out invisible characters, and the square brackets that editors put around letters.
+fn significant(text: Str) -> Text {
+  if text.is_ascii() and not has_brackets(text) { return text }
+  unicode.split_where(text, c => c is '[' | ']' or is_invisible(c)).join("")
 }
+
+fn has_brackets(text: Str) -> Bool { text.has('[') or text.has(']') }
 
 // A soft hyphen, a joiner or the like. The zero-width space isn't one, since it parts words.
 fn is_invisible(c: Char) -> Bool { unicode.is_default_ignorable(c) and c != '\u{200b}' }
 
 pub fn parse(stated: Str) -> Test fails scan.ParseError {
+  Test { stated, alternatives: parse_alternatives(stated, allows_signs: false) }
+}
+
+// The first release took a sign in a test for a gap, so a saved test may have one.
+fn parse_alternatives(stated: Str, allows_signs: Bool) -> List<List<Term>> {
   var input = scan.new(stated), alternatives = List<List<Term>>()
   loop {
-    var terms: List<Term> = [parse_term(edit input)]
-    while eat_operator(edit input, "and") { terms.push(parse_term(edit input)) }
+    var terms: List<Term> = [parse_term(edit input, allows_signs)]
+    while eat_operator(edit input, "and") { terms.push(parse_term(edit input, allows_signs)) }
     alternatives.push(terms)
     if not eat_operator(edit input, "or") { break }
   }
 
   if input.skip_to_token() is not none { fail input.error("expected `and` or `or`") }
-  Test { stated, alternatives }
+  alternatives
 }
 
 // Reads the operator if it's next, and isn't just the start of a word such as "organ".
@@ -215,16 +239,16 @@ fn eat_bare_word(edit input: scan.Scanner) -> Str {
   input.eat_chars_while(c => is_in_word(c) or is_invisible(c) or c is '-' | '\'' | '’' | '*')
 }
 
-fn parse_term(edit input: scan.Scanner) -> Term {
+fn parse_term(edit input: scan.Scanner, allows_signs: Bool) -> Term {
   is_negated = eat_operator(edit input, "not")
   condition: Condition = if input.eat_token("before:") {
     :before(parse_year(edit input))
   } else if input.eat_token("since:") {
     :since(parse_year(edit input))
   } else if input.eat_token("source:") {
-    :source_has(parse_phrase(edit input))
+    :source_has(parse_phrase(edit input, allows_signs))
   } else {
-    :text_has(parse_phrase(edit input))
+    :text_has(parse_phrase(edit input, allows_signs))
   }
 
   Term { condition, is_negated }
@@ -235,10 +259,10 @@ fn parse_year(edit input: scan.Scanner) -> Int {
   eat_bare_word(edit input).parse_digits(10) else fail input.error_at(start, "expected a year")
 }
 
-fn parse_phrase(edit input: scan.Scanner) -> Phrase {
+fn parse_phrase(edit input: scan.Scanner, allows_signs: Bool) -> Phrase {
   start = input.offset()
   is_quoted = input.eat("\"")
-  typed = visible(if is_quoted { input.eat_until('"') } else { eat_bare_word(edit input) })
+  typed = significant(if is_quoted { input.eat_until('"') } else { eat_bare_word(edit input) })
   if is_quoted and not input.eat("\"") { fail input.error_at(start, "the quote isn't closed") }
 
   stem = typed.trim_suffix("*")
@@ -255,7 +279,8 @@ fn parse_phrase(edit input: scan.Scanner) -> Phrase {
   if stem.has('*') { fail input.error_at(start, "a * can only come at the end") }
 
   // Only the words are kept, so `"C++"` would be taken for `c`, and `"river *"` for `river*`.
-  if stem.char_list().first_where(c => not is_in_word(c) and not is_gap(c)) is some(sign) {
+  if not allows_signs
+      and stem.char_list().first_where(c => not is_in_word(c) and not is_gap(c)) is some(sign) {
     fail input.error_at(start, "a test can't look for {sign}, but only for words")
   }
 

@@ -144,3 +144,13 @@ test "a test of any form, however it's spelled, is judged as its editor meant" (
     }
   }
 }
+
+test "a saved test's brackets are ignored even if it has a sign that would now be refused" {
+  saved = Test {
+    stated: `"ri[v]er" and not "C++"`,
+    alternatives: parse("ri-v-er and not c").alternatives,
+  }
+
+  expect saved.verdict(citation.parse_lines(bacon)[0]) == :yes
+  expect saved.verdict(citation.parse_lines("\t\tthe river, in C")[0]) == :no
+}
