@@ -1077,3 +1077,24 @@ test "brackets are ignored in a test that an earlier release saved" with scenari
       == "q1 is under 1a [s4] riverside\nq2 is under 1a [s4] riverside\n"
   })
 }
+
+test "a source with no letter or digit is unknown to a test" with scenarios {
+  sources: List<Text> = ["?", "[?]", "\u{2014}", "\u{200b}", "Anon.", "Bacon?", "B[acon]"]
+  with_bank(() => {
+    lines = sources.map(source => "{source}\tthe bank")
+    expect sorted_by_split("--into 1a 'in Bacon' source:Bacon --rest 1b other", lines)
+      == ["review", "review", "review", "review", "1b", "1a", "1a"]
+  })
+}
+
+test "so is one that's in an entry already, which is still printed and compared as typed"
+    with scenarios {
+  with_misread_splits(() => {
+    expect slips("refine bank s3 --rest s9").ends_with("0 filed, 2 left in review\n")
+    expect slips("file bank b1 q7=3 --by ann") == "q7 is in review\n"
+    expect slips("history bank q7").ends_with("s8 might fit, s9 has no test\n")
+    expect slips("history bank q6").starts_with("q6 1605, [?]: the bank failed\n")
+    lines = "1605\t[?]\tthe bank failed\n1605\t?\tthe bank failed\n1605\t\tthe bank failed"
+    expect slips("add bank", lines) == "added 2 quotations, and skipped 1 already there\n"
+  })
+}
