@@ -70,3 +70,18 @@ test "a date by itself is read as it is in a line" {
 }
 
 expect parse_date(each("undated", "1860-1840", "1590 - 1610", "+1605")) fails Problem.bad_date
+
+test "a source is known just if it has a letter or a digit that can be seen" {
+  (source, is_known) = each(
+    ("Anon.", true),
+    ("[7]", true),
+    ("\u{6e90}\u{6c0f}", true),
+    ("?\u{663}", true),
+    ("", false),
+    ("[?]", false),
+    ("\u{2014}\u{301}", false),
+    ("\u{3164}\u{ad}", false),
+    ("\u{a7} \u{2020}", false),
+  )
+  expect parse_lines("\t{source}\tthe bank")[0].has_known_source() == is_known
+}

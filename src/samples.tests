@@ -72,6 +72,13 @@ fn draw_transcript(edit rng: Rng, count: Int) -> Words {
   Words { ..words, typed: bracketed(edit rng, words.typed) }
 }
 
+// What people type for a source that they don't know. It has no plain words.
+fn draw_no_source(edit rng: Rng) -> Words? {
+  marks: List<Text> = ["?", "-", "\u{2014}", "\u{2026}", "\u{200b}", "\u{3164}", "\u{301}", "* * *"]
+  if rng.below(2) == 0 { return none }
+  Words { plain: "", typed: bracketed(edit rng, smudged(edit rng, one_of(edit rng, marks))) }
+}
+
 // `years` are all those in which it may have been written.
 pub type Slip { text: Words, source: Words?, years: List<Int>? }
 
@@ -80,7 +87,7 @@ pub fn Slip.draw(edit rng: Rng, serial: Int) -> Slip {
   words = draw_transcript(edit rng, 1 + rng.below(6))
   Slip {
     text: Words { plain: "no{serial} {words.plain}", typed: "No{serial}: {words.typed}" },
-    source: if rng.below(4) == 0 { none } else { draw_transcript(edit rng, 1 + rng.below(3)) },
+    source: if rng.below(4) == 0 { draw_no_source(edit rng) } else { draw_transcript(edit rng, 1 + rng.below(3)) },
     years: draw_years(edit rng),
   }
 }
@@ -108,7 +115,10 @@ fn Question.answers(self, slip: Slip) -> List<Bool> {
   years = slip.years else [0, 9999]
   match self {
     :text(wanted) => [" {slip.text.plain} ".contains(wanted)]
-    :source(wanted) => [" {(slip.source else return [true, false]).plain} ".contains(wanted)]
+    :source(wanted) => {
+      plain = slip.source?.plain else ""
+      if plain.is_empty() { [true, false] } else { [" {plain} ".contains(wanted)] }
+    }
     :before(limit) => years.map(year => year < limit)
     :since(limit) => years.map(year => year >= limit)
   }
