@@ -22,6 +22,7 @@ None.
 10. A correction changes no other quotation, and no sense.
 11. Adding a file again adds nothing, whatever dates have been corrected since.
 12. Putting square brackets around letters of a text never changes where the quotation goes.
+13. No quotation passes a split on a guess about a source that has no letter or digit.
 
 ## Other rules
 - A successor with no test in a round doesn't stand in the way of one whose test passes, or of the

@@ -87,6 +87,8 @@ phrase runs across a full stop or an omission: `"savings bank"` passes on "my sa
 and on "savings […] bank".
 
 A test *might* pass if it turns on an unknown source or date, or on a year inside the date's range.
+To a test, a source is unknown if it has no letter or digit, as with `?`, `[?]`, a dash or only
+invisible characters. It's still printed, and compared by `add`, as it was typed. `Anon.` is known.
 
 ## Rounds
 A split's own tests are round 1, and each `refine` adds a round. `--for` and `--rest` name the split's

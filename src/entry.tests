@@ -467,7 +467,7 @@ test "they often refine a split, and so file a quotation, keep it waiting or pas
 
 test "they often route a corrected quotation from a sense, from the spool and on a release" {
   var from_sense = 0, from_spool = 0, on_release = 0
-  for seed in 0..20 {
+  for seed in 0..40 {
     for quotation in checked_run(seed, correcting, steps: 600).quotations {
       for at, event in quotation.history {
         if event.step is not :redated(_, _) { continue }
@@ -485,5 +485,5 @@ test "they often route a corrected quotation from a sense, from the spool and on
     }
   }
 
-  expect from_sense >= 20 and from_spool >= 20 and on_release >= 20
+  expect from_sense >= 40 and from_spool >= 40 and on_release >= 40
 }

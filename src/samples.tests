@@ -87,7 +87,11 @@ pub fn Slip.draw(edit rng: Rng, serial: Int) -> Slip {
   words = draw_transcript(edit rng, 1 + rng.below(6))
   Slip {
     text: Words { plain: "no{serial} {words.plain}", typed: "No{serial}: {words.typed}" },
-    source: if rng.below(4) == 0 { draw_no_source(edit rng) } else { draw_transcript(edit rng, 1 + rng.below(3)) },
+    source: if rng.below(4) == 0 {
+      draw_no_source(edit rng)
+    } else {
+      draw_transcript(edit rng, 1 + rng.below(3))
+    },
     years: draw_years(edit rng),
   }
 }
