@@ -1098,3 +1098,27 @@ test "so is one that's in an entry already, which is still printed and compared 
     expect slips("add bank", lines) == "added 2 quotations, and skipped 1 already there\n"
   })
 }
+
+test "a Turkish word is found in any case" with scenarios {
+  texts: List<Text> = ["Irmak", "IRMAK", "ırmak", "irmak", "İstanbul", "ISTANBUL", "İzmir"]
+  options = "--into 1a river ırmak --into 1b city 'istanbul or İzmir' --rest 1c other"
+  with_bank(() => {
+    expect sorted_by_split(options, texts.map(text => "A\t{text} suyu"))
+      == ["1a", "1a", "1a", "1c", "1b", "1b", "1b"]
+  })
+}
+
+test "a capital I that could be either of two words isn't guessed at" with scenarios {
+  lines: List<Text> = ["A\tKIR SUYU", "A\tKır suyu", "A\tKİR SUYU", "A\tkir suyu"]
+  with_bank(() => {
+    expect sorted_by_split("--into 1a fields kır --into 1b dirty kir", lines)
+      == ["review", "1a", "1b", "1b"]
+  })
+}
+
+test "a Turkish word is found in any case by a test that an earlier release saved" with scenarios {
+  with_misread_splits(() => {
+    expect slips("file bank b1 q3=2 q4=2 --by ann")
+      == "q3 is under 2a [s6] of a city\nq4 is under 2a [s6] of a city\n"
+  })
+}
