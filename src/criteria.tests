@@ -12,6 +12,32 @@ test "a word matches whole, in any case" {
   expect judge(each("sand", "rivers", "cafe", "bacon", "organ", "notary"), bacon) == :no
 }
 
+test "a test finds each small letter's capital, in English or in Turkish" {
+  var missed = ""
+  for code in 0..=0x10ffff {
+    small = Char.of(u32(code)) else continue
+    if not unicode.is_letter(small) or unicode.upper_char(small) == small { continue }
+    for capital in [
+      unicode.upper_char(small),
+      if small == 'i' { 'İ' } else { unicode.title_char(small) },
+    ] {
+      if judge("{small}", "\t\t{capital}") is not :yes { missed.push_char(small) }
+    }
+  }
+
+  expect missed == ""
+}
+
+test "each capital I in a text is an i or an ı, but in a test it's an i" {
+  expect judge(
+    each("kırmızı", "kirmizi", "kırmizı", "KIRMIZI", "kı*", "source:ılık"),
+    "\tILIK\tKIRMIZI",
+  ) == :yes
+  expect judge(each("kirmizi", "KIRMIZI", "KİRMİZİ", "ki*", "source:ılık"), "\tİLİK\tkırmızı")
+    == :no
+  expect judge(each("ile", "ıle", "ı*"), "\t\tÎle") == :no
+}
+
 test "a phrase matches in order, and a star allows any ending" {
   expect judge(each(`"sandy bank"`, `"bank by"`, "sand*", `"sandy ba*"`, "sandy-bank"), bacon)
     == :yes
@@ -116,9 +142,11 @@ test "any text is parsed or refused" (stated: Text) {
   expect parsed.stated == stated
 }
 
-// The test as it was saved by a release that took brackets for gaps, unless that refused it.
+// The test with other words than it has today wherever an earlier release saved others: at a
+// bracket, and at an i with a dot added. It's none if it would have been refused.
 fn saved_earlier(stated: Str) -> Test? {
-  misread = parse(stated.replace("[", " ").replace("]", " ")) catch _ { return none }
+  garbled = stated.replace("[", " ").replace("]", " ").replace("İ", "x").replace("\u{307}", "x")
+  misread = parse(garbled) catch _ { return none }
   Test { stated, alternatives: misread.alternatives }
 }
 

@@ -5,8 +5,11 @@ import unicode
 import ./citation { Citation, Years }
 
 // Each row is the ways to spell one word. Some words begin with an operator, or with one another.
+// The first is the plainest, and has a capital only where nobody can tell if it's an i or an ı.
 const vocabulary: List<List<Text>> = [
-  ["river", "River", "RIVER"],
+  ["river", "River", "R\u{130}VER", "RI\u{307}VER"],
+  ["rIver", "RIVER"],
+  ["r\u{131}ver", "R\u{131}ver"],
   ["riverside"],
   ["or", "Or"],
   ["organ"],
@@ -114,14 +117,25 @@ pub fn Slip.citation(self) -> Citation {
 
 type Question = text(Text) | source(Text) | before(Int) | since(Int)
 
+// In a test, an I is an i. In what it reads, an I may be an i or an ı.
+fn Words.contains(self, wanted: Str) -> Bool {
+  var readings: List<Text> = [" "]
+  for c in "{@plain} ".chars {
+    letters: List<Text> = if c == 'I' { ["i", "\u{131}"] } else { ["{c}"] }
+    readings = readings.flat_map(start => letters.map(letter => start + letter))
+  }
+
+  readings.any(reading => reading.contains(wanted.replace("I", "i")))
+}
+
 // Every answer that the slip allows.
 fn Question.answers(self, slip: Slip) -> List<Bool> {
   years = slip.years else [0, 9999]
   match self {
-    :text(wanted) => [" {slip.text.plain} ".contains(wanted)]
-    :source(wanted) => {
-      plain = slip.source?.plain else ""
-      if plain.is_empty() { [true, false] } else { [" {plain} ".contains(wanted)] }
+    :text(wanted) => [slip.text.contains(wanted)]
+    :source(wanted) => match slip.source {
+      some(source) if not source.plain.is_empty() => [source.contains(wanted)]
+      else => [true, false]
     }
     :before(limit) => years.map(year => year < limit)
     :since(limit) => years.map(year => year >= limit)
