@@ -71,7 +71,9 @@ None.
 - A `*` in a test has to follow a letter or a digit, so `"river *"` and `sand-*` are refused.
 - The dates in histories are in UTC. Control characters are printed as U+FFFD.
 - A saved split keeps the words that its tests were parsed into, even if they'd now be refused or read
-  in another way. But one that has a square bracket is read afresh from what its editor typed.
+  in another way. But one that has a square bracket or an İ is read afresh from what its editor typed.
+- A small i with a combining dot, which is how some programs lowercase İ, counts as `i` too. An I
+  that's part of an accented letter, such as Î, is never an ı.
 - Only `[` and `]` are square brackets. Others, such as ⟦ and ［, part words.
 - In a sticky folder that's open to everyone, such as /tmp, a new entry isn't writable by strangers.
 - After a colleague's crash, a command may say that it's blocked by a hidden file. It then removes

@@ -80,6 +80,10 @@ Join them with `not`, `and` and `or`, which bind in that order. In a `split`, `'
 no test. Tests can't find words in text that's written without spaces, such as Chinese or Japanese.
 So `銀行` fails on 私は銀行へ行く, and `not 銀行` or a rest would file it with no review.
 
+For Turkish, `İ` counts as `i`, and a capital `I` in a text or a source matches either `i` or `ı`. So
+both `kir` and `kır` pass on "KIR". Small `i` and `ı` are different letters. In a test, `I` is always
+`i`, so type `ı` small: `ırmak` finds "ırmak", "Irmak" and "IRMAK", but `IRMAK` misses "ırmak".
+
 Square brackets are ignored in a text, a source and a quoted test, as soft hyphens are. So "ri[v]er"
 and "the [river] bank" have `river`, and "river[s]" is the word "rivers". Outside quotes, a bracket in
 a test is refused. Other punctuation parts words as a space does, so "river(s)" has `river`, and a

@@ -51,17 +51,20 @@ spec fn is_known(condition: Condition, citation: Citation, answer: Bool) -> Bool
   }
 }
 
-spec fn Phrase.appears_in(self, words: [Text]) -> Bool {
+spec fn Phrase.appears_in(self, words: [List<Char>]) -> Bool {
   any start in 0..words.size { @appears_at(words, start) }
 }
 
-spec fn Phrase.appears_at(self, words: [Text], start: Int) -> Bool {
+spec fn Phrase.appears_at(self, words: [List<Char>], start: Int) -> Bool {
   0 <= start <= words.size - @words.size and every at, word in @words {
-    if @is_prefix and at == @words.size - 1 {
-      word.bytes.is_prefix_of(words[start + at].bytes)
-    } else {
-      word == words[start + at]
-    }
+    (words[start + at].size == word.char_list().size or (@is_prefix and at == @words.size - 1))
+      and begins_as(words[start + at], word.char_list())
+  }
+}
+
+spec fn begins_as(word: [Char], wanted: [Char]) -> Bool {
+  wanted.size <= word.size and every at, letter in wanted {
+    if word[at] == 'I' { letter is 'i' | 'ı' } else { letter == word[at] }
   }
 }
 
@@ -85,10 +88,10 @@ pub fn Test.verdict(self, citation: Citation) -> Verdict {
   verdict_of_any(@alternatives, citation)
 }
 
-// Earlier releases took a bracket for a gap, and a split's record never changes. So a test that may
-// have been saved with the wrong words is read again from what its editor typed.
+// Earlier releases took a bracket for a gap, and gave İ a second dot, and a split's record never
+// changes. So a test that may have been saved with the wrong words is read again as it was typed.
 fn Test.reread(self) -> List<List<Term>>? {
-  if not has_brackets(@stated) { return none }
+  if not has_brackets(@stated) and not may_have_dotted_i(@stated) { return none }
   parse_alternatives(@stated, allows_signs: true) catch _ { none }
 }
 
@@ -163,30 +166,68 @@ fn Phrase.is_in(self, text: Str) -> Verdict {
   claim result == if @appears_in(words_of(text)) { :yes } else { :no }
 
   words = words_of(text)
-  last = @words.size - 1
-  for end in last..words.size {
-    ends_right = if @is_prefix {
-      words[end].starts_with(@words[last])
-    } else {
-      words[end] == @words[last]
-    }
-
-    prove (ends_right and words[end - last..end] == @words[..last])
-      == @appears_at(words, end - last)
-    if ends_right and words[end - last..end] == @words[..last] { return :yes }
+  wanted = @words.map(word => word.char_list())
+  for start in 0..words.size - wanted.size + 1 {
+    if @is_at(words, start, wanted) { return :yes }
   }
 
   :no
 }
 
-// Returns the runs of letters and digits, with their accents and without their case.
-fn words_of(text: Str) -> List<Text> {
-  folded = unicode.name_key(significant(text))
-  unicode
-    .split_where(folded, c => not is_in_word(c))
+// `wanted` is the letters of the phrase's own words.
+fn Phrase.is_at(self, words: [List<Char>], start: Int, wanted: [List<Char>]) -> Bool {
+  require 0 <= start <= words.size - wanted.size
+  proved require wanted.size == @words.size
+    and every at, word in @words { wanted[at] == word.char_list() }
+  claim result == @appears_at(words, start)
+
+  for at, letters in wanted {
+    word = words[start + at]
+    may_go_on = @is_prefix and at == wanted.size - 1
+    if not (word.size == letters.size or may_go_on) or not starts_with(word, letters) {
+      return false
+    }
+  }
+
+  true
+}
+
+// A capital I is a dotless ı in Turkish, and an i elsewhere.
+fn starts_with(word: [Char], letters: [Char]) -> Bool {
+  claim result == begins_as(word, letters)
+
+  if word.size < letters.size { return false }
+  for at, letter in letters {
+    is_same = if word[at] == 'I' { letter is 'i' | 'ı' } else { letter == word[at] }
+    if not is_same { return false }
+  }
+
+  true
+}
+
+// Returns the runs of letters and digits, with their accents, and with no capitals but I.
+fn words_of(text: Str) -> List<List<Char>> {
+  letters = folded(significant(text)).char_list()
+  letters
+    .split_where(c => not is_in_word(c))
     .filter(word => not word.is_empty())
     .map(word => copy word)
 }
+
+// Unicode's default rules would make I an i, and İ an i with a second dot, which some texts have.
+fn folded(text: Str) -> Text {
+  if text.is_ascii() {
+    return text.split('I').map(piece => piece.lower_ascii()).join("I")
+  }
+
+  if not text.has('I') and not may_have_dotted_i(text) { return unicode.name_key(text) }
+
+  // Each piece is folded as `name_key` does it, but keeps the spaces at its ends.
+  composed = unicode.nfc(text).replace("İ", "i").replace("i\u{307}", "i")
+  composed.split('I').map(piece => unicode.nfc(unicode.fold_full(unicode.nfd(piece)))).join("I")
+}
+
+fn may_have_dotted_i(text: Str) -> Bool { text.contains("İ") or text.contains("\u{307}") }
 
 fn is_in_word(c: Char) -> Bool {
   unicode.is_letter(c)
@@ -271,7 +312,7 @@ fn parse_phrase(edit input: scan.Scanner, allows_signs: Bool) -> Phrase {
   if is_quoted and not input.eat("\"") { fail input.error_at(start, "the quote isn't closed") }
 
   stem = typed.trim_suffix("*")
-  words = words_of(stem)
+  words = words_of(stem).map(word => Text.from_chars(word).replace("I", "i"))
   if words.is_empty() or (not is_quoted and typed is "and" | "or" | "not") {
     fail input.error_at(start, "expected a word, or a phrase in quotes")
   }
