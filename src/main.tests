@@ -95,6 +95,16 @@ test "the folder comes from the option, or else the environment" with scenarios 
   })
 }
 
+test "an entry is changed in a folder whose path ends in a dot" with scenarios {
+  folder = each("-C dict/.", "SLIPS_FOLDER=dict/.")
+  with_bank(() => {
+    write_file("dict/readme", "")
+    _ = slips("{folder} new bank")
+    expect slips("{folder} define bank 1 slope") == "defined 1 [s1] slope\n"
+    expect slips("-C dict show bank") == "bank: 0 quotations\n  1 [s1] slope (0)\n  review (0)\n"
+  })
+}
+
 test "a file that's damaged, or holds another word, is left as it is" with scenarios {
   with_bank(() => {
     saved = read_file("bank.slips") else panic("with_bank saved it")
