@@ -529,9 +529,10 @@ fn leave_private(name: Str) {
 const abandoned_lock = ".bank.slips.4aac2f3babc3dc9a.saving~"
 
 test "a lock that a colleague's killed command left doesn't stop a filing" with scenarios {
+  folder = each("", "-C ./.")
   with_batch_out(() => {
     leave_private(abandoned_lock)
-    expect run_command("file bank b1 q1=1 --by ann").stdout
+    expect run_command("{folder} file bank b1 q1=1 --by ann").stdout
       == "q1 is under 1 [s1] a slope or heap\n"
   })
 }
