@@ -61,13 +61,15 @@ pub fn change<E>(
   word: Str,
   apply: readonly fn(edit Entry) -> List<Text> fails E,
 ) -> List<Text> {
+  // It's locked once it's open, since adding a slash to a path such as dict/. makes it invalid.
+  directory = io.Folder.open_to_edit(folder)
   {
-    _with_others = io.lock("{folder}/", shared: true)
+    _with_others = directory.lock(shared: true)
     update(folder, word, apply)
   } catch io.Error { reason: :denied, .. } {
     // A word's lock is private for an instant after it's made, and stays so if its command dies
     // then. With the folder to ourselves, no command is in that instant.
-    _alone = io.lock("{folder}/")
+    _alone = directory.lock()
     remove_abandoned_lock(folder, word)
     update(folder, word, apply)
   }
