@@ -1133,3 +1133,14 @@ test "a Turkish word is found in any case by a test that an earlier release save
       == "q3 is under 2a [s6] of a city\nq4 is under 2a [s6] of a city\n"
   })
 }
+
+test "an entry that an earlier release misread keeps its places and its record" with scenarios {
+  with_misread_splits(() => {
+    _ = slips("reword bank s4 riverside")
+    expect read_file("bank.slips") == before_brackets.utf8()
+
+    _ = slips("file bank b1 q1=1 q3=2 --by ann")
+    saved = read_file("bank.slips") else panic("with_misread_splits saved it")
+    expect saved.cut_text(`"batches"`).0 == before_brackets.utf8_lossy().cut_text(`"batches"`).0
+  })
+}

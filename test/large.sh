@@ -9,7 +9,8 @@ slips new set
 for number in $(seq 500); do slips define set "$number" "meaning $number" > /dev/null; done
 awk 'BEGIN { for (n = 0; n < 100000; n++)
   printf "%d\tAuthor %d, Collected Works\tAnd so it was that they set out, as %s as ever, by the old road to the town.\n",
-    1500 + n % 500, n, n % 2 ? "early" : "late" }' | slips add set --size 50000
+    1500 + n % 500, n, n % 2 ? "early" : "late" }' > cards
+slips add set cards --size 50000
 
 slips take set > /dev/null
 slips file set b1 $(seq -f 'q%.0f=1' 50000) > /dev/null
@@ -47,3 +48,13 @@ slips retired set
 slips redate set q2 '' | grep -qx 'q2 is in review'
 slips redate set q2 1760 | grep -qxF 'q2 is under 1b [s502] reworded'
 slips redate set q100000 1590-1610 | grep -q '^q100000 1590-1610, '
+
+# The file still has their old dates.
+slips add set cards | grep -qx 'added 0 quotations, and skipped 100000 already there'
+head -1 cards | sed 's/^1500/1499/' | slips add set
+slips redate set q100001 1500 | grep -qx 'q100001 is the same as q1'
+
+# A test with brackets or an İ is read again for each quotation. All the late ones are here, but
+# for q1, which was recalled.
+slips split set s503 --into 1c third '"[İ]t was" and late' --rest 1d fourth > shown
+test "$(grep -c 'under 1c' shown)" = 49999
