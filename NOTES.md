@@ -1,7 +1,13 @@
 # Notes
 
 ## Open questions
-None.
+- **Should a quotation that an earlier build misfiled be brought back?** It isn't, since the ticket says
+  that the fixes move nothing by themselves. A later merge, split or round takes it on from where it
+  is. Only `recall`, or a `redate` that changes its date, undoes a split that it has passed, and no
+  command lists such quotations.
+- **Should `refine` record a verdict again if it has changed since an earlier build gave it?** It
+  doesn't, since a history has each round once. So one whose source is `?` may rightly stay in review
+  after a rest is added, while its history still says that the test "doesn't fit".
 
 ## What must always hold
 1. Every quotation is in exactly one sense, batch or review spool. None is lost or doubled, even by

@@ -137,10 +137,14 @@ different machines aren't promised to take turns.
 On a word with 100,000 quotations, most commands take under a second and about 260 MB. Each merge or
 split that moves them all adds some 30 MB to that. Splitting them all also takes up to 0.1 s for
 each term in the tests. So does refining a split on which they all wait, for each term in all of its
-rounds, and each round that leaves them all waiting adds some 60 MB to later commands.
+rounds, and each round that leaves them all waiting adds some 60 MB to later commands. Those times
+are for short quotations in English. A term takes about twice as long if its test has a bracket or an
+`İ`, and some 0.3 s in Greek.
 
 Entries from earlier builds open as they are. Once a word has a rest, a later round or a corrected
-date, a build from before that feature refuses its file as damaged, and leaves it alone.
+date, a build from before that feature refuses its file as damaged, and leaves it alone. Whatever an
+earlier build filed stays where it is. A split that it saved follows today's rules on brackets, sources
+and Turkish letters whenever a quotation next meets it.
 
 ## What's proved
 The proofs are about a word's entry in memory. They assume Stet's libraries, and that memory doesn't
@@ -194,9 +198,11 @@ history is only tested.
 - A quotation that's being filed, or whose sense is retired, follows merges, and passes a split just
   when a successor is picked as "Rounds" says. Otherwise it goes to review, and waits on that split.
 - A test passes, fails or might pass as "An editor's tests" says. This starts from a parsed test, and
-  from the words of the text and the source. Parsing and finding the words are only tested.
-- Nothing passes a split on a guess, in any round or as the rest. Whatever a missing source or date,
+  from the words of the text and the source, and covers what a capital `I` matches. Parsing, reading a
+  saved test again and finding the words are only tested. So is all that's said of brackets and `İ`.
+- Nothing passes a split on a guess, in any round or as the rest. Whatever an unknown source or date,
   or the true year in a range, turns out to be, the quotation would have gone to the same sense.
+  Telling whether a source has a letter or a digit is only tested.
 - The history gets each filing, with its reader, and then each merge and split that the quotation
   met, in order, with the round that picked and whether it was as the rest. If a split sends it to
   review, that's the last event, with each test's true verdict in every round tried.
@@ -247,7 +253,9 @@ edited to name a sense that doesn't exist, routing it again panics, and saves no
   also run together and killed. Network disks and real second accounts haven't been tried. The
   modes that let colleagues in are tested, and so is carrying on past files that one can't open.
 - That `--dry-run` and `--help` change nothing.
-- Parsing a test and finding a text's words. Random tests of every form are compared with a model.
+- Parsing a test and finding a text's words. Random tests of every form, both new and saved, are
+  compared with a model, on texts with brackets, Turkish letters and sources such as `?`.
+- That every command works however the folder's path is spelled, as in `dict/` or `dict/.`.
 - The sizes of batches, which batch or which part of the spool a reader gets, that a reader has only
   one batch, that a quotation waits on the same split after a review batch is released, and the rest
   of a history's events. Long random runs are compared with a simple model.
