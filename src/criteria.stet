@@ -20,10 +20,14 @@ data Phrase { words: List<Text>, is_prefix: Bool } where words.size > 0
 // What a test means, written for the claims alone. The code shares only `words_of`, `reread` and
 // `has_known_source` with it.
 pub spec fn Test.must_pass(self, citation: Citation) -> Bool {
+  opaque
+
   any terms in @reread() else @alternatives { all_pass(terms, citation) }
 }
 
 pub spec fn Test.must_fail(self, citation: Citation) -> Bool {
+  opaque
+
   every terms in @reread() else @alternatives { one_fails(terms, citation) }
 }
 
