@@ -348,8 +348,6 @@ pub fn Entry.add(edit self, citations: [Citation], size: BatchSize, stamp: Stamp
   fresh = unseen(citations, @quotations)
   for done, citation in fresh {
     invariant @quotations.size == old @quotations.size + done
-    invariant every at, earlier in old @quotations { @quotations[at] == earlier }
-    invariant done == 0 or (@batches.size > old @batches.size)
     invariant every at in old @batches.size..@batches.size { @batches[at] is :waiting }
     invariant every at in old @quotations.size..@quotations.size {
       @quotations[at].citation == fresh[at - old @quotations.size]
@@ -389,9 +387,8 @@ fn unseen(citations: [Citation], quotations: [Quotation]) -> List<Citation> {
 
   var known = all_citations(quotations), fresh = List<Citation>()
   spec had = known
-  for done, citation in citations {
+  for citation in citations {
     invariant every each: Citation { known.has(each) == (had.has(each) or fresh.has(each)) }
-    invariant every at in 0..done { known.has(citations[at]) }
 
     if known.add(citation) { fresh.push(citation) }
   }
@@ -403,13 +400,7 @@ fn all_citations(quotations: [Quotation]) -> Set<Citation> {
   claim every each: Citation { result.has(each) == is_among(each, quotations) }
 
   var found = Set<Citation>()
-  for done, quotation in quotations {
-    invariant every each: Citation {
-      found.has(each) == any at in 0..done { quotations[at].has_had(each) }
-    }
-
-    found.extend(quotation.citations())
-  }
+  for quotation in quotations { found.extend(quotation.citations()) }
 
   found
 }

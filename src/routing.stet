@@ -338,22 +338,6 @@ proof fn outcomes_stand(round: Round, known: Citation, truth: Citation) {
   } by {
     if successor.criterion is some(criterion) { criteria.verdicts_stand(criterion, known, truth) }
   }
-
-  if two_fit(round.successors, known) {
-    prove two_fit(round.successors, truth)
-    prove picked(round.successors, known) is none and picked(round.successors, truth) is none
-    prove outcome(round, known) is :several_pass and outcome(round, truth) is :several_pass
-  } else if picked(round.successors, known) is some(at) {
-    prove is_picked(round.successors, at, truth)
-    prove picked(round.successors, truth) == at
-  } else if outcome(round, known) is not :in_doubt {
-    prove every at, each in round.successors {
-      if each.fits(known) { is_picked(round.successors, at, known) }
-    }
-
-    prove every each in round.successors { each.is_ruled_out(known) }
-    prove picked(round.successors, truth) is none
-  }
 }
 
 // A new round changes the route of just the filings that its split had sent to review, and they go
