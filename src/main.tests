@@ -1144,3 +1144,78 @@ test "an entry that an earlier release misread keeps its places and its record" 
     expect saved.cut_text(`"batches"`).0 == before_brackets.utf8_lossy().cut_text(`"batches"`).0
   })
 }
+
+// This has a hop of each kind that's saved for a split. s1 is split into s4 and s5, in two rounds.
+// q1 was recalled, q2 waits on s1, q3 is under s4 as the rest, and ann has q4 to q7 in b1.
+const with_rounds: [u8] = embed "golden/with_rounds.slips"
+
+test "a saved entry's histories and rounds are printed, and saved again as they were"
+    with scenarios {
+  with_bank(() => {
+    write_file("bank.slips", with_rounds)
+    expect slips("review bank") == """
+      q1 1605, Bacon: the river bank
+        2027-01-09 ed: added it to b1
+        2027-01-09 ann: took it in b1
+        2027-01-09 ann: filed it from b1 under s1, as sense 1
+        2027-01-09 ann: s1 was split, and the tests picked s4
+        2027-01-09 ed: recalled it from s4 to review
+      q2 1776, Smith: a bank of cloud over the river
+        2027-01-09 ed: added it to b1
+        2027-01-09 ann: took it in b1
+        2027-01-09 ann: filed it from b1 under s1, as sense 1
+        2027-01-09 ann: s1 was split, and the tests left it for review: s4 fits, s5 fits
+        2027-01-09 flo: s1 was split, and the tests left it for review: in round 2, s5 doesn't fit
+        2027-01-09 flo: changed its date from 1767 to 1776
+
+      """
+    expect slips("history bank q3") == """
+      q3 1850, Mill: a grassy bank
+        2027-01-09 ed: added it to b1
+        2027-01-09 ann: took it in b1
+        2027-01-09 ann: filed it from b1 under s1, as sense 1
+        2027-01-09 ann: s1 was split, and the tests left it for review: s4 doesn't fit, s5 doesn't fit
+        2027-01-09 flo: s1 was split, and round 2 picked s4 as the rest
+
+      """
+    expect slips("retired bank") == """
+      1 [s1] a slope or heap: split by ed on 2027-01-09
+        into 1a [s4] riverside (if river)
+        into 1b [s5] mass of cloud (if cloud*)
+        round 2 by flo on 2027-01-09
+          into 1b [s5] mass of cloud (if fog or mist)
+          into 1a [s4] riverside (the rest)
+
+      """
+    _ = slips("reword bank s4 riverside")
+    expect read_file("bank.slips") == with_rounds.utf8()
+  })
+}
+
+test "a late filing follows a renumbering and a merge, and a released batch gets a new sheet"
+    with scenarios {
+  with_bank(() => {
+    write_file("bank.slips", with_rounds)
+    expect slips("renumber bank s2=3 s3=2")
+      == "renumbered 3 [s2] a place for money\nrenumbered 2 [s3] a row of oars\n"
+    expect slips("merge bank s4 s5 --into 1 'a raised mass'")
+      == "merged s4, s5 into 1 [s6] a raised mass\n"
+    expect slips("file bank b1 q4=2 q5=3 q6=1 --by ann") == """
+      q4 is under 3 [s2] a place for money
+      q5 is under 2 [s3] a row of oars
+      q6 is under 1 [s6] a raised mass
+
+      """
+    expect slips("release bank b1 --by ann") == "what was left of b1 is now in b2\n"
+    expect slips("take bank --by bo") == """
+      bank: batch b2, with bo
+      Senses, as numbered for this batch:
+        1 [s6] a raised mass
+        2 [s3] a row of oars
+        3 [s2] a place for money
+      Quotations:
+        q7 1900-1910, source unknown: the bank has failed
+
+      """
+  })
+}
