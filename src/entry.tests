@@ -3,6 +3,7 @@
 import random
 import ./criteria
 import ./report
+import ./routing { Pick, Trial }
 import ./samples { Rule, Slip }
 import ./senses { Successor }
 
@@ -360,12 +361,10 @@ fn wait(quotation: Quotation) -> Wait? {
   for event in quotation.history[filed..] {
     if event.step is :redated(_, _) { is_redated = true }
     (:redirected(hop) | :rerouted(hop)) = event.step else continue
-    rounds: List<Int> = match hop {
-      :undecided(from, _) if from == split => [1]
-      :undecided_in(from, trials) if from == split => trials.map(trial => trial.round)
-      else => continue
-    }
+    :undecided(from, trials) = hop else continue
+    if from != split { continue }
 
+    rounds = trials.map(trial => trial.round)
     if is_redated and rounds[0] == 1 { rounds_tried.clear() }
     rounds_tried.extend(rounds)
     is_redated = false
@@ -436,8 +435,8 @@ test "those runs often follow a merge, pass a split and stop at one" {
     for event in checked_run(seed).quotations.flat_map(quotation => quotation.history) {
       match event.step {
         :redirected(:merged(_, _)) => merged += 1
-        :redirected(:picked(_, _)) => picked += 1
-        :redirected(:undecided(_, _)) => undecided += 1
+        :redirected(:picked(_, Pick { round: 1, is_rest: false, .. })) => picked += 1
+        :redirected(:undecided(_, [Trial { round: 1, .. }])) => undecided += 1
         else => {}
       }
     }
@@ -454,8 +453,9 @@ test "they often refine a split, and so file a quotation, keep it waiting or pas
         :rerouted(hop) = event.step else continue
         if quotation.history[at - 1].step is :released(_) { on_release += 1 }
         match hop {
-          :picked_in(_, pick) => if pick.is_rest { as_rest += 1 } else { by_test += 1 }
-          :undecided_in(_, _) => waiting += 1
+          :picked(_, pick) if pick.is_rest => as_rest += 1
+          :picked(_, pick) if pick.round > 1 => by_test += 1
+          :undecided(_, [.., last]) if last.round > 1 => waiting += 1
           else => {}
         }
       }

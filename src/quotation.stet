@@ -38,8 +38,7 @@ pub fn Quotation.settle(edit self, senses: Senses, id: SenseId, stamp: Stamp) {
 
   // One that goes to review has the reason at the end of its history.
   claim if @place is :review {
-    @history.last() is some(event)
-      and event.step is :redirected(:undecided(_, _) | :undecided_in(_, _))
+    @history.last() is some(event) and event.step is :redirected(:undecided(_, _))
   }
 
   found = route(senses, id, @citation)
@@ -56,12 +55,11 @@ pub fn Quotation.reroute(edit self, senses: Senses, split: SenseId, stamp: Stamp
 
   found = route(senses, split, @citation)
   @place = if found.end is some(end) { :sense(end) } else { :review }
-  if found.hops is [only] and only is :undecided(_, _) | :undecided_in(_, _) {
+  if found.hops is [:undecided(_, trials)] {
     // It's still waiting, and its history has the verdicts of the rounds that it had met.
     tried = @rounds_tried()
-    :undecided_in(_, trials) = only else return
     news = trials.filter(trial => trial.round > tried)
-    if not news.is_empty() { @move(:review, :rerouted(:undecided_in(split, news)), stamp) }
+    if not news.is_empty() { @move(:review, :rerouted(:undecided(split, news)), stamp) }
   } else {
     @history.append(found.hops.map(hop => Event { step: :rerouted(hop), stamp }))
   }
@@ -109,9 +107,7 @@ pub spec fn Quotation.is_corrected(
 // It may not be, even by its old date, if an earlier release found other words in its text.
 fn Quotation.is_at_end_of(self, found: Route) -> Bool {
   if found.end is some(end) { return @place == :sense(end) }
-  @place is :review
-    and found.hops.last() is some(:undecided(split, _) | :undecided_in(split, _))
-    and @waits_on() == split
+  @place is :review and found.hops.last() is some(:undecided(split, _)) and @waits_on() == split
 }
 
 // One that was in the spool already keeps its turn there.
@@ -170,13 +166,13 @@ spec fn Quotation.reached(self, since: Int, at: Int, start: SenseId) -> SenseId?
 pub fn Quotation.waits_on(self) -> SenseId? {
   claim (result is not none) == any at, event in @history {
     event.step is :redirected(sent) | :rerouted(sent)
-      and sent is :undecided(_, _) | :undecided_in(_, _)
+      and sent is :undecided(_, _)
       and every later in at + 1..@history.size {
         @history[later].step is :taken(_) | :released(_) | :redated(_, _)
       }
   }
 
-  if @last_hop() is some(:undecided(split, _) | :undecided_in(split, _)) { split } else { none }
+  if @last_hop() is some(:undecided(split, _)) { split } else { none }
 }
 
 // The sense that a reader last filed it under. It's none if a person has sent it to review since.
@@ -206,7 +202,7 @@ pub fn Quotation.is_newly_redated(self) -> Bool {
 
 // How many rounds it has met of the split that it waits on.
 fn Quotation.rounds_tried(self) -> Int {
-  if @last_hop() is some(:undecided_in(_, [.., last])) { last.round } else { 1 }
+  if @last_hop() is some(:undecided(_, [.., last])) { last.round } else { 1 }
 }
 
 // It's none if someone has filed or recalled the quotation since. Review batches and corrections

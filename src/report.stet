@@ -4,7 +4,7 @@ import ./citation { date_text }
 import ./entry { Entry }
 import ./ids { BatchId, QuotationId, SenseId }
 import ./quotation { Place, Step }
-import ./routing { Finding, Hop, Trial }
+import ./routing { Finding, Hop, Pick, Trial }
 import ./senses { Round, Senses, Stamp }
 
 pub fn overview(entry: Entry) -> List<Text> {
@@ -114,19 +114,21 @@ fn step_text(step: Step) -> Text {
 fn hop_text(hop: Hop) -> Text {
   match hop {
     :merged(from, into) => "it followed the merge of {from} into {into}"
-    :picked(from, into) => "{from} was split, and the tests picked {into}"
-    :picked_in(from, pick) => {
-      how = if pick.is_rest { " as the rest" } else { "" }
-      "{from} was split, and round {pick.round} picked {pick.into}{how}"
-    }
-    :undecided(from, findings) => left_for_review(from, findings_text(findings))
-    :undecided_in(from, trials) =>
-      left_for_review(from, trials.map(trial => trial_text(trial)).join("; "))
+    :picked(from, pick) => "{from} was split, and {pick_text(pick)}"
+    :undecided(from, trials) =>
+      "{from} was split, and the tests left it for review: {trials_text(trials)}"
   }
 }
 
-fn left_for_review(split: SenseId, verdicts: Str) -> Text {
-  "{split} was split, and the tests left it for review: {verdicts}"
+fn pick_text(pick: Pick) -> Text {
+  if pick.is_by_first_tests() { return "the tests picked {pick.into}" }
+  how = if pick.is_rest { " as the rest" } else { "" }
+  "round {pick.round} picked {pick.into}{how}"
+}
+
+fn trials_text(trials: [Trial]) -> Text {
+  if trials is [only] and only.round == 1 { return findings_text(only.findings) }
+  trials.map(trial => trial_text(trial)).join("; ")
 }
 
 fn trial_text(trial: Trial) -> Text {

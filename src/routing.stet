@@ -13,14 +13,44 @@ pub data Trial { round: Int, findings: List<Finding> }
 
 pub data Pick { round: Int, into: SenseId, is_rest: Bool }
 
-// What happened to a quotation at one retired sense. `picked` and `undecided` are for when the
-// tests of the first round are all that mattered.
+pub fn Pick.is_by_first_tests(self) -> Bool { @round == 1 and not @is_rest }
+
+// What happened to a quotation at one retired sense. An undecided one was left for review.
 pub type Hop is Json =
+  | merged(from: SenseId, into: SenseId)
+  | picked(from: SenseId, Pick)
+  | undecided(from: SenseId, List<Trial>)
+
+// Only the saved file has two shapes for a hop at a split. If the first round's tests are all that
+// mattered, it's saved as it was before there were rounds, which an older build can still read.
+pub type SavedHop =
   | merged(from: SenseId, into: SenseId)
   | picked(from: SenseId, into: SenseId)
   | undecided(from: SenseId, findings: List<Finding>)
   | picked_in(from: SenseId, Pick)
   | undecided_in(from: SenseId, List<Trial>)
+
+pub Hop is StandIn {
+  fn stand_in(self) -> SavedHop {
+    match self {
+      :merged(from, into) => :merged(from, into)
+      :picked(from, pick) if pick.is_by_first_tests() => :picked(from, pick.into)
+      :picked(from, pick) => :picked_in(from, pick)
+      :undecided(from, [only]) if only.round == 1 => :undecided(from, only.findings)
+      :undecided(from, trials) => :undecided_in(from, trials)
+    }
+  }
+
+  fn from_stand_in(take saved: SavedHop) -> Hop? {
+    match take saved {
+      :merged(from, into) => Hop.merged(from, into)
+      :picked(from, into) => Hop.picked(from, Pick { round: 1, into, is_rest: false })
+      :picked_in(from, pick) => Hop.picked(from, pick)
+      :undecided(from, findings) => Hop.undecided(from, [Trial { round: 1, findings }])
+      :undecided_in(from, trials) => Hop.undecided(from, trials)
+    }
+  }
+}
 
 // `end` is none if the quotation has to go to review.
 pub data Route { hops: List<Hop>, end: SenseId? }
@@ -126,16 +156,15 @@ pub spec fn obstacle(senses: Senses, id: SenseId, citation: Citation) -> SenseId
 pub spec fn Hop.start(self) -> SenseId {
   match self {
     :merged(from, _) | :picked(from, _) | :undecided(from, _) => from
-    :picked_in(from, _) | :undecided_in(from, _) => from
   }
 }
 
 // It's none if the hop ends in review.
 pub spec fn Hop.end(self) -> SenseId? {
   match self {
-    :merged(_, into) | :picked(_, into) => into
-    :picked_in(_, pick) => pick.into
-    :undecided(_, _) | :undecided_in(_, _) => none
+    :merged(_, into) => into
+    :picked(_, pick) => pick.into
+    :undecided(_, _) => none
   }
 }
 
@@ -155,10 +184,8 @@ spec fn Hop.is_true_of(self, rounds: Rounds, citation: Citation) -> Bool {
   is_by_test = outcome(rounds[last], citation) is :picks(_)
   @end() == chosen(rounds, citation) and match self {
     :merged(_, _) => false
-    :picked(_, _) => last == 0 and is_by_test
-    :picked_in(_, pick) => pick.round == last + 1 and pick.is_rest != is_by_test
-    :undecided(_, findings) => last == 0 and are_true(findings, rounds[0].successors, citation)
-    :undecided_in(_, trials) => trials.size == last + 1 and are_trials_of(trials, rounds, citation)
+    :picked(_, pick) => pick.round == last + 1 and pick.is_rest != is_by_test
+    :undecided(_, trials) => trials.size == last + 1 and are_trials_of(trials, rounds, citation)
   }
 }
 
@@ -203,11 +230,7 @@ pub fn route(senses: Senses, start: SenseId, citation: Citation) -> Route {
 
   // A quotation that goes to review is always given the reason.
   claim if result.end is none {
-    result.hops.last() is some(:undecided(_, _) | :undecided_in(_, _))
-  }
-
-  claim if result.end is none {
-    result.hops.last() is some(last) and last.start() == obstacle(senses, start, citation)
+    result.hops.last() is some(:undecided(split, _)) and split == obstacle(senses, start, citation)
   }
 
   claim is_trail(result.hops, start, result.end, senses, citation)
@@ -229,11 +252,8 @@ pub fn route(senses: Senses, start: SenseId, citation: Citation) -> Route {
       :split(rounds) => {
         hop = hop_at_split(id, rounds, citation)
         hops.push(hop)
-        match hop {
-          :picked(_, into) => id = into
-          :picked_in(_, pick) => id = pick.into
-          else => return Route { hops, end: none }
-        }
+        :picked(_, pick) = hop else return Route { hops, end: none }
+        id = pick.into
       }
     }
   }
@@ -251,12 +271,11 @@ fn hop_at_split(id: SenseId, rounds: Rounds, citation: Citation) -> Hop {
     (findings, found) = try_round(round, citation)
     has_failed_all = has_failed_all and found is :all_fail
     if found is :picks(into) {
-      if at == 0 { return :picked(id, into) }
-      return :picked_in(id, Pick { round: at + 1, into, is_rest: false })
+      return :picked(id, Pick { round: at + 1, into, is_rest: false })
     }
 
     if has_failed_all and round.rest is some(into) {
-      return :picked_in(id, Pick { round: at + 1, into, is_rest: true })
+      return :picked(id, Pick { round: at + 1, into, is_rest: true })
     }
 
     trials.push(Trial { round: at + 1, findings })
@@ -265,7 +284,7 @@ fn hop_at_split(id: SenseId, rounds: Rounds, citation: Citation) -> Hop {
     if found is :in_doubt { break }
   }
 
-  if trials is [only] { :undecided(id, only.findings) } else { :undecided_in(id, trials) }
+  :undecided(id, trials)
 }
 
 fn try_round(round: Round, citation: Citation) -> (List<Finding>, Outcome) {

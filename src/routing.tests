@@ -19,11 +19,13 @@ fn split_by(tests: [Str]) -> Senses {
   all
 }
 
+fn by_first_tests(into: SenseId) -> Hop { :picked(s(1), Pick { round: 1, into, is_rest: false }) }
+
 fn route_undated(all: Senses, text: Str) -> Route { route(all, s(1), parse_lines("\t\t{text}")[0]) }
 
 test "a split moves a quotation that passes exactly one test" {
   all = split_by(["river", "money"])
-  expect route_undated(all, "river bank") == Route { hops: [:picked(s(1), s(2))], end: s(2) }
+  expect route_undated(all, "river bank") == Route { hops: [by_first_tests(s(2))], end: s(2) }
   expect route_undated(all, "money bank").end == s(3)
   expect route_undated(all, each("river of money", "bank")).end is none
 }
@@ -34,7 +36,7 @@ test "a test that can't be decided stands in the way of one that passes" {
     Finding { sense: s(3), verdict: :unknown },
   ]
   expect route_undated(split_by(["river", "since:1900"]), "river bank")
-    == Route { hops: [:undecided(s(1), findings)], end: none }
+    == Route { hops: [:undecided(s(1), [Trial { round: 1, findings }])], end: none }
 }
 
 test "a successor with no test is never picked, even when it's all that's left" {
@@ -47,7 +49,7 @@ test "a filing follows a chain of splits and merges" {
   var all = split_by(["river", "money", "cloud"])
   _ = all.merge([s(2), s(4)], "2", "a heap", stamp)
   expect route_undated(all, "cloud bank")
-    == Route { hops: [:picked(s(1), s(4)), :merged(s(4), s(5))], end: s(5) }
+    == Route { hops: [by_first_tests(s(4)), :merged(s(4), s(5))], end: s(5) }
 }
 
 test "an ambiguous split isn't passed even if its halves have been merged again" {
@@ -78,14 +80,15 @@ test "a later round is tried if no test passes or two do, and overturns no pick"
   var all = split_by(["river", "money"])
   all.add_round(["", "bank"])
   expect route_undated(all, each("bank", "bank by the river of money")).hops
-    == [:picked_in(s(1), Pick { round: 2, into: s(3), is_rest: false })]
-  expect route_undated(all, "river bank").hops == [:picked(s(1), s(2))]
+    == [:picked(s(1), Pick { round: 2, into: s(3), is_rest: false })]
+  expect route_undated(all, "river bank").hops == [by_first_tests(s(2))]
 }
 
 test "a test that might pass shuts out the later rounds and the rest, unless two others do pass" {
   var all = split_by(["river", "money", "since:1900"])
   all.add_round(["bank"], rest: s(3))
-  expect route_undated(all, each("bank", "river bank", "heap")).hops is [:undecided(_, _)]
+  expect route_undated(all, each("bank", "river bank", "heap")).hops
+    is [:undecided(_, [Trial { round: 1, .. }])]
   expect route_undated(all, "bank by the river of money").end == s(2)
 }
 
@@ -94,7 +97,7 @@ test "the rest is only for what has failed every test so far" {
   all.add_round(["mud", "gold"])
   all.add_round([], rest: s(4))
   expect route_undated(all, "bank").hops
-    == [:picked_in(s(1), Pick { round: 3, into: s(4), is_rest: true })]
+    == [:picked(s(1), Pick { round: 3, into: s(4), is_rest: true })]
   expect route_undated(all, each("river of money", "mud and gold")).end is none
 
   all.add_round(["", "bank"])
@@ -120,5 +123,5 @@ test "a quotation that's left for review has the verdicts of just the rounds tha
     Trial { round: 1, findings: first },
     Trial { round: 2, findings: [Finding { sense: s(3), verdict: :unknown }] },
   ]
-  expect route_undated(all, "bank") == Route { hops: [:undecided_in(s(1), trials)], end: none }
+  expect route_undated(all, "bank") == Route { hops: [:undecided(s(1), trials)], end: none }
 }
