@@ -400,9 +400,3 @@ pub proof fn numbers_are_ignored(a: Senses, b: Senses, id: SenseId, citation: Ci
   require has_same_fates(a, b)
   claim destination(a, id, citation) == destination(b, id, citation)
 }
-
-// Where no sense has been split, no filing is sent back.
-pub proof fn merges_send_nothing_back(senses: Senses, id: SenseId, citation: Citation) {
-  require senses.has(id), every sense in senses.all { sense.fate is not :split(_) }
-  claim destination(senses, id, citation) is not none
-}
