@@ -360,7 +360,7 @@ fn wait(quotation: Quotation) -> Wait? {
   var rounds_tried = List<Int>(), is_redated = false
   for event in quotation.history[filed..] {
     if event.step is :redated(_, _) { is_redated = true }
-    (:redirected(hop) | :rerouted(hop)) = event.step else continue
+    (:routed(hop) | :routed_from_spool(hop)) = event.step else continue
     :undecided(from, trials) = hop else continue
     if from != split { continue }
 
@@ -381,7 +381,7 @@ fn deed(event: Event) -> Text? {
     :released(_) => "released"
     :recalled(_) => "recalled"
     :redated(from, to) => redating(from, to)
-    :redirected(_) | :rerouted(_) => return none
+    :routed(_) | :routed_from_spool(_) => return none
   }
 
   "{event.stamp.by} {verb}"
@@ -434,9 +434,9 @@ test "those runs often follow a merge, pass a split and stop at one" {
   for seed in 0..20 {
     for event in checked_run(seed).quotations.flat_map(quotation => quotation.history) {
       match event.step {
-        :redirected(:merged(_, _)) => merged += 1
-        :redirected(:picked(_, Pick { round: 1, is_rest: false, .. })) => picked += 1
-        :redirected(:undecided(_, [Trial { round: 1, .. }])) => undecided += 1
+        :routed(:merged(_, _)) => merged += 1
+        :routed(:picked(_, Pick { round: 1, is_rest: false, .. })) => picked += 1
+        :routed(:undecided(_, [Trial { round: 1, .. }])) => undecided += 1
         else => {}
       }
     }
@@ -450,7 +450,7 @@ test "they often refine a split, and so file a quotation, keep it waiting or pas
   for seed in 0..20 {
     for quotation in checked_run(seed, refining, steps: 600).quotations {
       for at, event in quotation.history {
-        :rerouted(hop) = event.step else continue
+        :routed_from_spool(hop) = event.step else continue
         if quotation.history[at - 1].step is :released(_) { on_release += 1 }
         match hop {
           :picked(_, pick) if pick.is_rest => as_rest += 1
@@ -472,7 +472,7 @@ test "they often route a corrected quotation from a sense, from the spool and on
       for at, event in quotation.history {
         if event.step is not :redated(_, _) { continue }
         match quotation.history[at + 1..].filter(next => next.step is not :redated(_, _)) {
-          [next, ..] if next.stamp == event.stamp => if next.step is :redirected(_) {
+          [next, ..] if next.stamp == event.stamp => if next.step is :routed(_) {
             from_sense += 1
           } else {
             from_spool += 1

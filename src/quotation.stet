@@ -13,11 +13,13 @@ pub type Step =
   | added(BatchId)
   | taken(BatchId)
   | filed(BatchId, Choice, meant: SenseId?)
-  | redirected(Hop)
-  | rerouted(Hop)  // when it was in the spool already
+  | routed(Hop)
+  | routed_from_spool(Hop)  // which leaves its turn there as it was
   | released(BatchId)
   | recalled(SenseId)
   | redated(from: Years?, to: Years?)
+
+pub Step is Json { routed as "redirected", routed_from_spool as "rerouted" }
 
 pub data Event { step: Step, stamp: Stamp }
 
@@ -38,12 +40,12 @@ pub fn Quotation.settle(edit self, senses: Senses, id: SenseId, stamp: Stamp) {
 
   // One that goes to review has the reason at the end of its history.
   claim if @place is :review {
-    @history.last() is some(event) and event.step is :redirected(:undecided(_, _))
+    @history.last() is some(event) and event.step is :routed(:undecided(_, _))
   }
 
   found = route(senses, id, @citation)
   @place = if found.end is some(end) { :sense(end) } else { :review }
-  @history.append(found.hops.map(hop => Event { step: :redirected(hop), stamp }))
+  @history.append(found.hops.map(hop => Event { step: :routed(hop), stamp }))
 }
 
 // Routes the quotation on from the split that it waits on, which may have gained rounds.
@@ -59,9 +61,11 @@ pub fn Quotation.reroute(edit self, senses: Senses, split: SenseId, stamp: Stamp
     // It's still waiting, and its history has the verdicts of the rounds that it had met.
     tried = @rounds_tried()
     news = trials.filter(trial => trial.round > tried)
-    if not news.is_empty() { @move(:review, :rerouted(:undecided(split, news)), stamp) }
+    if not news.is_empty() {
+      @move(:review, :routed_from_spool(:undecided(split, news)), stamp)
+    }
   } else {
-    @history.append(found.hops.map(hop => Event { step: :rerouted(hop), stamp }))
+    @history.append(found.hops.map(hop => Event { step: :routed_from_spool(hop), stamp }))
   }
 }
 
@@ -115,7 +119,7 @@ pub fn Quotation.follow(edit self, found: Route, stamp: Stamp) {
   is_in_spool = @place is :review
   @place = if found.end is some(end) { :sense(end) } else { :review }
   @history.append(found.hops.map(hop => Event {
-    step: if is_in_spool { :rerouted(hop) } else { :redirected(hop) },
+    step: if is_in_spool { :routed_from_spool(hop) } else { :routed(hop) },
     stamp,
   }))
 }
@@ -144,7 +148,7 @@ pub spec fn resting_place(senses: Senses, id: SenseId, citation: Citation) -> Pl
 pub spec fn Quotation.records_route(self, since: Int, start: SenseId, senses: Senses) -> Bool {
   0 <= since <= @history.size
     and (every at in since..@history.size {
-      @history[at].step is :redirected(hop) | :rerouted(hop)
+      @history[at].step is :routed(hop) | :routed_from_spool(hop)
         and hop.is_true(senses, @citation)
         and @reached(since, at, start) == hop.start()
     })
@@ -155,7 +159,7 @@ pub spec fn Quotation.records_route(self, since: Int, start: SenseId, senses: Se
 // The sense that such a route had reached before the event at `at`.
 spec fn Quotation.reached(self, since: Int, at: Int, start: SenseId) -> SenseId? {
   if at == since { return start }
-  if (try @history.get(at - 1)).step is :redirected(hop) | :rerouted(hop) {
+  if (try @history.get(at - 1)).step is :routed(hop) | :routed_from_spool(hop) {
     hop.end()
   } else {
     none
@@ -165,7 +169,7 @@ spec fn Quotation.reached(self, since: Int, at: Int, start: SenseId) -> SenseId?
 // The split that last sent it to review, until a reader files it again. It's none if a person did.
 pub fn Quotation.waits_on(self) -> SenseId? {
   claim (result is not none) == any at, event in @history {
-    event.step is :redirected(sent) | :rerouted(sent)
+    event.step is :routed(sent) | :routed_from_spool(sent)
       and sent is :undecided(_, _)
       and every later in at + 1..@history.size {
         @history[later].step is :taken(_) | :released(_) | :redated(_, _)
@@ -210,12 +214,12 @@ fn Quotation.rounds_tried(self) -> Int {
 fn Quotation.last_hop(self) -> read Hop? {
   event =
     try @history.last_where(event => event.step is not :taken(_) | :released(_) | :redated(_, _))
-  if event.step is :redirected(hop) | :rerouted(hop) { hop } else { none }
+  if event.step is :routed(hop) | :routed_from_spool(hop) { hop } else { none }
 }
 
-// This sets its turn in the spool, so being rerouted or corrected doesn't count.
+// This sets its turn in the spool, so being routed from there or corrected doesn't count.
 pub fn Quotation.last_moved(self) -> Moment {
-  (@history.last_where(event => event.step is not :rerouted(_) | :redated(_, _))
+  (@history.last_where(event => event.step is not :routed_from_spool(_) | :redated(_, _))
     else @history[0]).stamp.at
 }
 

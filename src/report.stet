@@ -104,7 +104,7 @@ fn step_text(step: Step) -> Text {
     :filed(batch, :number(number), some(meant)) =>
       "filed it from {batch} under {meant}, as sense {number}"
     :filed(batch, _, some(meant)) => "filed it from {batch} under {meant}"
-    :redirected(hop) | :rerouted(hop) => hop_text(hop)
+    :routed(hop) | :routed_from_spool(hop) => hop_text(hop)
     :released(batch) => "released it from {batch}"
     :recalled(from) => "recalled it from {from} to review"
     :redated(from, to) => "changed its date from {date_text(from)} to {date_text(to)}"
