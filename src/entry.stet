@@ -264,7 +264,7 @@ pub fn Entry.merge(
   }
 
   into = @senses.merge(merged, number, gloss, stamp)
-  resettle(edit @quotations, @senses, stamp)
+  route_filed(edit @quotations, @senses, stamp)
   into
 }
 
@@ -279,7 +279,7 @@ pub fn Entry.split(edit self, id: SenseId, drafts: [Draft], stamp: Stamp, has_re
   }
 
   @senses.split(id, drafts, stamp, has_rest)
-  resettle(edit @quotations, @senses, stamp)
+  route_filed(edit @quotations, @senses, stamp)
 }
 
 // Adds a round to a split, routes what waits on it in the spool, and returns the round's number.
@@ -291,7 +291,7 @@ pub fn Entry.refine(edit self, id: SenseId, round: Round) -> Int {
   claim @batches == old @batches
   claim every at, earlier in old @quotations {
     if succeeds and earlier.place is :review and earlier.waits_on() == id {
-      @quotations[at].is_rerouted(earlier, id, @senses)
+      @quotations[at].has_tried_new_rounds(earlier, id, @senses)
     } else {
       @quotations[at] == earlier
     }
@@ -301,14 +301,14 @@ pub fn Entry.refine(edit self, id: SenseId, round: Round) -> Int {
   for done, edit quotation in @quotations {
     invariant every at, earlier in old @quotations {
       if at < done and earlier.place is :review and earlier.waits_on() == id {
-        @quotations[at].is_rerouted(earlier, id, @senses)
+        @quotations[at].has_tried_new_rounds(earlier, id, @senses)
       } else {
         @quotations[at] == earlier
       }
     }
 
     if quotation.place is :review and quotation.waits_on() == id {
-      quotation.reroute(@senses, id, round.stamp)
+      quotation.try_new_rounds(@senses, id, round.stamp)
     }
   }
 
@@ -316,7 +316,7 @@ pub fn Entry.refine(edit self, id: SenseId, round: Round) -> Int {
 }
 
 // What was filed before a revision goes the same way as what's filed after it.
-fn resettle(edit quotations: List<Quotation>, senses: Senses, stamp: Stamp) {
+fn route_filed(edit quotations: List<Quotation>, senses: Senses, stamp: Stamp) {
   claim quotations.size == old quotations.size and keeps_all(old quotations, quotations)
   claim follows_records(old quotations, quotations, senses)
   claim every at, earlier in old quotations {
@@ -324,7 +324,7 @@ fn resettle(edit quotations: List<Quotation>, senses: Senses, stamp: Stamp) {
   }
 
   for edit quotation in quotations {
-    if quotation.place is :sense(id) { quotation.settle(senses, id, stamp) }
+    if quotation.place is :sense(id) { quotation.route_from(senses, id, stamp) }
   }
 }
 
@@ -493,9 +493,9 @@ pub fn Entry.release(edit self, batch: BatchId, stamp: Stamp) -> Place {
       quotation.move(place, :released(batch), stamp)
       if place is not :review { continue }
       if is_redated and quotation.filed_under() is some(start) {
-        quotation.follow(routing.route(@senses, start, quotation.citation), stamp)
+        quotation.route_from(@senses, start, stamp)
       } else if quotation.waits_on() is some(split) and @senses.is_refined(split) {
-        quotation.reroute(@senses, split, stamp)
+        quotation.try_new_rounds(@senses, split, stamp)
       }
     }
   }
@@ -636,8 +636,12 @@ fn Entry.file_one(edit self, batch: BatchId, id: QuotationId, choice: Choice, st
   if meant is some(sense) and not @senses.has(sense) { fail Refusal.no_such_sense(sense) }
 
   edit quotation = @quotations[Int(id)]
-  quotation.move(:review, :filed(batch, choice, meant), stamp)
-  if meant is some(sense) { quotation.settle(@senses, sense, stamp) }
+  if meant is some(sense) {
+    quotation.move(:sense(sense), :filed(batch, choice, sense), stamp)
+    quotation.route_from(@senses, sense, stamp)
+  } else {
+    quotation.move(:review, :filed(batch, choice, none), stamp)
+  }
 }
 
 spec fn Entry.can_file(self, batch: BatchId, filings: [Filing], reader: Str) -> Bool {

@@ -31,32 +31,49 @@ pub fn Quotation.move(edit self, place: Place, step: Step, stamp: Stamp) {
   @history.push(Event { step, stamp })
 }
 
+// Puts the quotation where the route ends, and records each hop on the way.
+fn Quotation.follow(edit self, found: Route, stamp: Stamp) {
+  is_in_spool = @place is :review
+  @place = place_after(found)
+  @history.append(found.hops.map(hop => Event {
+    step: if is_in_spool { :routed_from_spool(hop) } else { :routed(hop) },
+    stamp,
+  }))
+}
+
+fn place_after(found: Route) -> Place {
+  if found.end is some(end) { :sense(end) } else { :review }
+}
+
 // Puts the quotation under this sense, or wherever the records of its retirement lead.
-pub fn Quotation.settle(edit self, senses: Senses, id: SenseId, stamp: Stamp) {
+pub fn Quotation.route_from(edit self, senses: Senses, id: SenseId, stamp: Stamp) {
   require senses.has(id)
   claim @place == resting_place(senses, id, @citation) and @continues(old self)
   claim @citation == old @citation and @records_route(old @history.size, id, senses)
   claim if @place is :review { @waits_on() == obstacle(senses, id, @citation) }
 
-  // One that goes to review has the reason at the end of its history.
+  // One that goes to review has the reason at the end of its history, and takes a new turn in the
+  // spool unless it was there already.
   claim if @place is :review {
-    @history.last() is some(event) and event.step is :routed(:undecided(_, _))
+    @history.last() is some(event)
+      and if old @place is :review {
+        event.step is :routed_from_spool(:undecided(_, _))
+      } else {
+        event.step is :routed(:undecided(_, _))
+      }
   }
 
-  found = route(senses, id, @citation)
-  @place = if found.end is some(end) { :sense(end) } else { :review }
-  @history.append(found.hops.map(hop => Event { step: :routed(hop), stamp }))
+  @follow(route(senses, id, @citation), stamp)
 }
 
-// Routes the quotation on from the split that it waits on, which may have gained rounds.
-pub fn Quotation.reroute(edit self, senses: Senses, split: SenseId, stamp: Stamp) {
+// Routes a quotation in the spool on from the split that it waits on, which may have gained rounds.
+pub fn Quotation.try_new_rounds(edit self, senses: Senses, split: SenseId, stamp: Stamp) {
   require senses.has(split)
-  proved require @waits_on() == split
-  claim @is_rerouted(old self, split, senses) and @continues(old self)
+  proved require @place is :review and @waits_on() == split
+  claim @has_tried_new_rounds(old self, split, senses) and @continues(old self)
   claim @citation == old @citation
 
   found = route(senses, split, @citation)
-  @place = if found.end is some(end) { :sense(end) } else { :review }
   if found.hops is [:undecided(_, trials)] {
     // It's still waiting, and its history has the verdicts of the rounds that it had met.
     tried = @rounds_tried()
@@ -65,7 +82,7 @@ pub fn Quotation.reroute(edit self, senses: Senses, split: SenseId, stamp: Stamp
       @move(:review, :routed_from_spool(:undecided(split, news)), stamp)
     }
   } else {
-    @history.append(found.hops.map(hop => Event { step: :routed_from_spool(hop), stamp }))
+    @follow(found, stamp)
   }
 }
 
@@ -108,25 +125,15 @@ pub spec fn Quotation.is_corrected(
     }
 }
 
-// It may not be, even by its old date, if an earlier release found other words in its text.
+// It may not be, even by its old date, if an earlier build found other words in its text.
 fn Quotation.is_at_end_of(self, found: Route) -> Bool {
-  if found.end is some(end) { return @place == :sense(end) }
-  @place is :review and found.hops.last() is some(:undecided(split, _)) and @waits_on() == split
-}
-
-// One that was in the spool already keeps its turn there.
-pub fn Quotation.follow(edit self, found: Route, stamp: Stamp) {
-  is_in_spool = @place is :review
-  @place = if found.end is some(end) { :sense(end) } else { :review }
-  @history.append(found.hops.map(hop => Event {
-    step: if is_in_spool { :routed_from_spool(hop) } else { :routed(hop) },
-    stamp,
-  }))
+  is_waiting_elsewhere = found.hops.last() is some(:undecided(split, _)) and @waits_on() != split
+  @place == place_after(found) and not is_waiting_elsewhere
 }
 
 // True if this is where `earlier` goes from the split, with its turn in the spool kept. If it has
 // passed that split, its history says how.
-pub spec fn Quotation.is_rerouted(
+pub spec fn Quotation.has_tried_new_rounds(
   self,
   earlier: Quotation,
   split: SenseId,
