@@ -454,9 +454,7 @@ pub fn Entry.take_review(edit self, size: BatchSize, stamp: Stamp) -> BatchId {
 }
 
 // Closes a batch, and returns where its unfiled quotations have gone: back to the spool if they
-// came from there, or else to a new waiting batch, which will have its own sheet. One that waits on
-// a refined split then goes on from the spool, since it may have missed a round. One that was
-// corrected in the batch is routed again from its filing.
+// came from there, or else to a new waiting batch, which will have its own sheet.
 pub fn Entry.release(edit self, batch: BatchId, stamp: Stamp) -> Place {
   claim succeeds == ((old @batches).get(Int(batch)) is some(:taken(_)))
   claim if succeeds {
@@ -469,17 +467,7 @@ pub fn Entry.release(edit self, batch: BatchId, stamp: Stamp) -> Place {
   claim every at, earlier in old @quotations {
     if succeeds and earlier.place == :batch(batch) {
       @quotations[at].place
-        == if result is :review
-            and earlier.history[earlier.history.size - 1].step is :redated(_, _)
-            and earlier.filed_under() is some(start) {
-              resting_place(@senses, start, earlier.citation)
-            } else if result is :review
-                and earlier.waits_on() is some(split)
-                and @senses.is_refined(split) {
-                  resting_place(@senses, split, earlier.citation)
-                } else {
-                  result
-                }
+        == if result is :review { earlier.place_on_return(@senses) } else { result }
     } else {
       @quotations[at] == earlier
     }
@@ -488,15 +476,11 @@ pub fn Entry.release(edit self, batch: BatchId, stamp: Stamp) -> Place {
   place: Place = if @loan(batch).is_review { :review } else { :batch(BatchId(@batches.size)) }
   if place is :batch(_) { @batches.push(:waiting) }
   for edit quotation in @quotations {
-    if quotation.place == :batch(batch) {
-      is_redated = quotation.is_newly_redated()
+    if quotation.place != :batch(batch) { continue }
+    if place is :review {
+      quotation.return_to_spool(@senses, batch, stamp)
+    } else {
       quotation.move(place, :released(batch), stamp)
-      if place is not :review { continue }
-      if is_redated and quotation.filed_under() is some(start) {
-        quotation.route_from(@senses, start, stamp)
-      } else if quotation.waits_on() is some(split) and @senses.is_refined(split) {
-        quotation.try_new_rounds(@senses, split, stamp)
-      }
     }
   }
 

@@ -86,6 +86,33 @@ pub fn Quotation.try_new_rounds(edit self, senses: Senses, split: SenseId, stamp
   }
 }
 
+// Takes it out of a review batch, and makes up for any correction or round that it missed there.
+pub fn Quotation.return_to_spool(edit self, senses: Senses, batch: BatchId, stamp: Stamp) {
+  claim @place == (old self).place_on_return(senses) and @continues(old self)
+  claim @citation == old @citation
+
+  // Only a correction adds to a history while it's in a batch, so any would be the last event. That
+  // has to be read before the release is recorded after it.
+  was_corrected = @history[@history.size - 1].step is :redated(_, _)
+  @move(:review, :released(batch), stamp)
+  if was_corrected and @filed_under() is some(start) {
+    @route_from(senses, start, stamp)
+  } else if @waits_on() is some(split) and senses.is_refined(split) {
+    @try_new_rounds(senses, split, stamp)
+  }
+}
+
+// Where it goes when its review batch is released. If it was corrected there, that's where its
+// filing leads. If not, it goes on from the split that it waits on, provided that has later rounds.
+pub spec fn Quotation.place_on_return(self, senses: Senses) -> Place {
+  if @history.last()?.step is some(:redated(_, _)) and @filed_under() is some(start) {
+    return resting_place(senses, start, @citation)
+  }
+
+  split = @waits_on() else return :review
+  if senses.is_refined(split) { resting_place(senses, split, @citation) } else { :review }
+}
+
 // Any split that it has met has tested the wrong date, so it goes where the reader's filing leads
 // by the right one. In a batch it stays where it is.
 pub fn Quotation.redate(edit self, senses: Senses, date: Years?, stamp: Stamp) {
@@ -204,11 +231,6 @@ pub fn Quotation.filed_under(self) -> SenseId? {
 
   event = try @history.last_where(event => event.step is :filed(_, _, _) | :recalled(_))
   if event.step is :filed(_, _, meant) { meant } else { none }
-}
-
-// True of one in a reader's batch if its date has been corrected since they took it.
-pub fn Quotation.is_newly_redated(self) -> Bool {
-  @history[@history.size - 1].step is :redated(_, _)
 }
 
 // How many rounds it has met of the split that it waits on.
