@@ -102,17 +102,6 @@ pub fn Quotation.return_to_spool(edit self, senses: Senses, batch: BatchId, stam
   }
 }
 
-// Where it goes when its review batch is released. If it was corrected there, that's where its
-// filing leads. If not, it goes on from the split that it waits on, provided that has later rounds.
-pub spec fn Quotation.place_on_return(self, senses: Senses) -> Place {
-  if @history.last()?.step is some(:redated(_, _)) and @filed_under() is some(start) {
-    return resting_place(senses, start, @citation)
-  }
-
-  split = @waits_on() else return :review
-  if senses.is_refined(split) { resting_place(senses, split, @citation) } else { :review }
-}
-
 // Any split that it has met has tested the wrong date, so it goes where the reader's filing leads
 // by the right one. In a batch it stays where it is.
 pub fn Quotation.redate(edit self, senses: Senses, date: Years?, stamp: Stamp) {
@@ -128,50 +117,87 @@ pub fn Quotation.redate(edit self, senses: Senses, date: Years?, stamp: Stamp) {
   if found != route(senses, start, mistaken) or not @is_at_end_of(found) { @follow(found, stamp) }
 }
 
-// True if this is `earlier` with a new date, which its history gives beside the old one. It's where
-// its filing now leads, unless a reader has it or a person sent it to review.
-pub spec fn Quotation.is_corrected(
-  self,
-  earlier: Quotation,
-  date: Years?,
-  senses: Senses,
-  stamp: Stamp,
-) -> Bool {
-  since = earlier.history.size + 1
-  has_stayed =
-    @place == earlier.place and @history.size == since and @waits_on() == earlier.waits_on()
-  @citation == Citation { ..earlier.citation, date }
-    and @history.get(since - 1) == Event { step: :redated(earlier.citation.date, date), stamp }
-    and (if earlier.place is :review { @last_moved() == earlier.last_moved() })
-    and if earlier.place is not :batch(_) and earlier.filed_under() is some(start) {
-      @place == resting_place(senses, start, @citation)
-        and (if @place is :review { @waits_on() == obstacle(senses, start, @citation) })
-        and (has_stayed or @records_route(since, start, senses))
-    } else {
-      has_stayed
-    }
-}
-
 // It may not be, even by its old date, if an earlier build found other words in its text.
 fn Quotation.is_at_end_of(self, found: Route) -> Bool {
   is_waiting_elsewhere = found.hops.last() is some(:undecided(split, _)) and @waits_on() != split
   @place == place_after(found) and not is_waiting_elsewhere
 }
 
-// True if this is where `earlier` goes from the split, with its turn in the spool kept. If it has
-// passed that split, its history says how.
-pub spec fn Quotation.has_tried_new_rounds(
-  self,
-  earlier: Quotation,
-  split: SenseId,
-  senses: Senses,
-) -> Bool {
-  stop = obstacle(senses, split, earlier.citation)
-  @place == resting_place(senses, split, earlier.citation)
-    and (if @place is :review { @waits_on() == stop })
-    and @last_moved() == earlier.last_moved()
-    and (stop == split or @records_route(earlier.history.size, split, senses))
+// What its history says.
+
+// The split that last sent it to review, until a reader files it again. It's none if a person did.
+pub fn Quotation.waits_on(self) -> SenseId? {
+  claim (result is not none) == any at, event in @history {
+    event.step is :routed(sent) | :routed_from_spool(sent)
+      and sent is :undecided(_, _)
+      and every later in at + 1..@history.size {
+        @history[later].step is :taken(_) | :released(_) | :redated(_, _)
+      }
+  }
+
+  if @last_hop() is some(:undecided(split, _)) { split } else { none }
 }
+
+// How many rounds it has met of the split that it waits on.
+fn Quotation.rounds_tried(self) -> Int {
+  if @last_hop() is some(:undecided(_, [.., last])) { last.round } else { 1 }
+}
+
+// It's none if someone has filed or recalled the quotation since. Review batches and corrections
+// don't count.
+fn Quotation.last_hop(self) -> read Hop? {
+  event =
+    try @history.last_where(event => event.step is not :taken(_) | :released(_) | :redated(_, _))
+  if event.step is :routed(hop) | :routed_from_spool(hop) { hop } else { none }
+}
+
+// The sense that a reader last filed it under. It's none if a person has sent it to review since.
+pub fn Quotation.filed_under(self) -> SenseId? {
+  // The claims on correcting call this, so a slip in it would change them too.
+  claim every at, event in @history {
+    if every later in at + 1..@history.size {
+      @history[later].step is not :filed(_, _, _) | :recalled(_)
+    } {
+      (if event.step is :filed(_, _, meant) { result == meant })
+        and if event.step is :recalled(_) { result is none }
+    }
+  }
+
+  claim if result is not none {
+    any event in @history { event.step is :filed(_, _, _) }
+  }
+
+  event = try @history.last_where(event => event.step is :filed(_, _, _) | :recalled(_))
+  if event.step is :filed(_, _, meant) { meant } else { none }
+}
+
+// This sets its turn in the spool, so being routed from there or corrected doesn't count.
+pub fn Quotation.last_moved(self) -> Moment {
+  (@history.last_where(event => event.step is not :routed_from_spool(_) | :redated(_, _))
+    else @history[0]).stamp.at
+}
+
+pub fn Quotation.was_filed(self, batch: BatchId, choice: Choice) -> Bool {
+  @history.any(
+    event => event.step is :filed(from, chosen, _) and from == batch and chosen == choice
+  )
+}
+
+// Its citation, with each date that it has had.
+pub fn Quotation.citations(self) -> List<Citation> {
+  claim every each: Citation { result.has(each) == @has_had(each) }
+
+  var all = @history.filter_map(event => if event.step is :redated(from, _) {
+    Citation { ..@citation, date: from }
+  } else {
+    none
+  })
+
+  all.push(@citation)
+  all
+}
+
+// The terms that the claims use.
 
 pub spec fn resting_place(senses: Senses, id: SenseId, citation: Citation) -> Place {
   if destination(senses, id, citation) is some(end) { :sense(end) } else { :review }
@@ -200,76 +226,54 @@ spec fn Quotation.reached(self, since: Int, at: Int, start: SenseId) -> SenseId?
   }
 }
 
-// The split that last sent it to review, until a reader files it again. It's none if a person did.
-pub fn Quotation.waits_on(self) -> SenseId? {
-  claim (result is not none) == any at, event in @history {
-    event.step is :routed(sent) | :routed_from_spool(sent)
-      and sent is :undecided(_, _)
-      and every later in at + 1..@history.size {
-        @history[later].step is :taken(_) | :released(_) | :redated(_, _)
-      }
-  }
-
-  if @last_hop() is some(:undecided(split, _)) { split } else { none }
+// True if this is where `earlier` goes from the split, with its turn in the spool kept. If it has
+// passed that split, its history says how.
+pub spec fn Quotation.has_tried_new_rounds(
+  self,
+  earlier: Quotation,
+  split: SenseId,
+  senses: Senses,
+) -> Bool {
+  stop = obstacle(senses, split, earlier.citation)
+  @place == resting_place(senses, split, earlier.citation)
+    and (if @place is :review { @waits_on() == stop })
+    and @last_moved() == earlier.last_moved()
+    and (stop == split or @records_route(earlier.history.size, split, senses))
 }
 
-// The sense that a reader last filed it under. It's none if a person has sent it to review since.
-pub fn Quotation.filed_under(self) -> SenseId? {
-  // The claims on correcting call this, so a slip in it would change them too.
-  claim every at, event in @history {
-    if every later in at + 1..@history.size {
-      @history[later].step is not :filed(_, _, _) | :recalled(_)
-    } {
-      (if event.step is :filed(_, _, meant) { result == meant })
-        and if event.step is :recalled(_) { result is none }
+// Where it goes when its review batch is released. If it was corrected there, that's where its
+// filing leads. If not, it goes on from the split that it waits on, provided that has later rounds.
+pub spec fn Quotation.place_on_return(self, senses: Senses) -> Place {
+  if @history.last()?.step is some(:redated(_, _)) and @filed_under() is some(start) {
+    return resting_place(senses, start, @citation)
+  }
+
+  split = @waits_on() else return :review
+  if senses.is_refined(split) { resting_place(senses, split, @citation) } else { :review }
+}
+
+// True if this is `earlier` with a new date, which its history gives beside the old one. It's where
+// its filing now leads, unless a reader has it or a person sent it to review.
+pub spec fn Quotation.is_corrected(
+  self,
+  earlier: Quotation,
+  date: Years?,
+  senses: Senses,
+  stamp: Stamp,
+) -> Bool {
+  since = earlier.history.size + 1
+  has_stayed =
+    @place == earlier.place and @history.size == since and @waits_on() == earlier.waits_on()
+  @citation == Citation { ..earlier.citation, date }
+    and @history.get(since - 1) == Event { step: :redated(earlier.citation.date, date), stamp }
+    and (if earlier.place is :review { @last_moved() == earlier.last_moved() })
+    and if earlier.place is not :batch(_) and earlier.filed_under() is some(start) {
+      @place == resting_place(senses, start, @citation)
+        and (if @place is :review { @waits_on() == obstacle(senses, start, @citation) })
+        and (has_stayed or @records_route(since, start, senses))
+    } else {
+      has_stayed
     }
-  }
-
-  claim if result is not none {
-    any event in @history { event.step is :filed(_, _, _) }
-  }
-
-  event = try @history.last_where(event => event.step is :filed(_, _, _) | :recalled(_))
-  if event.step is :filed(_, _, meant) { meant } else { none }
-}
-
-// How many rounds it has met of the split that it waits on.
-fn Quotation.rounds_tried(self) -> Int {
-  if @last_hop() is some(:undecided(_, [.., last])) { last.round } else { 1 }
-}
-
-// It's none if someone has filed or recalled the quotation since. Review batches and corrections
-// don't count.
-fn Quotation.last_hop(self) -> read Hop? {
-  event =
-    try @history.last_where(event => event.step is not :taken(_) | :released(_) | :redated(_, _))
-  if event.step is :routed(hop) | :routed_from_spool(hop) { hop } else { none }
-}
-
-// This sets its turn in the spool, so being routed from there or corrected doesn't count.
-pub fn Quotation.last_moved(self) -> Moment {
-  (@history.last_where(event => event.step is not :routed_from_spool(_) | :redated(_, _))
-    else @history[0]).stamp.at
-}
-
-pub fn Quotation.was_filed(self, batch: BatchId, choice: Choice) -> Bool {
-  @history.any(
-    event => event.step is :filed(from, chosen, _) and from == batch and chosen == choice
-  )
-}
-
-// Its citation, with each date that it has had.
-pub fn Quotation.citations(self) -> List<Citation> {
-  claim every each: Citation { result.has(each) == @has_had(each) }
-
-  var all = @history.filter_map(event => if event.step is :redated(from, _) {
-    Citation { ..@citation, date: from }
-  } else {
-    none
-  })
-
-  all.push(@citation)
-  all
 }
 
 // True if the quotation has this source and text, and has or ever had this date.
