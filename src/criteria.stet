@@ -1,8 +1,13 @@
-// The tests that an editor states for a split, such as `river or "sand bank" and before:1900`.
+// The tests that an editor states for a split, such as `river or "sand bank" and before:1900`,
+// and how one judges a quotation.
 import json { Json }
 import scan
-import unicode
 import ./citation { Citation, Years }
+import ./words {
+  has_brackets, is_gap, is_in_word, is_invisible, may_have_dotted_i, significant, words_of,
+}
+
+part criteria/parsing, criteria/rereading
 
 // A verdict is unknown if it depends on something that the quotation doesn't say.
 pub type Verdict is Json = yes | no | unknown
@@ -90,14 +95,6 @@ pub fn Test.verdict(self, citation: Citation) -> Verdict {
 
   if @reread() is some(alternatives) { return verdict_of_any(alternatives, citation) }
   verdict_of_any(@alternatives, citation)
-}
-
-// Earlier releases took a bracket for a gap, and gave İ a second dot, and a split's record never
-// changes. So a test that may have been saved with the wrong words is read again as it was typed.
-// This returns none if the saved words stand, as they do if the test can no longer be read.
-fn Test.reread(self) -> List<List<Term>>? {
-  if not has_brackets(@stated) and not may_have_dotted_i(@stated) { return none }
-  parse_alternatives(@stated, allows_signs: true) catch _ { none }
 }
 
 fn verdict_of_any(alternatives: [List<Term>], citation: Citation) -> Verdict {
@@ -208,137 +205,4 @@ fn starts_with(word: [Char], letters: [Char]) -> Bool {
   }
 
   true
-}
-
-// Returns the runs of letters and digits, with their accents, and with no capitals but I.
-fn words_of(text: Str) -> List<List<Char>> {
-  letters = folded(significant(text)).char_list()
-  letters
-    .split_where(c => not is_in_word(c))
-    .filter(word => not word.is_empty())
-    .map(word => copy word)
-}
-
-// Unicode's default rules would make I an i, and İ an i with a second dot, which some texts have.
-fn folded(text: Str) -> Text {
-  if text.is_ascii() {
-    return text.split('I').map(piece => piece.lower_ascii()).join("I")
-  }
-
-  if not text.has('I') and not may_have_dotted_i(text) { return unicode.name_key(text) }
-
-  // Each piece is folded as `name_key` does it, but keeps the spaces at its ends.
-  composed = unicode.nfc(text).replace("İ", "i").replace("i\u{307}", "i")
-  composed.split('I').map(piece => unicode.nfc(unicode.fold_full(unicode.nfd(piece)))).join("I")
-}
-
-fn may_have_dotted_i(text: Str) -> Bool { text.contains("İ") or text.contains("\u{307}") }
-
-fn is_in_word(c: Char) -> Bool {
-  unicode.is_letter(c)
-    or unicode.is_digit(c)
-    or unicode.category(c) is :nonspacing_mark | :spacing_mark
-}
-
-// Spacing and punctuation. Unicode counts # % & and @ as punctuation, but they stand for words.
-fn is_gap(c: Char) -> Bool {
-  c.is_space()
-    or c == '\u{200b}'
-    or (unicode.category(c).label.starts_with("P") and c is not '#' | '%' | '&' | '@')
-}
-
-// Leaves out invisible characters, and the square brackets that editors put around letters.
-fn significant(text: Str) -> Text {
-  if text.is_ascii() and not has_brackets(text) { return text }
-  unicode.split_where(text, c => c is '[' | ']' or is_invisible(c)).join("")
-}
-
-fn has_brackets(text: Str) -> Bool { text.has('[') or text.has(']') }
-
-// A soft hyphen, a joiner or the like. The zero-width space isn't one, since it parts words.
-fn is_invisible(c: Char) -> Bool { unicode.is_default_ignorable(c) and c != '\u{200b}' }
-
-pub fn parse(stated: Str) -> Test fails scan.ParseError {
-  Test { stated, alternatives: parse_alternatives(stated, allows_signs: false) }
-}
-
-// The first release took a sign in a test for a gap, so a saved test may have one.
-fn parse_alternatives(stated: Str, allows_signs: Bool) -> List<List<Term>> {
-  var input = scan.new(stated), alternatives = List<List<Term>>()
-  loop {
-    var terms: List<Term> = [parse_term(edit input, allows_signs)]
-    while eat_operator(edit input, "and") { terms.push(parse_term(edit input, allows_signs)) }
-    alternatives.push(terms)
-    if not eat_operator(edit input, "or") { break }
-  }
-
-  if input.skip_to_token() is not none { fail input.error("expected `and` or `or`") }
-  alternatives
-}
-
-// Reads the operator if it's next, and isn't just the start of a word such as "organ".
-fn eat_operator(edit input: scan.Scanner, operator: Str) -> Bool {
-  var ahead = copy input
-  _ = ahead.skip_to_token()
-  if eat_bare_word(edit ahead) != operator { return false }
-  input = ahead
-  true
-}
-
-// Anything but these needs quotes, so that a bracket or a mistyped `befor:` isn't taken for a word.
-fn eat_bare_word(edit input: scan.Scanner) -> Str {
-  input.eat_chars_while(c => is_in_word(c) or is_invisible(c) or c is '-' | '\'' | '’' | '*')
-}
-
-fn parse_term(edit input: scan.Scanner, allows_signs: Bool) -> Term {
-  is_negated = eat_operator(edit input, "not")
-  condition: Condition = if input.eat_token("before:") {
-    :before(parse_year(edit input))
-  } else if input.eat_token("since:") {
-    :since(parse_year(edit input))
-  } else if input.eat_token("source:") {
-    :source_has(parse_phrase(edit input, allows_signs))
-  } else {
-    :text_has(parse_phrase(edit input, allows_signs))
-  }
-
-  Term { condition, is_negated }
-}
-
-fn parse_year(edit input: scan.Scanner) -> Int {
-  start = input.offset()
-  eat_bare_word(edit input).parse_digits(10) else fail input.error_at(start, "expected a year")
-}
-
-fn parse_phrase(edit input: scan.Scanner, allows_signs: Bool) -> Phrase {
-  start = input.offset()
-  is_quoted = input.eat("\"")
-  typed = significant(if is_quoted { input.eat_until('"') } else { eat_bare_word(edit input) })
-  if is_quoted and not input.eat("\"") { fail input.error_at(start, "the quote isn't closed") }
-
-  stem = typed.trim_suffix("*")
-  words = words_of(stem).map(word => Text.from_chars(word).replace("I", "i"))
-  if words.is_empty() or (not is_quoted and typed is "and" | "or" | "not") {
-    fail input.error_at(start, "expected a word, or a phrase in quotes")
-  }
-
-  // It may be meant as "not", or be an option that has taken the place of a forgotten test.
-  if not is_quoted and typed.starts_with("-") {
-    fail input.error_at(start, "a word can't begin with a dash")
-  }
-
-  if stem.has('*') { fail input.error_at(start, "a * can only come at the end") }
-
-  // Only the words are kept, so `"C++"` would be taken for `c`, and `"river *"` for `river*`.
-  if not allows_signs
-      and stem.char_list().first_where(c => not is_in_word(c) and not is_gap(c)) is some(sign) {
-    fail input.error_at(start, "a test can't look for {sign}, but only for words")
-  }
-
-  is_prefix = stem.size < typed.size
-  if is_prefix and stem.char_list().last() is some(last) and not is_in_word(last) {
-    fail input.error_at(start, "a * has to follow a letter or a digit")
-  }
-
-  Phrase { words, is_prefix }
 }

@@ -1,6 +1,7 @@
 import random
+import unicode
 import ./citation
-import ./samples { Rule, Slip, bracketed }
+import ./samples { Rule, Slip }
 
 fn judge(stated: Str, line: Str) -> Verdict { parse(stated).verdict(citation.parse_lines(line)[0]) }
 
@@ -48,11 +49,6 @@ test "a phrase matches in order, and a star allows any ending" {
 test "punctuation other than square brackets parts words, but doesn't end a phrase" {
   text = each("savings. Bank", "savings [\u{2026}] bank", "savings(bank)", "savings\u{27e6}bank")
   expect judge(`"savings bank"`, "\t\t{text}") == :yes
-}
-
-test "brackets anywhere in any text leave its words as they were" (text: Text, seed: Int) {
-  var rng = random.new(seed)
-  for _ in 0..10 { expect words_of(bracketed(edit rng, text)) == words_of(text) }
 }
 
 test "a test can ask about the source and the date" {

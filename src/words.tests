@@ -1,0 +1,7 @@
+import random
+import ./samples { bracketed }
+
+test "brackets anywhere in any text leave its words as they were" (text: Text, seed: Int) {
+  var rng = random.new(seed)
+  for _ in 0..10 { expect words_of(bracketed(edit rng, text)) == words_of(text) }
+}
