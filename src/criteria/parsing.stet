@@ -1,87 +1,90 @@
 // Reads a test as an editor types it.
 part of criteria
 
+// A sign such as + or £ is refused in a phrase, unless it's allowed. Then it's taken for a gap.
+type Parser { input: scan.Scanner, allows_signs: Bool = false }
+
 pub fn parse(stated: Str) -> Test fails scan.ParseError {
-  Test { stated, alternatives: parse_alternatives(stated, allows_signs: false) }
+  var parser = Parser { input: scan.new(stated) }
+  Test { stated, alternatives: parser.alternatives() }
 }
 
-// The first release took a sign in a test for a gap, so a saved test may have one.
-fn parse_alternatives(stated: Str, allows_signs: Bool) -> List<List<Term>> {
-  var input = scan.new(stated), alternatives = List<List<Term>>()
+fn Parser.alternatives(edit self) -> List<List<Term>> {
+  var alternatives = List<List<Term>>()
   loop {
-    var terms: List<Term> = [parse_term(edit input, allows_signs)]
-    while eat_operator(edit input, "and") { terms.push(parse_term(edit input, allows_signs)) }
+    var terms: List<Term> = [@term()]
+    while @eat_operator("and") { terms.push(@term()) }
     alternatives.push(terms)
-    if not eat_operator(edit input, "or") { break }
+    if not @eat_operator("or") { break }
   }
 
-  if input.skip_to_token() is not none { fail input.error("expected `and` or `or`") }
+  if @input.skip_to_token() is not none { fail @input.error("expected `and` or `or`") }
   alternatives
 }
 
+fn Parser.term(edit self) -> Term {
+  is_negated = @eat_operator("not")
+  condition: Condition = if @input.eat_token("before:") {
+    :before(@year())
+  } else if @input.eat_token("since:") {
+    :since(@year())
+  } else if @input.eat_token("source:") {
+    :source_has(@phrase())
+  } else {
+    :text_has(@phrase())
+  }
+
+  Term { condition, is_negated }
+}
+
+fn Parser.year(edit self) -> Int {
+  start = @input.offset()
+  eat_bare_word(edit @input).parse_digits(10) else fail @input.error_at(start, "expected a year")
+}
+
+fn Parser.phrase(edit self) -> Phrase {
+  start = @input.offset()
+  is_quoted = @input.eat("\"")
+  typed = significant(if is_quoted { @input.eat_until('"') } else { eat_bare_word(edit @input) })
+  if is_quoted and not @input.eat("\"") { fail @input.error_at(start, "the quote isn't closed") }
+
+  stem = typed.trim_suffix("*")
+  words = words_of(stem).map(word => Text.from_chars(word).replace("I", "i"))
+  if words.is_empty() or (not is_quoted and typed is "and" | "or" | "not") {
+    fail @input.error_at(start, "expected a word, or a phrase in quotes")
+  }
+
+  // It may be meant as "not", or be an option that has taken the place of a forgotten test.
+  if not is_quoted and typed.starts_with("-") {
+    fail @input.error_at(start, "a word can't begin with a dash")
+  }
+
+  if stem.has('*') { fail @input.error_at(start, "a * can only come at the end") }
+
+  // Only the words are kept, so `"C++"` would be taken for `c`, and `"river *"` for `river*`.
+  if not @allows_signs
+      and stem.char_list().first_where(c => not is_in_word(c) and not is_gap(c)) is some(sign) {
+    fail @input.error_at(start, "a test can't look for {sign}, but only for words")
+  }
+
+  is_prefix = stem.size < typed.size
+  if is_prefix and stem.char_list().last() is some(last) and not is_in_word(last) {
+    fail @input.error_at(start, "a * has to follow a letter or a digit")
+  }
+
+  Phrase { words, is_prefix }
+}
+
 // Reads the operator if it's next, and isn't just the start of a word such as "organ".
-fn eat_operator(edit input: scan.Scanner, operator: Str) -> Bool {
-  var ahead = copy input
+fn Parser.eat_operator(edit self, operator: Str) -> Bool {
+  var ahead = copy @input
   _ = ahead.skip_to_token()
   if eat_bare_word(edit ahead) != operator { return false }
-  input = ahead
+  @input = ahead
   true
 }
 
 // Anything but these needs quotes, so that a bracket or a mistyped `befor:` isn't taken for a word.
 fn eat_bare_word(edit input: scan.Scanner) -> Str {
   input.eat_chars_while(c => is_in_word(c) or is_invisible(c) or c is '-' | '\'' | '’' | '*')
-}
-
-fn parse_term(edit input: scan.Scanner, allows_signs: Bool) -> Term {
-  is_negated = eat_operator(edit input, "not")
-  condition: Condition = if input.eat_token("before:") {
-    :before(parse_year(edit input))
-  } else if input.eat_token("since:") {
-    :since(parse_year(edit input))
-  } else if input.eat_token("source:") {
-    :source_has(parse_phrase(edit input, allows_signs))
-  } else {
-    :text_has(parse_phrase(edit input, allows_signs))
-  }
-
-  Term { condition, is_negated }
-}
-
-fn parse_year(edit input: scan.Scanner) -> Int {
-  start = input.offset()
-  eat_bare_word(edit input).parse_digits(10) else fail input.error_at(start, "expected a year")
-}
-
-fn parse_phrase(edit input: scan.Scanner, allows_signs: Bool) -> Phrase {
-  start = input.offset()
-  is_quoted = input.eat("\"")
-  typed = significant(if is_quoted { input.eat_until('"') } else { eat_bare_word(edit input) })
-  if is_quoted and not input.eat("\"") { fail input.error_at(start, "the quote isn't closed") }
-
-  stem = typed.trim_suffix("*")
-  words = words_of(stem).map(word => Text.from_chars(word).replace("I", "i"))
-  if words.is_empty() or (not is_quoted and typed is "and" | "or" | "not") {
-    fail input.error_at(start, "expected a word, or a phrase in quotes")
-  }
-
-  // It may be meant as "not", or be an option that has taken the place of a forgotten test.
-  if not is_quoted and typed.starts_with("-") {
-    fail input.error_at(start, "a word can't begin with a dash")
-  }
-
-  if stem.has('*') { fail input.error_at(start, "a * can only come at the end") }
-
-  // Only the words are kept, so `"C++"` would be taken for `c`, and `"river *"` for `river*`.
-  if not allows_signs
-      and stem.char_list().first_where(c => not is_in_word(c) and not is_gap(c)) is some(sign) {
-    fail input.error_at(start, "a test can't look for {sign}, but only for words")
-  }
-
-  is_prefix = stem.size < typed.size
-  if is_prefix and stem.char_list().last() is some(last) and not is_in_word(last) {
-    fail input.error_at(start, "a * has to follow a letter or a digit")
-  }
-
-  Phrase { words, is_prefix }
 }
