@@ -21,16 +21,23 @@ pub fn has_brackets(text: Str) -> Bool { text.has('[') or text.has(']') }
 // A soft hyphen, a joiner or the like. The zero-width space isn't one, since it parts words.
 pub fn is_invisible(c: Char) -> Bool { unicode.is_default_ignorable(c) and c != '\u{200b}' }
 
-// Unicode's default rules would make I an i, and İ an i with a second dot, which some texts have.
+// Gives the same words as `folded_in_full`, which is slow. It's run on each quotation for each term
+// of a test, so there are shortcuts for ASCII, and for text that Unicode's default rules get right.
 fn folded(text: Str) -> Text {
   if text.is_ascii() {
     return text.split('I').map(piece => piece.lower_ascii()).join("I")
   }
 
   if not text.has('I') and not may_have_dotted_i(text) { return unicode.name_key(text) }
+  folded_in_full(text)
+}
+
+// Takes out every capital but I, which may be an i or a Turkish ı. Unicode's default rules would
+// make I an i, and İ an i with a second dot, which some texts have.
+fn folded_in_full(text: Str) -> Text {
+  composed = unicode.nfc(text).replace("İ", "i").replace("i\u{307}", "i")
 
   // Each piece is folded as `name_key` does it, but keeps the spaces at its ends.
-  composed = unicode.nfc(text).replace("İ", "i").replace("i\u{307}", "i")
   composed.split('I').map(piece => unicode.nfc(unicode.fold_full(unicode.nfd(piece)))).join("I")
 }
 
