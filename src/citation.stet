@@ -8,21 +8,25 @@ pub data Years is Json { first: Int, last: Int } where first <= last
 // A date or a source is none if it was left empty.
 pub data Citation is Json { date: Years?, source: Text?, text: Text }
 
-// True if the source has a letter or a digit that can be seen, and isn't just a ? or a dash.
-pub fn Citation.has_known_source(self) -> Bool {
-  for c in (@source else return false).chars {
+// Returns the source if it has a letter or a digit that can be seen, and isn't just a ? or a dash.
+pub fn Citation.known_source(self) -> Str? {
+  // The claims on tests call this, so a slip in it would change them too.
+  claim if result is some(known) { @source is some(source) and known == source }
+
+  source = try @source
+  for c in source.chars {
     if (unicode.is_letter(c) or unicode.is_digit(c)) and not unicode.is_default_ignorable(c) {
-      return true
+      return source
     }
   }
 
-  false
+  none
 }
 
 // True if this is `vaguer` with some of its gaps filled: a narrower date, or a source at last.
 pub spec fn Citation.fills_in(self, vaguer: Citation) -> Bool {
   @text == vaguer.text
-    and (not vaguer.has_known_source() or @source == vaguer.source)
+    and (vaguer.known_source() is none or @source == vaguer.source)
     and if vaguer.date is some(wide) {
       @date is some(narrow) and wide.first <= narrow.first and narrow.last <= wide.last
     }

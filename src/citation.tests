@@ -83,5 +83,6 @@ test "a source is known just if it has a letter or a digit that can be seen" {
     ("\u{3164}\u{ad}", false),
     ("\u{a7} \u{2020}", false),
   )
-  expect parse_lines("\t{source}\tthe bank")[0].has_known_source() == is_known
+  expect parse_lines("\t{source}\tthe bank")[0].known_source()
+    == if is_known { source } else { none }
 }

@@ -23,7 +23,7 @@ type Condition = text_has(Phrase) | source_has(Phrase) | before(Int) | since(Int
 data Phrase { words: List<Text>, is_prefix: Bool } where words.size > 0
 
 // What a test means, written for the claims alone. The code shares only `words_of`, `reread` and
-// `has_known_source` with it.
+// `known_source` with it.
 pub spec fn Test.must_pass(self, citation: Citation) -> Bool {
   opaque
 
@@ -48,9 +48,8 @@ spec fn one_fails(terms: [Term], citation: Citation) -> Bool {
 spec fn is_known(condition: Condition, citation: Citation, answer: Bool) -> Bool {
   match condition {
     :text_has(phrase) => phrase.appears_in(words_of(citation.text)) == answer
-    :source_has(phrase) => citation.has_known_source()
-      and citation.source is some(source)
-      and phrase.appears_in(words_of(source)) == answer
+    :source_has(phrase) =>
+      citation.known_source() is some(source) and phrase.appears_in(words_of(source)) == answer
     :before(year) => citation.date is some(years)
       and (years.first < year) == answer
       and (years.last < year) == answer
@@ -138,7 +137,7 @@ fn Term.verdict(self, citation: Citation) -> Verdict {
 
   verdict = match @condition {
     :text_has(phrase) => phrase.is_in(citation.text)
-    :source_has(phrase) => if citation.has_known_source() and citation.source is some(source) {
+    :source_has(phrase) => if citation.known_source() is some(source) {
       phrase.is_in(source)
     } else {
       :unknown
