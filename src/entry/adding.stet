@@ -1,10 +1,10 @@
 // Adding quotations to an entry, each of them once.
 part of entry
 
-// Puts the citations in new batches, and returns how many it added. It leaves out any that the
-// entry has or once had, so it's safe to add the same ones again after a crash or a correction.
+// Puts the citations in new batches, and returns how many it added. It skips any that the entry
+// has or once had, so it's safe to add the same ones again after a crash or a correction.
 pub fn Entry.add(edit self, citations: [Citation], size: BatchSize, stamp: Stamp) -> Int {
-  // None is left out.
+  // Afterwards the entry knows each of them, whether it was added or skipped.
   claim every citation in citations { is_among(citation, @quotations) }
 
   // Adding the same ones again adds nothing, whatever has happened since (see `added_for_good`).

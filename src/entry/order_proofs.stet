@@ -1,9 +1,9 @@
 // Proofs that a filing ends in the same place whether it comes before or after another command.
-// Each makes both calls in each order, and claims that they agree. Nothing calls these functions.
+// Each is a function that tries it both ways, and claims that they agree. Nothing calls them.
 part of entry
 
-// Nothing calls this. It's a proof that a reader's filings are accepted or refused alike, and put
-// each quotation in the same place, whether or not an editor has renumbered the senses meanwhile.
+// A reader's filings are accepted or refused alike, and put each quotation in the same place,
+// whether or not an editor has renumbered the senses meanwhile.
 pub fn renumbering_changes_no_filing(
   entry: Entry,
   changes: [(SenseId, Number)],
@@ -32,8 +32,8 @@ pub fn renumbering_changes_no_filing(
   proof_only(every at, each in plain.quotations { renumbered.quotations[at].place == each.place })
 }
 
-// Nor does anything call this. It's a proof that filings which come before a refinement put each
-// quotation in the same place as they do if they come after it.
+// Filings that come before a refinement put each quotation in the same place as they do if they
+// come after it.
 pub fn refining_first_changes_no_filing(
   entry: Entry,
   split: SenseId,
@@ -69,8 +69,8 @@ pub fn refining_first_changes_no_filing(
   )
 }
 
-// Nor this. It's a proof that a mistyped date does no lasting harm: a quotation that's corrected
-// after it's filed ends in the same place as if it had been corrected before.
+// A mistyped date does no lasting harm. A quotation that's corrected after it's filed ends in the
+// same place as if it had been corrected before.
 pub fn correcting_first_changes_no_filing(
   entry: Entry,
   date: Years?,
