@@ -114,16 +114,19 @@ fn step_text(step: Step) -> Text {
 fn hop_text(hop: Hop) -> Text {
   match hop {
     :merged(from, into) => "it followed the merge of {from} into {into}"
-    :picked(from, pick) => "{from} was split, and {pick_text(pick)}"
-    :undecided(from, trials) =>
-      "{from} was split, and the tests left it for review: {trials_text(trials)}"
+    :picked(from, pick) => pick_text(from, pick)
+    :undecided(from, trials) => left_for_review(from, trials_text(trials))
   }
 }
 
-fn pick_text(pick: Pick) -> Text {
-  if pick.is_by_first_tests() { return "the tests picked {pick.into}" }
+fn pick_text(split: SenseId, pick: Pick) -> Text {
+  if pick.is_by_first_tests() { return "{split} was split, and the tests picked {pick.into}" }
   how = if pick.is_rest { " as the rest" } else { "" }
-  "round {pick.round} picked {pick.into}{how}"
+  "{split} was split, and round {pick.round} picked {pick.into}{how}"
+}
+
+fn left_for_review(split: SenseId, verdicts: Str) -> Text {
+  "{split} was split, and the tests left it for review: {verdicts}"
 }
 
 fn trials_text(trials: [Trial]) -> Text {

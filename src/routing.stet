@@ -251,9 +251,9 @@ pub fn route(senses: Senses, start: SenseId, citation: Citation) -> Route {
       }
       :split(rounds) => {
         hop = hop_at_split(id, rounds, citation)
+        next = if hop is :picked(_, pick) { pick.into } else { none }
         hops.push(hop)
-        :picked(_, pick) = hop else return Route { hops, end: none }
-        id = pick.into
+        id = next else return Route { hops, end: none }
       }
     }
   }
