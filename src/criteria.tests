@@ -138,7 +138,7 @@ test "any text is parsed or refused" (stated: Text) {
   expect parsed.stated == stated
 }
 
-// The test with other words than it has today wherever an earlier release saved others: at a
+// The test with other words than it has today wherever an earlier build saved others: at a
 // bracket, and at an i with a dot added. It's none if it would have been refused.
 fn saved_earlier(stated: Str) -> Test? {
   garbled = stated.replace("[", " ").replace("]", " ").replace("İ", "x").replace("\u{307}", "x")

@@ -571,14 +571,14 @@ test "a file that has a quotation under a retired sense is refused" with scenari
   })
 }
 
-// The first release wrote this, and it has every kind of fate, test, batch and step.
-const first_release: [u8] = embed "golden/bank.slips"
+// The first build wrote this, and it has every kind of fate, test, batch and step.
+const first_build: [u8] = embed "golden/bank.slips"
 
-test "an entry from the first release is read, and its late filing is routed" with scenarios {
+test "an entry from the first build is read, and its late filing is routed" with scenarios {
   with_bank(() => {
-    write_file("bank.slips", first_release)
+    write_file("bank.slips", first_build)
     _ = slips("reword bank s2 lender")
-    expect read_file("bank.slips") == first_release.utf8()
+    expect read_file("bank.slips") == first_build.utf8()
     expect slips("history bank q4").contains("2027-01-09 ann: filed it from b1 under s2\n")
     expect slips("file bank b1 q2=1 --by ann") == "q2 is under 3 [s6] cloud\n"
   })
@@ -596,7 +596,7 @@ table Damage      | sound: Str       | broken: Str      | message: Str {
 test "a file that breaks a rule is refused, and left as it is" with scenarios {
   damage = each(Damage.all)
   with_bank(() => {
-    damaged = first_release.utf8_lossy().replace(damage.sound, damage.broken)
+    damaged = first_build.utf8_lossy().replace(damage.sound, damage.broken)
     write_file("bank.slips", damaged)
     result = run_command("define bank 9 x")
     expect result.exit_code == 2 and result.stderr.contains(damage.message)
@@ -604,7 +604,7 @@ test "a file that breaks a rule is refused, and left as it is" with scenarios {
   })
 }
 
-// A release without rounds wrote this. s1 is split into s3 and s4, and s4 is merged into s5. q2 to
+// A build without rounds wrote this. s1 is split into s3 and s4, and s4 is merged into s5. q2 to
 // q5 wait on s1 in the spool, and q7 in bo's b2. A reader sent q6 to review, and ann has q8 and q9.
 const before_rounds: [u8] = embed "golden/before_rounds.slips"
 
@@ -772,9 +772,9 @@ test "no quotation misses a round that's added as it's filed, taken or released"
   with_old_split(() => check_concurrent("refine bank s1 --for s4 fog", other, reads: views))
 }
 
-test "a release sends nothing on from a split that was never refined" with scenarios {
+test "releasing a batch sends nothing on from a split that was never refined" with scenarios {
   with_old_split(() => {
-    // An earlier release saw no "cloud" in this, and so sent q7 to review.
+    // An earlier build saw no "cloud" in this, and so sent q7 to review.
     write_file("bank.slips", before_rounds.utf8_lossy().replace("fog at dawn", "clo\u{ad}ud"))
     expect slips("release bank b2") == "what was left of b2 is now in review\n"
     expect slips("history bank q7").ends_with("released it from b2\n")
@@ -791,7 +791,7 @@ test "a file whose rest would lead in a circle is refused" with scenarios {
   })
 }
 
-// A release without `redate` wrote this. s2 is split at 1700, into s3 and s4. q1 is under s1, a
+// A build without `redate` wrote this. s2 is split at 1700, into s3 and s4. q1 is under s1, a
 // reader sent q2 to review, and ann has q3 and q4 in b1.
 const before_redating: [u8] = embed "golden/before_redating.slips"
 
@@ -996,15 +996,15 @@ test "what a correction sends to review goes to the back of the spool" with scen
   })
 }
 
-test "a correction routes by today's tests, whatever an earlier release made of them"
-    with scenarios {
+test "a correction routes by today's tests, whatever an earlier build made of them" with scenarios {
   with_old_split(() => {
     write_file("bank.slips", before_rounds.utf8_lossy().replace("of fog", "clo\u{ad}ud"))
     expect slips("redate bank q3 1066").ends_with("q3 is under 2 [s5] cloud or haze\n")
   })
 }
 
-test "one that's corrected in a review batch stays there, and is routed on release" with scenarios {
+test "one that's corrected in a review batch stays there, and is routed once that is released"
+    with scenarios {
   with_split_by_date(() => {
     _ = slips("split bank s4 --into 2b lender lend --into 2c fund save")
     _ = slips("file bank b1 q3=2 q4=2 --by ann")
@@ -1070,7 +1070,7 @@ test "an editor's brackets neither hide a word nor make one" with scenarios {
   })
 }
 
-// A release that took brackets for gaps wrote this. s1 is split by `"ri[v]er"` and s2 by `İzmir`,
+// A build that took brackets for gaps wrote this. s1 is split by `"ri[v]er"` and s2 by `İzmir`,
 // each with a rest, and s3 by `source:Bacon`. q5 and q6, whose sources are ? and [?], wait on s3.
 // ann has the others in b1.
 const before_brackets: [u8] = embed "golden/before_brackets.slips"
@@ -1082,7 +1082,7 @@ fn with_misread_splits(scene: fn()) {
   })
 }
 
-test "brackets are ignored in a test that an earlier release saved" with scenarios {
+test "brackets are ignored in a test that an earlier build saved" with scenarios {
   with_misread_splits(() => {
     expect slips("file bank b1 q1=1 q2=1 --by ann")
       == "q1 is under 1a [s4] riverside\nq2 is under 1a [s4] riverside\n"
@@ -1127,14 +1127,14 @@ test "a capital I that could be either of two words isn't guessed at" with scena
   })
 }
 
-test "a Turkish word is found in any case by a test that an earlier release saved" with scenarios {
+test "a Turkish word is found in any case by a test that an earlier build saved" with scenarios {
   with_misread_splits(() => {
     expect slips("file bank b1 q3=2 q4=2 --by ann")
       == "q3 is under 2a [s6] of a city\nq4 is under 2a [s6] of a city\n"
   })
 }
 
-test "an entry that an earlier release misread keeps its places and its record" with scenarios {
+test "an entry that an earlier build misread keeps its places and its record" with scenarios {
   with_misread_splits(() => {
     _ = slips("reword bank s4 riverside")
     expect read_file("bank.slips") == before_brackets.utf8()
