@@ -13,14 +13,21 @@ fn slips(arguments: Str, input: Str = "") -> Text {
   result.stdout
 }
 
-fn today() -> Text { "{time.date(Clock.now())}" }
+// Like `slips`, but today's date is printed as DAY.
+fn slips_any_day(arguments: Str) -> Text {
+  slips(arguments).replace("{time.date(Clock.now())}", "DAY")
+}
+
+fn saved_entry() -> Text {
+  read_file("bank.slips") else panic("each scene has an entry for bank")
+}
 
 // Expects a command to be refused with this message, and to change nothing.
 fn refused(arguments: Str, message: Str, input: Str = "") {
-  before = read_file("bank.slips")
+  before = saved_entry()
   expect run_command(arguments, input)
     == CommandResult { exit_code: 1, stderr: "slips: {message}\n" }
-  expect read_file("bank.slips") == before
+  expect saved_entry() == before
 }
 
 // Runs a scene in a folder where "bank" has two senses.
@@ -29,6 +36,14 @@ fn with_bank(scene: fn()) {
     _ = slips("new bank")
     _ = slips("define bank 1 'a slope or heap'")
     _ = slips("define bank 2 'a place for money'")
+    scene()
+  })
+}
+
+// Runs a scene in a folder where this is the file for "bank".
+fn with_entry(saved: [u8], scene: fn()) {
+  with_bank(() => {
+    write_file("bank.slips", saved)
     scene()
   })
 }
@@ -107,11 +122,11 @@ test "an entry is changed in a folder whose path ends in a dot" with scenarios {
 
 test "a file that's damaged, or holds another word, is left as it is" with scenarios {
   with_bank(() => {
-    saved = read_file("bank.slips") else panic("with_bank saved it")
+    saved = saved_entry()
     for damaged in ["", saved[..saved.size - 1], saved.replace(`"bank"`, `"Bank"`)] {
       write_file("bank.slips", damaged)
       expect run_command("define bank 3 x").exit_code == 2
-      expect read_file("bank.slips") == damaged
+      expect saved_entry() == damaged
     }
   })
 }
@@ -219,8 +234,8 @@ test "a filing can be sent again, but not changed" with scenarios {
   with_batch_out(() => {
     command = "file bank b1 q1=1 q2=1 q3=review q4=2 --by ann"
     printed = slips(command)
-    saved = read_file("bank.slips")
-    expect slips(command) == printed and read_file("bank.slips") == saved
+    saved = saved_entry()
+    expect slips(command) == printed and saved_entry() == saved
     refused("file bank b1 q1=2 --by ann", "b1 is closed")
   })
 }
@@ -248,8 +263,9 @@ test "a split sorts by its tests, whether a filing came before or after" with sc
 test "a split's rest is made last, and gets what fails every test" with scenarios {
   with_batch_out(() => {
     _ = slips("file bank b1 q1=1 q2=1 q3=1 --by ann")
-    printed = slips("split bank s1 --rest 1c other --into 1a x river --into 1b y source:Mill")
-    expect printed.replace(today(), "DAY") == """
+    printed =
+      slips_any_day("split bank s1 --rest 1c other --into 1a x river --into 1b y source:Mill")
+    expect printed == """
       1 [s1] a slope or heap: split by ed on DAY
         into 1a [s3] x (if river)
         into 1b [s4] y (if source:Mill)
@@ -276,7 +292,7 @@ test "a rest counts toward the two successors that a split needs" with scenarios
 test "a dry run and a mistyped test change nothing" with scenarios {
   with_batch_out(() => {
     _ = slips("file bank b1 q1=1 --by ann")
-    saved = read_file("bank.slips")
+    saved = saved_entry()
     expect slips("{split_slope} --dry-run").contains("q1 is under 1a [s3] riverside\n")
     expect run_command("split bank s1 --into 1a x '' --into 1b y 'cloud fog'") == CommandResult {
       exit_code: 2,
@@ -284,7 +300,7 @@ test "a dry run and a mistyped test change nothing" with scenarios {
     }
 
     expect run_command("split bank s1 --into 1a x river --into 1b y --dry-run").exit_code == 2
-    expect read_file("bank.slips") == saved
+    expect saved_entry() == saved
   })
 }
 
@@ -342,7 +358,7 @@ test "a returned quotation comes with its history" with scenarios {
     _ = slips("merge bank s1 s2 --into 1 any")
     _ = slips("split bank s3 --into 1 a river --into 2 b since:1700 --into 3 c money --into 4 d ''")
     _ = slips("file bank b1 q1=1 q3=2 --by ann")
-    expect slips("review bank").replace(today(), "DAY") == """
+    expect slips_any_day("review bank") == """
       q3 undated, source unknown: cloud over the river bank
         DAY ed: added it to b1
         DAY ann: took it in b1
@@ -360,7 +376,7 @@ test "every retired sense says what replaced it" with scenarios {
   with_bank(() => {
     _ = slips("split bank s1 --into 1a riverside 'river or sea' --into 1b heap ''")
     _ = slips("merge bank s2 s4 --into 2 store --by flo")
-    expect slips("retired bank").replace(today(), "DAY") == """
+    expect slips_any_day("retired bank") == """
       1 [s1] a slope or heap: split by ed on DAY
         into 1a [s3] riverside (if river or sea)
         into 1b [s4] heap (no test)
@@ -564,7 +580,7 @@ test "a listing never catches a change halfway" with scenarios {
 test "a file that has a quotation under a retired sense is refused" with scenarios {
   with_work_in_hand(() => {
     _ = slips(split_slope)
-    saved = read_file("bank.slips") else panic("with_bank saved it")
+    saved = saved_entry()
     write_file("bank.slips", saved.replace(`"place":{"sense":"s6"}`, `"place":{"sense":"s1"}`))
     result = run_command("show bank")
     expect result.exit_code == 2 and result.stderr.contains("a quotation is under a retired sense")
@@ -575,10 +591,9 @@ test "a file that has a quotation under a retired sense is refused" with scenari
 const first_build: [u8] = embed "golden/bank.slips"
 
 test "an entry from the first build is read, and its late filing is routed" with scenarios {
-  with_bank(() => {
-    write_file("bank.slips", first_build)
+  with_entry(first_build, () => {
     _ = slips("reword bank s2 lender")
-    expect read_file("bank.slips") == first_build.utf8()
+    expect saved_entry() == first_build.utf8()
     expect slips("history bank q4").contains("2027-01-09 ann: filed it from b1 under s2\n")
     expect slips("file bank b1 q2=1 --by ann") == "q2 is under 3 [s6] cloud\n"
   })
@@ -595,12 +610,11 @@ table Damage      | sound: Str       | broken: Str      | message: Str {
 
 test "a file that breaks a rule is refused, and left as it is" with scenarios {
   damage = each(Damage.all)
-  with_bank(() => {
-    damaged = first_build.utf8_lossy().replace(damage.sound, damage.broken)
-    write_file("bank.slips", damaged)
+  damaged = first_build.utf8_lossy().replace(damage.sound, damage.broken)
+  with_entry(damaged, () => {
     result = run_command("define bank 9 x")
     expect result.exit_code == 2 and result.stderr.contains(damage.message)
-    expect read_file("bank.slips") == damaged
+    expect saved_entry() == damaged
   })
 }
 
@@ -608,15 +622,8 @@ test "a file that breaks a rule is refused, and left as it is" with scenarios {
 // q5 wait on s1 in the spool, and q7 in bo's b2. A reader sent q6 to review, and ann has q8 and q9.
 const before_rounds: [u8] = embed "golden/before_rounds.slips"
 
-fn with_old_split(scene: fn()) {
-  with_bank(() => {
-    write_file("bank.slips", before_rounds)
-    scene()
-  })
-}
-
 test "an old split is refined, for the spool, late filings and a released batch" with scenarios {
-  with_old_split(() => {
+  with_entry(before_rounds, () => {
     expect slips("refine bank s1 --rest s3 --dry-run") == """
       refined s1: round 2
       q2 is in review
@@ -675,29 +682,29 @@ test "an old split is refined, for the spool, late filings and a released batch"
 }
 
 test "each round is on record, and so is what it did to each quotation" with scenarios {
-  with_old_split(() => {
+  with_entry(before_rounds, () => {
     _ = slips("refine bank s1 --for s4 'fog or mist' --for s3 steps --by flo")
     _ = slips("refine bank s1 --rest s3 --by gil")
     _ = slips("refine bank s1 --for s3 over --for s4 cloud --by hal")
-    expect slips("retired bank").starts_with("""
+    expect slips_any_day("retired bank").starts_with("""
       1 [s1] a slope or heap: split by ed on 2027-01-09
         into 1a [s3] a slope (if river)
         into 1b [s4] a mass of cloud (if cloud*)
-        round 2 by flo on {today()}
+        round 2 by flo on DAY
           into 1b [s4] a mass of cloud (if fog or mist)
           into 1a [s3] a slope (if steps)
-        round 3 by gil on {today()}
+        round 3 by gil on DAY
           into 1a [s3] a slope (the rest)
-        round 4 by hal on {today()}
+        round 4 by hal on DAY
       """)
-    expect slips("history bank q2").replace(today(), "DAY").ends_with("""
+    expect slips_any_day("history bank q2").ends_with("""
       s3 fits, s4 fits
         DAY flo: s1 was split, and the tests left it for review: in round 2, s4 doesn't fit, s3 doesn't fit
         DAY gil: s1 was split, and the tests left it for review: round 3 has no tests
         DAY hal: s1 was split, and the tests left it for review: in round 4, s3 fits, s4 fits
 
       """)
-    expect slips("history bank q3").replace(today(), "DAY").ends_with("""
+    expect slips_any_day("history bank q3").ends_with("""
         DAY flo: s1 was split, and round 2 picked s4
         DAY flo: it followed the merge of s4 into s5
 
@@ -708,7 +715,7 @@ test "each round is on record, and so is what it did to each quotation" with sce
 }
 
 test "a late filing that's left for review has the verdicts of every round" with scenarios {
-  with_old_split(() => {
+  with_entry(before_rounds, () => {
     _ = slips("refine bank s1 --for s4 fog")
     _ = slips("file bank b1 q9=1 --by ann")
     expect slips("history bank q9")
@@ -717,7 +724,7 @@ test "a late filing that's left for review has the verdicts of every round" with
 }
 
 test "a round that's refused or mistyped changes nothing" with scenarios {
-  with_old_split(() => {
+  with_entry(before_rounds, () => {
     refused("refine bank s9 --rest s3", "there's no sense s9")
     refused("refine bank s2 --rest s5", "s2 wasn't split")
     refused("refine bank s3 --rest s3 --dry-run", "s3 wasn't split")
@@ -737,7 +744,7 @@ test "a round that's refused or mistyped changes nothing" with scenarios {
       expect (options, run_command("refine bank s1 {options}").exit_code) == (options, 2)
     }
 
-    expect read_file("bank.slips") == before_rounds.utf8()
+    expect saved_entry() == before_rounds.utf8()
   })
 }
 
@@ -769,22 +776,24 @@ test "what a round leaves in the spool keeps its turn, even at another split" wi
 
 test "no quotation misses a round that's added as it's filed, taken or released" with scenarios {
   other = each("file bank b1 q8=1 --by ann", "take bank --review 2 --by cy", "release bank b2")
-  with_old_split(() => check_concurrent("refine bank s1 --for s4 fog", other, reads: views))
+  with_entry(
+    before_rounds,
+    () => check_concurrent("refine bank s1 --for s4 fog", other, reads: views),
+  )
 }
 
 test "releasing a batch sends nothing on from a split that was never refined" with scenarios {
-  with_old_split(() => {
-    // An earlier build saw no "cloud" in this, and so sent q7 to review.
-    write_file("bank.slips", before_rounds.utf8_lossy().replace("fog at dawn", "clo\u{ad}ud"))
+  // An earlier build saw no "cloud" in this, and so sent q7 to review.
+  with_entry(before_rounds.utf8_lossy().replace("fog at dawn", "clo\u{ad}ud"), () => {
     expect slips("release bank b2") == "what was left of b2 is now in review\n"
     expect slips("history bank q7").ends_with("released it from b2\n")
   })
 }
 
 test "a file whose rest would lead in a circle is refused" with scenarios {
-  with_old_split(() => {
+  with_entry(before_rounds, () => {
     _ = slips("refine bank s1 --rest s3")
-    saved = read_file("bank.slips") else panic("with_old_split saved it")
+    saved = saved_entry()
     write_file("bank.slips", saved.replace(`"rest":"s3"`, `"rest":"s1"`))
     result = run_command("show bank")
     expect result.exit_code == 2 and result.stderr.contains("has no proper replacement")
@@ -795,20 +804,13 @@ test "a file whose rest would lead in a circle is refused" with scenarios {
 // reader sent q2 to review, and ann has q3 and q4 in b1.
 const before_redating: [u8] = embed "golden/before_redating.slips"
 
-fn with_split_by_date(scene: fn()) {
-  with_bank(() => {
-    write_file("bank.slips", before_redating)
-    scene()
-  })
-}
-
 test "an old entry's dates are corrected under a sense, in a batch and in the spool"
     with scenarios {
-  with_split_by_date(() => {
+  with_entry(before_redating, () => {
     printed = "q1 1605, Bacon: the river bank\nq1 is under 1 [s1] a slope or heap\n"
     expect slips("redate bank q1 1605") == printed
-    saved = read_file("bank.slips")
-    expect slips("redate bank q1 1605") == printed and read_file("bank.slips") == saved
+    saved = saved_entry()
+    expect slips("redate bank q1 1605") == printed and saved_entry() == saved
 
     expect slips("redate bank q3 1590-1610")
       == "q3 1590-1610, Dekker: money laid in the bank\nq3 is in batch b1\n"
@@ -827,36 +829,36 @@ test "an old entry's dates are corrected under a sense, in a batch and in the sp
 }
 
 test "a history has every date that its quotation has had" with scenarios {
-  with_split_by_date(() => {
+  with_entry(before_redating, () => {
     for date in ["''", "' '", "1590-1610", "1605 --by flo", "1605-1605"] {
       _ = slips("redate bank q1 {date}")
     }
 
-    expect slips("history bank q1") == """
+    expect slips_any_day("history bank q1") == """
       q1 1605, Bacon: the river bank
         2027-01-09 ed: added it to b1
         2027-01-09 ann: took it in b1
         2027-01-09 ann: filed it from b1 under s1, as sense 1
-        {today()} ed: changed its date from 1905 to undated
-        {today()} ed: changed its date from undated to 1590-1610
-        {today()} flo: changed its date from 1590-1610 to 1605
+        DAY ed: changed its date from 1905 to undated
+        DAY ed: changed its date from undated to 1590-1610
+        DAY flo: changed its date from 1590-1610 to 1605
 
       """
   })
 }
 
 test "a date that's bad or forgotten changes nothing" with scenarios {
-  with_split_by_date(() => {
+  with_entry(before_redating, () => {
     for date in ["", "undated", "c1400", "1590-", "-44", "1590 1610", "99999999999999999999"] {
       expect (date, run_command("redate bank q1 {date}").exit_code) == (date, 2)
     }
 
-    expect read_file("bank.slips") == before_redating.utf8()
+    expect saved_entry() == before_redating.utf8()
   })
 }
 
 test "a corrected quotation keeps its turn, and still waits on its split" with scenarios {
-  with_split_by_date(() => {
+  with_entry(before_redating, () => {
     _ = slips("file bank b1 q3=2 --by ann")
     scenarios.wait(1m)
     _ = slips("file bank b1 q4=review --by ann")
@@ -886,7 +888,7 @@ test "a line is already there if its quotation has ever had its date" with scena
 }
 
 test "two quotations that become alike are both kept" with scenarios {
-  with_split_by_date(() => {
+  with_entry(before_redating, () => {
     _ = slips("redate bank q1 1605")
     expect slips("add bank", "1605\tBacon\tthe river bank").starts_with("added 0 ")
     expect slips("add bank", "1906\tBacon\tthe river bank").starts_with("added 1 ")
@@ -925,7 +927,7 @@ test "a filing ends in the same place whether its date is corrected before or af
     ("''", "review"),
   )
   commands = ["file bank b1 {id}=2 --by ann", "redate bank {id} {date}"]
-  with_split_by_date(() => {
+  with_entry(before_redating, () => {
     _ = slips(commands[first])
     _ = slips(commands[1 - first])
     expect slips("list bank")
@@ -935,13 +937,13 @@ test "a filing ends in the same place whether its date is corrected before or af
 }
 
 test "a history gives the route that a correction leads to, if it's a new one" with scenarios {
-  with_split_by_date(() => {
+  with_entry(before_redating, () => {
     _ = slips("file bank b1 q4=2 --by ann")
     _ = slips("merge bank s1 s3 --into 1 other")
     for date in ["1805", "1690-1710", "''"] { _ = slips("redate bank q4 {date} --by flo") }
     expect slips("redate bank q4 1650 --by flo")
       == "q4 1650, Mill: the bank has failed\nq4 is under 1 [s5] other\n"
-    expect slips("history bank q4").replace(today(), "DAY").ends_with("""
+    expect slips_any_day("history bank q4").ends_with("""
         DAY ann: s2 was split, and the tests picked s4
         DAY flo: changed its date from 1850 to 1805
         DAY flo: changed its date from 1805 to 1690-1710
@@ -956,7 +958,7 @@ test "a history gives the route that a correction leads to, if it's a new one" w
 }
 
 test "a correction doesn't overrule a person" with scenarios {
-  with_split_by_date(() => {
+  with_entry(before_redating, () => {
     _ = slips("file bank b1 q3=2 q4=2 --by ann")
     _ = slips("take bank --review 5 --by bo")
     _ = slips("file bank b2 q2=review q3=2b --by bo")
@@ -971,7 +973,7 @@ test "a correction doesn't overrule a person" with scenarios {
 }
 
 test "a correction can take a quotation back past the split that it waits on" with scenarios {
-  with_split_by_date(() => {
+  with_entry(before_redating, () => {
     _ = slips("split bank s4 --into 2b lender lend --into 2c fund save")
     _ = slips("file bank b1 q4=2 --by ann")
     scenarios.wait(1m)
@@ -985,7 +987,7 @@ test "a correction can take a quotation back past the split that it waits on" wi
 }
 
 test "what a correction sends to review goes to the back of the spool" with scenarios {
-  with_split_by_date(() => {
+  with_entry(before_redating, () => {
     _ = slips("file bank b1 q3=review --by ann")
     _ = slips("file bank b1 q4=2 --by ann")
     scenarios.wait(1m)
@@ -997,15 +999,14 @@ test "what a correction sends to review goes to the back of the spool" with scen
 }
 
 test "a correction routes by today's tests, whatever an earlier build made of them" with scenarios {
-  with_old_split(() => {
-    write_file("bank.slips", before_rounds.utf8_lossy().replace("of fog", "clo\u{ad}ud"))
+  with_entry(before_rounds.utf8_lossy().replace("of fog", "clo\u{ad}ud"), () => {
     expect slips("redate bank q3 1066").ends_with("q3 is under 2 [s5] cloud or haze\n")
   })
 }
 
 test "one that's corrected in a review batch stays there, and is routed once that is released"
     with scenarios {
-  with_split_by_date(() => {
+  with_entry(before_redating, () => {
     _ = slips("split bank s4 --into 2b lender lend --into 2c fund save")
     _ = slips("file bank b1 q3=2 q4=2 --by ann")
     _ = slips("take bank --review 5 --by bo")
@@ -1019,7 +1020,7 @@ test "one that's corrected in a review batch stays there, and is routed once tha
     _ = slips("refine bank s4 --rest s6")
     expect slips("release bank b2")
       == "what was left of b2 is now in review\nq4 is under 2a [s3] a money-changer's table\n"
-    expect slips("history bank q4").replace(today(), "DAY").ends_with("""
+    expect slips_any_day("history bank q4").ends_with("""
         DAY ed: changed its date from 1850 to 1650
         DAY ed: released it from b2
         DAY ed: s2 was split, and the tests picked s3
@@ -1038,7 +1039,7 @@ test "no quotation misses a correction that's made as it's filed, released or sp
     ("q3", "redate bank q3 1750"),
     ("q1", "split bank s1 --into 1a early before:1700 --rest 1b late"),
   )
-  with_split_by_date(() => {
+  with_entry(before_redating, () => {
     _ = slips("file bank b1 q3=2 --by ann")
     _ = slips("take bank --review 5 --by bo")
     check_concurrent("redate bank {id} 1650", other, reads: views)
@@ -1075,15 +1076,8 @@ test "an editor's brackets neither hide a word nor make one" with scenarios {
 // ann has the others in b1.
 const before_brackets: [u8] = embed "golden/before_brackets.slips"
 
-fn with_misread_splits(scene: fn()) {
-  with_bank(() => {
-    write_file("bank.slips", before_brackets)
-    scene()
-  })
-}
-
 test "brackets are ignored in a test that an earlier build saved" with scenarios {
-  with_misread_splits(() => {
+  with_entry(before_brackets, () => {
     expect slips("file bank b1 q1=1 q2=1 --by ann")
       == "q1 is under 1a [s4] riverside\nq2 is under 1a [s4] riverside\n"
   })
@@ -1100,7 +1094,7 @@ test "a source with no letter or digit is unknown to a test" with scenarios {
 
 test "so is one that's in an entry already, which is still printed and compared as typed"
     with scenarios {
-  with_misread_splits(() => {
+  with_entry(before_brackets, () => {
     expect slips("refine bank s3 --rest s9").ends_with("0 filed, 2 left in review\n")
     expect slips("file bank b1 q7=3 --by ann") == "q7 is in review\n"
     expect slips("history bank q7").ends_with("s8 might fit, s9 has no test\n")
@@ -1128,19 +1122,19 @@ test "a capital I that could be either of two words isn't guessed at" with scena
 }
 
 test "a Turkish word is found in any case by a test that an earlier build saved" with scenarios {
-  with_misread_splits(() => {
+  with_entry(before_brackets, () => {
     expect slips("file bank b1 q3=2 q4=2 --by ann")
       == "q3 is under 2a [s6] of a city\nq4 is under 2a [s6] of a city\n"
   })
 }
 
 test "an entry that an earlier build misread keeps its places and its record" with scenarios {
-  with_misread_splits(() => {
+  with_entry(before_brackets, () => {
     _ = slips("reword bank s4 riverside")
-    expect read_file("bank.slips") == before_brackets.utf8()
+    expect saved_entry() == before_brackets.utf8()
 
     _ = slips("file bank b1 q1=1 q3=2 --by ann")
-    saved = read_file("bank.slips") else panic("with_misread_splits saved it")
+    saved = saved_entry()
     expect saved.cut_text(`"batches"`).0 == before_brackets.utf8_lossy().cut_text(`"batches"`).0
   })
 }
@@ -1151,8 +1145,7 @@ const with_rounds: [u8] = embed "golden/with_rounds.slips"
 
 test "a saved entry's histories and rounds are printed, and saved again as they were"
     with scenarios {
-  with_bank(() => {
-    write_file("bank.slips", with_rounds)
+  with_entry(with_rounds, () => {
     expect slips("review bank") == """
       q1 1605, Bacon: the river bank
         2027-01-09 ed: added it to b1
@@ -1188,14 +1181,13 @@ test "a saved entry's histories and rounds are printed, and saved again as they 
 
       """
     _ = slips("reword bank s4 riverside")
-    expect read_file("bank.slips") == with_rounds.utf8()
+    expect saved_entry() == with_rounds.utf8()
   })
 }
 
 test "a late filing follows a renumbering and a merge, and a released batch gets a new sheet"
     with scenarios {
-  with_bank(() => {
-    write_file("bank.slips", with_rounds)
+  with_entry(with_rounds, () => {
     expect slips("renumber bank s2=3 s3=2")
       == "renumbered 3 [s2] a place for money\nrenumbered 2 [s3] a row of oars\n"
     expect slips("merge bank s4 s5 --into 1 'a raised mass'")

@@ -1,10 +1,6 @@
 import ./citation { parse_lines }
 import ./criteria
-import ./senses { Draft, Stamp }
-
-const stamp = Stamp { by: "ed", at: Moment.epoch() }
-
-fn s(n: Int) -> SenseId { SenseId(n - 1) }
+import ./senses { Draft, s, stamp }
 
 // Splits s1 into s2, s3 and so on, with these tests. An empty one stands for no test.
 fn split_by(tests: [Str]) -> Senses {

@@ -1,6 +1,8 @@
-const stamp = Stamp { by: "ed", at: Moment.epoch() }
+pub const stamp = Stamp { by: "ed", at: Moment.epoch() }
 
-fn s(n: Int) -> SenseId { SenseId(n - 1) }
+// The id that's printed as s1, s2 and so on.
+pub fn s(n: Int) -> SenseId { SenseId(n - 1) }
+
 fn draft(number: Number) -> Draft { Draft { number, gloss: "part", criterion: none } }
 
 fn three_senses() -> Senses {
