@@ -421,15 +421,17 @@ test "three readers and their editors leave each quotation where the model does"
   _ = checked_run(seed)
 }
 
-test "so do editors who keep refining their splits" (seed: Int) {
+test "editors who keep refining their splits leave each quotation where the model does" (
+  seed: Int,
+) {
   _ = checked_run(seed, refining, steps: 600)
 }
 
-test "so do bibliographers who keep correcting dates" (seed: Int) {
+test "people who keep correcting dates leave each quotation where the model does" (seed: Int) {
   _ = checked_run(seed, correcting, steps: 600)
 }
 
-test "those runs often follow a merge, pass a split and stop at one" {
+test "the random runs often follow a merge, pass a split and stop at one" {
   var merged = 0, picked = 0, undecided = 0
   for seed in 0..20 {
     for event in checked_run(seed).quotations.flat_map(quotation => quotation.history) {
@@ -445,7 +447,7 @@ test "those runs often follow a merge, pass a split and stop at one" {
   expect merged >= 20 and picked >= 20 and undecided >= 20
 }
 
-test "they often refine a split, and so file a quotation, keep it waiting or pass it to a rest" {
+test "the refining runs often file a quotation, keep it waiting or pass it to a rest" {
   var by_test = 0, as_rest = 0, waiting = 0, on_release = 0
   for seed in 0..20 {
     for quotation in checked_run(seed, refining, steps: 600).quotations {
@@ -465,7 +467,7 @@ test "they often refine a split, and so file a quotation, keep it waiting or pas
   expect by_test >= 20 and as_rest >= 20 and waiting >= 20 and on_release >= 20
 }
 
-test "they often route a corrected quotation from a sense, from the spool and on a release" {
+test "the correcting runs often route a quotation from a sense, the spool or a released batch" {
   var from_sense = 0, from_spool = 0, on_release = 0
   for seed in 0..40 {
     for quotation in checked_run(seed, correcting, steps: 600).quotations {

@@ -137,7 +137,7 @@ test "what someone else typed can't control the terminal" with scenarios {
   })
 }
 
-test "a reader that goes away ends the tool with 141" with scenarios {
+test "a closed pipe ends the tool with 141" with scenarios {
   with_bank(() => {
     process = start_command("show bank")
     process.close_output()
@@ -182,7 +182,7 @@ test "a quotation is added only once" with scenarios {
   })
 }
 
-test "one bad line stops all of them from being added" with scenarios {
+test "one bad line stops a whole file from being added" with scenarios {
   with_bank(() => {
     expect run_command("add bank", "1605\tBacon\tbank\n1606\tBacon\t")
       == CommandResult { exit_code: 2, stderr: "slips: line 2: the quotation is empty\n" }
@@ -217,7 +217,7 @@ test "a batch is filed a part at a time, and closes when it's empty" with scenar
   })
 }
 
-test "one bad filing stops them all" with scenarios {
+test "one bad filing stops all the filings in its command" with scenarios {
   with_batch_out(() => {
     _ = slips("define bank 3 'a row of oars'")
     refused("file bank b1 q1=1 q2=3 --by ann", "the batch's sheet has no sense 3")
@@ -553,7 +553,8 @@ test "a lock that a colleague's killed command left doesn't stop a filing" with 
   })
 }
 
-test "two colleagues can clear away such a lock at once, or be killed as they do" with scenarios {
+test "two colleagues can clear away an abandoned lock at once, or be killed as they do"
+    with scenarios {
   set_time_limit(300s)
   is_killed = each(false, true)
   with_work_in_hand(() => {
@@ -1004,7 +1005,7 @@ test "a correction routes by today's tests, whatever an earlier build made of th
   })
 }
 
-test "one that's corrected in a review batch stays there, and is routed once that is released"
+test "a quotation that's corrected in a review batch is routed when the batch is released"
     with scenarios {
   with_entry(before_redating, () => {
     _ = slips("split bank s4 --into 2b lender lend --into 2c fund save")
@@ -1092,7 +1093,7 @@ test "a source with no letter or digit is unknown to a test" with scenarios {
   })
 }
 
-test "so is one that's in an entry already, which is still printed and compared as typed"
+test "an old entry's source of ? is unknown to a test, but is printed and compared as typed"
     with scenarios {
   with_entry(before_brackets, () => {
     expect slips("refine bank s3 --rest s9").ends_with("0 filed, 2 left in review\n")
