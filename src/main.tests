@@ -1,13 +1,12 @@
-// These tests run the real main on a simulated machine.
+// Helpers and scenes for the tests in commands/, which run the real main on a simulated machine.
 import file_details
 import time
 import server/scenarios {
-  CommandResult, check_all_or_nothing, check_concurrent, read_file, run_command, start_command,
-  write_file,
+  CommandResult, check_all_or_nothing, check_concurrent, read_file, run_command, write_file,
 }
 
 // Runs a command that has to succeed, and returns what it prints.
-fn slips(arguments: Str, input: Str = "") -> Text {
+pub fn slips(arguments: Str, input: Str = "") -> Text {
   result = run_command(arguments, input)
   expect (result.exit_code, result.stderr[..]) == (0, "")
   result.stdout
@@ -18,12 +17,12 @@ fn slips_any_day(arguments: Str) -> Text {
   slips(arguments).replace("{time.date(Clock.now())}", "DAY")
 }
 
-fn saved_entry() -> Text {
+pub fn saved_entry() -> Text {
   read_file("bank.slips") else panic("each scene has an entry for bank")
 }
 
 // Expects a command to be refused with this message, and to change nothing.
-fn refused(arguments: Str, message: Str, input: Str = "") {
+pub fn refused(arguments: Str, message: Str, input: Str = "") {
   before = saved_entry()
   expect run_command(arguments, input)
     == CommandResult { exit_code: 1, stderr: "slips: {message}\n" }
@@ -31,7 +30,7 @@ fn refused(arguments: Str, message: Str, input: Str = "") {
 }
 
 // Runs a scene in a folder where "bank" has two senses.
-fn with_bank(scene: fn()) {
+pub fn with_bank(scene: fn()) {
   scenarios.run(main, autostart: false, settings: ["USER=ed"], () => {
     _ = slips("new bank")
     _ = slips("define bank 1 'a slope or heap'")
@@ -48,7 +47,7 @@ fn with_entry(saved: [u8], scene: fn()) {
   })
 }
 
-const quotations = """
+pub const quotations = """
   1605\tBacon\tthe river bank
   1776\tSmith\ta bank of cloud
   \t\tcloud over the river bank
@@ -57,7 +56,7 @@ const quotations = """
   """
 
 // Like `with_bank`, but ann has q1 to q4 in b1, and q5 is waiting in b2.
-fn with_batch_out(scene: fn()) {
+pub fn with_batch_out(scene: fn()) {
   with_bank(() => {
     _ = slips("add bank --size 4", quotations)
     _ = slips("take bank --by ann")
@@ -65,7 +64,59 @@ fn with_batch_out(scene: fn()) {
   })
 }
 
-const split_slope = "split bank s1 --into 1a riverside river --into 1b 'mass of cloud' cloud"
+pub const split_slope = "split bank s1 --into 1a riverside river --into 1b 'mass of cloud' cloud"
+
+// Every command that writes, as it can be run in `with_work_in_hand`.
+pub table Change | arguments: Str {
+  new            | "new set"
+  define         | "define bank 3 oars"
+  reword         | "reword bank s1 slope"
+  renumber       | "renumber bank s1=2 s2=1"
+  merge          | "merge bank s1 s2 --into 1 any"
+  split          | "split bank s1 --into 1a riverside river --into 1b cloudy cloud"
+  refine         | "refine bank s3 --for s4 money --rest s5"
+  add            | "add bank more"
+  take_batch     | "take bank --by bo"
+  take_review    | "take bank --review 5 --by cy"
+  file           | "file bank b1 q2=1 q3=1 --by ann"
+  release        | "release bank b1"
+  recall         | "recall bank q1"
+  redate         | "redate bank q2 1767"
+}
+
+pub const views: List<Text> = ["words", "show bank", "list bank", "retired bank", "review bank"]
+
+// There are quotations under a sense, in a reader's batch, in a waiting batch and in review, where
+// q4 waits on the split of s3.
+pub fn with_work_in_hand(scene: fn()) {
+  with_batch_out(() => {
+    _ = slips("define bank 4 fund")
+    _ = slips("split bank s3 --into 4a savings save --into 4b loans lend")
+    _ = slips("file bank b1 q1=1 q4=s3 --by ann")
+    write_file("more", "1950\tOrwell\tthe bank closed")
+    scene()
+  })
+}
+
+// The first build wrote this, and it has every kind of fate, test, batch and step.
+const first_build: [u8] = embed "golden/bank.slips"
+
+// A build without rounds wrote this. s1 is split into s3 and s4, and s4 is merged into s5. q2 to
+// q5 wait on s1 in the spool, and q7 in bo's b2. A reader sent q6 to review, and ann has q8 and q9.
+const before_rounds: [u8] = embed "golden/before_rounds.slips"
+
+// A build without `redate` wrote this. s2 is split at 1700, into s3 and s4. q1 is under s1, a
+// reader sent q2 to review, and ann has q3 and q4 in b1.
+const before_redating: [u8] = embed "golden/before_redating.slips"
+
+// A build that took brackets for gaps wrote this. s1 is split by `"ri[v]er"` and s2 by `İzmir`,
+// each with a rest, and s3 by `source:Bacon`. q5 and q6, whose sources are ? and [?], wait on s3.
+// ann has the others in b1.
+const before_brackets: [u8] = embed "golden/before_brackets.slips"
+
+// This has a hop of each kind that's saved for a split. s1 is split into s4 and s5, in two rounds.
+// q1 was recalled, q2 waits on s1, q3 is under s4 as the rest, and ann has q4 to q7 in b1.
+const with_rounds: [u8] = embed "golden/with_rounds.slips"
 
 test "senses are shown in the order of their numbers" with scenarios {
   with_bank(() => {
@@ -82,44 +133,6 @@ test "senses are shown in the order of their numbers" with scenarios {
   })
 }
 
-test "a word has to be started, and only once" with scenarios {
-  with_bank(() => {
-    refused("new bank", `there's already an entry for "bank"`)
-    refused("show bnak", `this folder has no entry for "bnak"`)
-    refused("define bnak 1 x", `this folder has no entry for "bnak"`)
-  })
-}
-
-test "any word can have an entry, inside the folder" with scenarios {
-  with_bank(() => {
-    for word in ["and/or", "../up", "%2F", "Bank", "-- -ing", "cafe\u{301}"] {
-      _ = slips("new {word}")
-    }
-
-    expect slips("words") == "%2F\n-ing\n../up\nBank\nand/or\nbank\ncaf\u{e9}\n"
-    expect slips("show caf\u{e9}") == "caf\u{e9}: 0 quotations\n  review (0)\n"
-  })
-}
-
-test "the folder comes from the option, or else the environment" with scenarios {
-  with_bank(() => {
-    write_file("shared/readme", "")
-    _ = slips("SLIPS_FOLDER=shared new set")
-    expect slips("SLIPS_FOLDER=elsewhere -C shared words") == "set\n"
-    expect run_command("-C elsewhere new set").exit_code == 2
-  })
-}
-
-test "an entry is changed in a folder whose path ends in a dot" with scenarios {
-  folder = each("-C dict/.", "SLIPS_FOLDER=dict/.")
-  with_bank(() => {
-    write_file("dict/readme", "")
-    _ = slips("{folder} new bank")
-    expect slips("{folder} define bank 1 slope") == "defined 1 [s1] slope\n"
-    expect slips("-C dict show bank") == "bank: 0 quotations\n  1 [s1] slope (0)\n  review (0)\n"
-  })
-}
-
 test "a file that's damaged, or holds another word, is left as it is" with scenarios {
   with_bank(() => {
     saved = saved_entry()
@@ -128,135 +141,6 @@ test "a file that's damaged, or holds another word, is left as it is" with scena
       expect run_command("define bank 3 x").exit_code == 2
       expect saved_entry() == damaged
     }
-  })
-}
-
-test "what someone else typed can't control the terminal" with scenarios {
-  with_bank(() => {
-    expect slips("define bank 3 'a\u{1b}[2J\nb'") == "defined 3 [s3] a\u{fffd}[2J\u{fffd}b\n"
-  })
-}
-
-test "a closed pipe ends the tool with 141" with scenarios {
-  with_bank(() => {
-    process = start_command("show bank")
-    process.close_output()
-    expect process.wait_for_exit(1m) == 141
-  })
-}
-
-test "quotations wait in batches, and each reader gets a different one" with scenarios {
-  with_batch_out(() => {
-    expect slips("show bank") == """
-      bank: 5 quotations
-        1 [s1] a slope or heap (0)
-        2 [s2] a place for money (0)
-        batch b1, with ann (4)
-        batch b2, waiting (1)
-        review (0)
-
-      """
-    refused("sheet bank b2", "nobody has taken b2")
-    refused("sheet bank b3", "there's no batch b3")
-    expect slips("take bank --by bo") == """
-      bank: batch b2, with bo
-      Senses, as numbered for this batch:
-        1 [s1] a slope or heap
-        2 [s2] a place for money
-      Quotations:
-        q5 1900-1910, Wells: a grassy bank
-
-      """
-    refused("take bank --by cy", "no batch is waiting for a reader")
-  })
-}
-
-test "a reader who asks again gets the same batch" with scenarios {
-  with_batch_out(() => { expect slips("take bank --by ann") == slips("sheet bank b1") })
-}
-
-test "a quotation is added only once" with scenarios {
-  with_batch_out(() => {
-    write_file("more", "{quotations}\n1606\tBacon\tthe river bank\n1606\tBacon\tthe river bank")
-    expect slips("add bank more") == "added 1 quotation, and skipped 6 already there\n"
-  })
-}
-
-test "one bad line stops a whole file from being added" with scenarios {
-  with_bank(() => {
-    expect run_command("add bank", "1605\tBacon\tbank\n1606\tBacon\t")
-      == CommandResult { exit_code: 2, stderr: "slips: line 2: the quotation is empty\n" }
-    expect slips("show bank").starts_with("bank: 0 quotations")
-  })
-}
-
-test "a reader needs a name" with scenarios {
-  with_batch_out(() => {
-    expect run_command("USER= take bank") == CommandResult {
-      exit_code: 2,
-      stderr: "slips: say who you are, with --by NAME or in $USER\n",
-    }
-  })
-}
-
-test "a batch is filed a part at a time, and closes when it's empty" with scenarios {
-  with_batch_out(() => {
-    expect slips("file bank b1 q1=1 q4=s2 --by ann")
-      == "q1 is under 1 [s1] a slope or heap\nq4 is under 2 [s2] a place for money\n"
-    expect slips("show bank").contains("batch b1, with ann (2)")
-    expect slips("file bank b1 q2=1 q3=review --by ann").ends_with("q3 is in review\n")
-    expect slips("show bank") == """
-      bank: 5 quotations
-        1 [s1] a slope or heap (2)
-        2 [s2] a place for money (1)
-        batch b2, waiting (1)
-        review (1)
-
-      """
-    expect slips("take bank --by ann").starts_with("bank: batch b2")
-  })
-}
-
-test "one bad filing stops all the filings in its command" with scenarios {
-  with_batch_out(() => {
-    _ = slips("define bank 3 'a row of oars'")
-    refused("file bank b1 q1=1 q2=3 --by ann", "the batch's sheet has no sense 3")
-    refused("file bank b1 q1=1 q2=s4 --by ann", "there's no sense s4")
-    refused("file bank b1 q1=1 q5=1 --by ann", "q5 isn't in b1")
-    refused("file bank b1 q1=1 q6=1 --by ann", "there's no quotation q6")
-    refused("file bank b1 q1=1 q1=2 --by ann", "q1 is named twice")
-    refused("file bank b1 q1=1 --by bo", "b1 is with ann")
-    refused("file bank b2 q5=1 --by ann", "nobody has taken b2")
-  })
-}
-
-test "a filing can be sent again, but not changed" with scenarios {
-  with_batch_out(() => {
-    command = "file bank b1 q1=1 q2=1 q3=review q4=2 --by ann"
-    printed = slips(command)
-    saved = saved_entry()
-    expect slips(command) == printed and saved_entry() == saved
-    refused("file bank b1 q1=2 --by ann", "b1 is closed")
-  })
-}
-
-test "a filing follows a merge, whether it came before or after" with scenarios {
-  with_batch_out(() => {
-    _ = slips("file bank b1 q1=1 --by ann")
-    expect slips("merge bank s1 s2 --into 1 'any bank'") == "merged s1, s2 into 1 [s3] any bank\n"
-    expect slips("file bank b1 q4=2 --by ann") == "q4 is under 1 [s3] any bank\n"
-    expect slips("show bank").contains("1 [s3] any bank (2)")
-    refused(split_slope, "s1 is retired, and was replaced by s3")
-  })
-}
-
-test "a split sorts by its tests, whether a filing came before or after" with scenarios {
-  outcome = "q1 is under 1a [s3] riverside\nq2 is under 1b [s4] mass of cloud\nq3 is in review\nq4 is in review\n"
-  commands = ["file bank b1 q1=1 q2=1 q3=1 q4=1 --by ann", split_slope]
-  first = each(0, 1)
-  with_batch_out(() => {
-    _ = slips(commands[first])
-    expect slips(commands[1 - first]).ends_with(outcome)
   })
 }
 
@@ -304,55 +188,6 @@ test "a dry run and a mistyped test change nothing" with scenarios {
   })
 }
 
-test "an option isn't taken for a forgotten gloss" with scenarios {
-  command = each(
-    "merge bank s1 s2 --into 1 --help",
-    "split bank s1 --into 1a riverside river --into 1b --dry-run cloud",
-    "split bank s1 --into 1a riverside river --rest 1b --dry-run",
-  )
-  with_bank(() => {
-    expect run_command(command).exit_code == 2
-    expect slips("retired bank") == ""
-  })
-}
-
-test "two merges in one command aren't run together as one" with scenarios {
-  with_bank(() => {
-    _ = slips("define bank 3 'a row of oars'")
-    _ = slips("define bank 4 'a row of keys'")
-    expect run_command("merge bank s1 s2 --into 1 heap s3 s4 --into 2 row").exit_code == 2
-    expect slips("retired bank") == ""
-  })
-}
-
-test "after a renumbering, a number still means what it did on the sheet" with scenarios {
-  with_batch_out(() => {
-    sheet = slips("sheet bank b1")
-    _ = slips("renumber bank s1=2 s2=1")
-    expect slips("sheet bank b1") == sheet
-    expect slips("file bank b1 q1=1 --by ann") == "q1 is under 2 [s1] a slope or heap\n"
-
-    _ = slips("take bank --by bo")
-    expect slips("file bank b2 q5=2 --by bo") == "q5 is under 2 [s1] a slope or heap\n"
-  })
-}
-
-test "a sheet shows what editors have done since, and a newer sense can be named by id"
-    with scenarios {
-  with_batch_out(() => {
-    _ = slips(split_slope)
-    expect slips("reword bank s2 'a lender'") == "reworded 2 [s2] a lender\n"
-    expect slips("sheet bank b1").contains("""
-        1 [s1] a slope or heap (now retired)
-        2 [s2] a lender
-      Newer senses, to file under by id:
-        [s3] riverside
-        [s4] mass of cloud
-      """)
-    expect slips("file bank b1 q3=s4 --by ann") == "q3 is under 1b [s4] mass of cloud\n"
-  })
-}
-
 test "a returned quotation comes with its history" with scenarios {
   with_batch_out(() => {
     _ = slips("merge bank s1 s2 --into 1 any")
@@ -387,21 +222,6 @@ test "every retired sense says what replaced it" with scenarios {
 
       """
     refused("list bank s1", "s1 is retired, and was replaced by s3, s4")
-  })
-}
-
-test "a listing gives each quotation's place, or one sense's quotations" with scenarios {
-  with_batch_out(() => {
-    _ = slips("file bank b1 q1=1 q2=review q4=2 --by ann")
-    expect slips("list bank s2") == "q4 1850, Mill: money in the bank\n"
-    expect slips("list bank") == """
-      q1 1605, Bacon: the river bank (s1)
-      q2 1776, Smith: a bank of cloud (review)
-      q3 undated, source unknown: cloud over the river bank (b1)
-      q4 1850, Mill: money in the bank (s2)
-      q5 1900-1910, Wells: a grassy bank (b2)
-
-      """
   })
 }
 
@@ -471,60 +291,12 @@ test "the spool's quotations are counted by the split that they wait on" with sc
   })
 }
 
-// Every command that writes, as it can be run in `with_work_in_hand`.
-table Change  | arguments: Str {
-  new         | "new set"
-  define      | "define bank 3 oars"
-  reword      | "reword bank s1 slope"
-  renumber    | "renumber bank s1=2 s2=1"
-  merge       | "merge bank s1 s2 --into 1 any"
-  split       | "split bank s1 --into 1a riverside river --into 1b cloudy cloud"
-  refine      | "refine bank s3 --for s4 money --rest s5"
-  add         | "add bank more"
-  take_batch  | "take bank --by bo"
-  take_review | "take bank --review 5 --by cy"
-  file        | "file bank b1 q2=1 q3=1 --by ann"
-  release     | "release bank b1"
-  recall      | "recall bank q1"
-  redate      | "redate bank q2 1767"
-}
-
-const views: List<Text> = ["words", "show bank", "list bank", "retired bank", "review bank"]
-
-// There are quotations under a sense, in a reader's batch, in a waiting batch and in review, where
-// q4 waits on the split of s3.
-fn with_work_in_hand(scene: fn()) {
-  with_batch_out(() => {
-    _ = slips("define bank 4 fund")
-    _ = slips("split bank s3 --into 4a savings save --into 4b loans lend")
-    _ = slips("file bank b1 q1=1 q4=s3 --by ann")
-    write_file("more", "1950\tOrwell\tthe bank closed")
-    scene()
-  })
-}
-
 test "the commands that relabel or add senses move no quotation" with scenarios {
   change = each(Change.define, Change.reword, Change.renumber)
   with_work_in_hand(() => {
     before = slips("list bank")
     _ = slips(change.arguments)
     expect slips("list bank") == before
-  })
-}
-
-test "a command that has --help or --dry-run in any place changes nothing" with scenarios {
-  (change, flag) = (each(Change.all), each("--help", "-h", "--dry-run"))
-  with_work_in_hand(() => {
-    before = views.map(view => slips(view))
-    words = change.arguments.split(' ').list()
-    for at in 0..=words.size {
-      // It goes before a word, and then in its place.
-      for rest in at..=min(at + 1, words.size) {
-        command = "{words[..at].join(" ")} {flag} {words[rest..].join(" ")}"
-        _ = run_command(command)
-        expect (command, views.map(view => slips(view))) == (command, before)
-      }
-    }
   })
 }
 
@@ -588,9 +360,6 @@ test "a file that has a quotation under a retired sense is refused" with scenari
   })
 }
 
-// The first build wrote this, and it has every kind of fate, test, batch and step.
-const first_build: [u8] = embed "golden/bank.slips"
-
 test "an entry from the first build is read, and its late filing is routed" with scenarios {
   with_entry(first_build, () => {
     _ = slips("reword bank s2 lender")
@@ -618,10 +387,6 @@ test "a file that breaks a rule is refused, and left as it is" with scenarios {
     expect saved_entry() == damaged
   })
 }
-
-// A build without rounds wrote this. s1 is split into s3 and s4, and s4 is merged into s5. q2 to
-// q5 wait on s1 in the spool, and q7 in bo's b2. A reader sent q6 to review, and ann has q8 and q9.
-const before_rounds: [u8] = embed "golden/before_rounds.slips"
 
 test "an old split is refined, for the spool, late filings and a released batch" with scenarios {
   with_entry(before_rounds, () => {
@@ -801,10 +566,6 @@ test "a file whose rest would lead in a circle is refused" with scenarios {
   })
 }
 
-// A build without `redate` wrote this. s2 is split at 1700, into s3 and s4. q1 is under s1, a
-// reader sent q2 to review, and ann has q3 and q4 in b1.
-const before_redating: [u8] = embed "golden/before_redating.slips"
-
 test "an old entry's dates are corrected under a sense, in a batch and in the spool"
     with scenarios {
   with_entry(before_redating, () => {
@@ -867,24 +628,6 @@ test "a corrected quotation keeps its turn, and still waits on its split" with s
     _ = slips("redate bank q3 1690-1710")
     expect slips("show bank").ends_with("  review (3)\n    waiting on s2 (1)\n")
     expect not slips("take bank --review 2 --by bo").contains("  q4 ")
-  })
-}
-
-test "a line is already there if its quotation has ever had its date" with scenarios {
-  with_bank(() => {
-    _ = slips("add bank", "1905\tBacon\tthe river bank\n\tSmith\tupon the bank")
-    for correction in ["q1 1650", "q1 1605", "q2 1776"] { _ = slips("redate bank {correction}") }
-    cards = """
-      1905\tBacon\tthe river bank
-      1650\tBacon\tthe river bank
-      1605\tBacon\tthe river bank
-      \tSmith\tupon the bank
-      1906\tBacon\tthe river bank
-      1905\tSmith\tupon the bank
-      """
-    expect slips("add bank", cards) == "added 2 quotations, and skipped 4 already there\n"
-    expect slips("list bank")
-      .ends_with("q3 1906, Bacon: the river bank (b2)\nq4 1905, Smith: upon the bank (b2)\n")
   })
 }
 
@@ -1072,11 +815,6 @@ test "an editor's brackets neither hide a word nor make one" with scenarios {
   })
 }
 
-// A build that took brackets for gaps wrote this. s1 is split by `"ri[v]er"` and s2 by `İzmir`,
-// each with a rest, and s3 by `source:Bacon`. q5 and q6, whose sources are ? and [?], wait on s3.
-// ann has the others in b1.
-const before_brackets: [u8] = embed "golden/before_brackets.slips"
-
 test "brackets are ignored in a test that an earlier build saved" with scenarios {
   with_entry(before_brackets, () => {
     expect slips("file bank b1 q1=1 q2=1 --by ann")
@@ -1139,10 +877,6 @@ test "an entry that an earlier build misread keeps its places and its record" wi
     expect saved.cut_text(`"batches"`).0 == before_brackets.utf8_lossy().cut_text(`"batches"`).0
   })
 }
-
-// This has a hop of each kind that's saved for a split. s1 is split into s4 and s5, in two rounds.
-// q1 was recalled, q2 waits on s1, q3 is under s4 as the rest, and ann has q4 to q7 in b1.
-const with_rounds: [u8] = embed "golden/with_rounds.slips"
 
 test "a saved entry's histories and rounds are printed, and saved again as they were"
     with scenarios {
