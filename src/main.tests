@@ -13,7 +13,7 @@ pub fn slips(arguments: Str, input: Str = "") -> Text {
 }
 
 // Like `slips`, but today's date is printed as DAY.
-fn slips_any_day(arguments: Str) -> Text {
+pub fn slips_any_day(arguments: Str) -> Text {
   slips(arguments).replace("{time.date(Clock.now())}", "DAY")
 }
 
@@ -40,7 +40,7 @@ pub fn with_bank(scene: fn()) {
 }
 
 // Runs a scene in a folder where this is the file for "bank".
-fn with_entry(saved: [u8], scene: fn()) {
+pub fn with_entry(saved: [u8], scene: fn()) {
   with_bank(() => {
     write_file("bank.slips", saved)
     scene()
@@ -103,11 +103,11 @@ const first_build: [u8] = embed "golden/bank.slips"
 
 // A build without rounds wrote this. s1 is split into s3 and s4, and s4 is merged into s5. q2 to
 // q5 wait on s1 in the spool, and q7 in bo's b2. A reader sent q6 to review, and ann has q8 and q9.
-const before_rounds: [u8] = embed "golden/before_rounds.slips"
+pub const before_rounds: [u8] = embed "golden/before_rounds.slips"
 
 // A build without `redate` wrote this. s2 is split at 1700, into s3 and s4. q1 is under s1, a
 // reader sent q2 to review, and ann has q3 and q4 in b1.
-const before_redating: [u8] = embed "golden/before_redating.slips"
+pub const before_redating: [u8] = embed "golden/before_redating.slips"
 
 // A build that took brackets for gaps wrote this. s1 is split by `"ri[v]er"` and s2 by `İzmir`,
 // each with a rest, and s3 by `source:Bacon`. q5 and q6, whose sources are ? and [?], wait on s3.
@@ -116,22 +116,7 @@ const before_brackets: [u8] = embed "golden/before_brackets.slips"
 
 // This has a hop of each kind that's saved for a split. s1 is split into s4 and s5, in two rounds.
 // q1 was recalled, q2 waits on s1, q3 is under s4 as the rest, and ann has q4 to q7 in b1.
-const with_rounds: [u8] = embed "golden/with_rounds.slips"
-
-test "senses are shown in the order of their numbers" with scenarios {
-  with_bank(() => {
-    expect slips("define bank 1b 'a row of oars'") == "defined 1b [s3] a row of oars\n"
-    expect slips("show bank") == """
-      bank: 0 quotations
-        1 [s1] a slope or heap (0)
-        1b [s3] a row of oars (0)
-        2 [s2] a place for money (0)
-        review (0)
-
-      """
-    refused("define bank 2 again", "two senses would have the number 2")
-  })
-}
+pub const with_rounds: [u8] = embed "golden/with_rounds.slips"
 
 test "a file that's damaged, or holds another word, is left as it is" with scenarios {
   with_bank(() => {
@@ -141,162 +126,6 @@ test "a file that's damaged, or holds another word, is left as it is" with scena
       expect run_command("define bank 3 x").exit_code == 2
       expect saved_entry() == damaged
     }
-  })
-}
-
-test "a split's rest is made last, and gets what fails every test" with scenarios {
-  with_batch_out(() => {
-    _ = slips("file bank b1 q1=1 q2=1 q3=1 --by ann")
-    printed =
-      slips_any_day("split bank s1 --rest 1c other --into 1a x river --into 1b y source:Mill")
-    expect printed == """
-      1 [s1] a slope or heap: split by ed on DAY
-        into 1a [s3] x (if river)
-        into 1b [s4] y (if source:Mill)
-        into 1c [s5] other (the rest)
-      q1 is under 1a [s3] x
-      q2 is under 1c [s5] other
-      q3 is in review
-
-      """
-    expect slips("history bank q2").ends_with("s1 was split, and round 1 picked s5 as the rest\n")
-    refused("list bank s1", "s1 is retired, and was replaced by s3, s4, s5")
-  })
-}
-
-test "a rest counts toward the two successors that a split needs" with scenarios {
-  with_batch_out(() => {
-    refused("split bank s1 --rest 1b other", "a merge or a split needs at least two senses")
-    refused("split bank s1 --into 1a x river --rest 2 y", "two senses would have the number 2")
-    _ = slips("split bank s1 --into 1a riverside river --rest 1b other")
-    expect slips("file bank b1 q2=1 --by ann") == "q2 is under 1b [s4] other\n"
-  })
-}
-
-test "a dry run and a mistyped test change nothing" with scenarios {
-  with_batch_out(() => {
-    _ = slips("file bank b1 q1=1 --by ann")
-    saved = saved_entry()
-    expect slips("{split_slope} --dry-run").contains("q1 is under 1a [s3] riverside\n")
-    expect run_command("split bank s1 --into 1a x '' --into 1b y 'cloud fog'") == CommandResult {
-      exit_code: 2,
-      stderr: "slips: the test for 1b, at column 7: expected `and` or `or`\n",
-    }
-
-    expect run_command("split bank s1 --into 1a x river --into 1b y --dry-run").exit_code == 2
-    expect saved_entry() == saved
-  })
-}
-
-test "a returned quotation comes with its history" with scenarios {
-  with_batch_out(() => {
-    _ = slips("merge bank s1 s2 --into 1 any")
-    _ = slips("split bank s3 --into 1 a river --into 2 b since:1700 --into 3 c money --into 4 d ''")
-    _ = slips("file bank b1 q1=1 q3=2 --by ann")
-    expect slips_any_day("review bank") == """
-      q3 undated, source unknown: cloud over the river bank
-        DAY ed: added it to b1
-        DAY ann: took it in b1
-        DAY ann: filed it from b1 under s2, as sense 2
-        DAY ann: it followed the merge of s2 into s3
-        DAY ann: s3 was split, and the tests left it for review: s4 fits, s5 might fit, s6 doesn't fit, s7 has no test
-
-      """
-    expect slips("history bank q1").ends_with("s3 was split, and the tests picked s4\n")
-    refused("history bank q6", "there's no quotation q6")
-  })
-}
-
-test "every retired sense says what replaced it" with scenarios {
-  with_bank(() => {
-    _ = slips("split bank s1 --into 1a riverside 'river or sea' --into 1b heap ''")
-    _ = slips("merge bank s2 s4 --into 2 store --by flo")
-    expect slips_any_day("retired bank") == """
-      1 [s1] a slope or heap: split by ed on DAY
-        into 1a [s3] riverside (if river or sea)
-        into 1b [s4] heap (no test)
-      2 [s2] a place for money: merged by flo on DAY
-        into 2 [s5] store
-      1b [s4] heap: merged by flo on DAY
-        into 2 [s5] store
-
-      """
-    refused("list bank s1", "s1 is retired, and was replaced by s3, s4")
-  })
-}
-
-test "review is done in batches, which show histories and can be late too" with scenarios {
-  with_batch_out(() => {
-    refused("take bank --review 5 --by bo", "the review spool is empty")
-    _ = slips(split_slope)
-    _ = slips("file bank b1 q3=1 --by ann")
-    sheet = slips("take bank --review 5 --by bo")
-    expect sheet.starts_with("bank: batch b3, with bo") and sheet.contains("s3 fits, s4 fits")
-    expect slips("review bank") == ""
-
-    _ = slips("merge bank s3 s2 --into 2 other")
-    expect slips("file bank b3 q3=1a --by bo") == "q3 is under 2 [s5] other\n"
-  })
-}
-
-test "a quotation that nobody can place goes to the back of the spool" with scenarios {
-  with_batch_out(() => {
-    _ = slips("file bank b1 q1=review q2=review --by ann")
-    expect slips("take bank --review 1 --by bo").contains("  q1 ")
-    scenarios.wait(1m)
-    _ = slips("file bank b3 q1=review --by bo")
-    expect slips("take bank --review 1 --by bo").contains("  q2 ")
-  })
-}
-
-test "a released batch's old sheet can't be filed from" with scenarios {
-  with_batch_out(() => {
-    _ = slips("file bank b1 q1=1 --by ann")
-    expect slips("release bank b1") == "what was left of b1 is now in b3\n"
-    expect slips("show bank").contains("batch b3, waiting (3)")
-    refused("file bank b1 q2=1 --by ann", "b1 is closed")
-    refused("release bank b1", "b1 is closed")
-    refused("release bank b3", "nobody has taken b3")
-  })
-}
-
-test "a recalled quotation goes to review, and back there if its batch is released" with scenarios {
-  with_batch_out(() => {
-    refused("recall bank q1", "q1 isn't filed under a sense")
-    _ = slips("file bank b1 q1=2 --by ann")
-    expect slips("recall bank q1") == "q1 is in review\n"
-    _ = slips("take bank --review 5 --by bo")
-    expect slips("release bank b3") == "what was left of b3 is now in review\n"
-    expect slips("review bank").contains("ed: recalled it from s2 to review")
-  })
-}
-
-test "the spool's quotations are counted by the split that they wait on" with scenarios {
-  with_batch_out(() => {
-    _ = slips("file bank b1 q1=2 q2=review q3=1 q4=1 --by ann")
-    _ = slips("split bank s2 --into 2a lender lend --into 2b fund save")
-    _ = slips("split bank s1 --into 1a riverside river --into 1b cloudy cloud")
-    counts = "  review (4)\n    waiting on s1 (2)\n    waiting on s2 (1)\n"
-    expect slips("show bank").ends_with(counts)
-
-    _ = slips("take bank --review 9 --by bo")
-    expect slips("show bank").ends_with("  review (0)\n")
-    _ = slips("release bank b3")
-    expect slips("show bank").ends_with(counts)
-
-    _ = slips("take bank --review 9 --by bo")
-    _ = slips("file bank b4 q1=review q2=s2 q3=1a --by bo")
-    _ = slips("recall bank q3")
-    expect slips("show bank").ends_with("  review (3)\n    waiting on s2 (1)\n")
-  })
-}
-
-test "the commands that relabel or add senses move no quotation" with scenarios {
-  change = each(Change.define, Change.reword, Change.renumber)
-  with_work_in_hand(() => {
-    before = slips("list bank")
-    _ = slips(change.arguments)
-    expect slips("list bank") == before
   })
 }
 
@@ -447,113 +276,12 @@ test "an old split is refined, for the spool, late filings and a released batch"
   })
 }
 
-test "each round is on record, and so is what it did to each quotation" with scenarios {
-  with_entry(before_rounds, () => {
-    _ = slips("refine bank s1 --for s4 'fog or mist' --for s3 steps --by flo")
-    _ = slips("refine bank s1 --rest s3 --by gil")
-    _ = slips("refine bank s1 --for s3 over --for s4 cloud --by hal")
-    expect slips_any_day("retired bank").starts_with("""
-      1 [s1] a slope or heap: split by ed on 2027-01-09
-        into 1a [s3] a slope (if river)
-        into 1b [s4] a mass of cloud (if cloud*)
-        round 2 by flo on DAY
-          into 1b [s4] a mass of cloud (if fog or mist)
-          into 1a [s3] a slope (if steps)
-        round 3 by gil on DAY
-          into 1a [s3] a slope (the rest)
-        round 4 by hal on DAY
-      """)
-    expect slips_any_day("history bank q2").ends_with("""
-      s3 fits, s4 fits
-        DAY flo: s1 was split, and the tests left it for review: in round 2, s4 doesn't fit, s3 doesn't fit
-        DAY gil: s1 was split, and the tests left it for review: round 3 has no tests
-        DAY hal: s1 was split, and the tests left it for review: in round 4, s3 fits, s4 fits
-
-      """)
-    expect slips_any_day("history bank q3").ends_with("""
-        DAY flo: s1 was split, and round 2 picked s4
-        DAY flo: it followed the merge of s4 into s5
-
-      """)
-    expect slips("history bank q4")
-      .ends_with("gil: s1 was split, and round 3 picked s3 as the rest\n")
-  })
-}
-
-test "a late filing that's left for review has the verdicts of every round" with scenarios {
-  with_entry(before_rounds, () => {
-    _ = slips("refine bank s1 --for s4 fog")
-    _ = slips("file bank b1 q9=1 --by ann")
-    expect slips("history bank q9")
-      .ends_with("review: in round 1, s3 doesn't fit, s4 doesn't fit; in round 2, s4 doesn't fit\n")
-  })
-}
-
-test "a round that's refused or mistyped changes nothing" with scenarios {
-  with_entry(before_rounds, () => {
-    refused("refine bank s9 --rest s3", "there's no sense s9")
-    refused("refine bank s2 --rest s5", "s2 wasn't split")
-    refused("refine bank s3 --rest s3 --dry-run", "s3 wasn't split")
-    refused("refine bank s1 --for s5 fog", "s5 isn't one of the senses that s1 was split into")
-    refused("refine bank s1 --for s3 sand --for s3 steep", "s3 is named twice")
-    for options in [
-      "",
-      "--dry-run",
-      "--for s3 ''",
-      "--for s3 ' ' --rest s4",
-      "--for s3 'sand bank'",
-      "--for s3",
-      "--for s3 --dry-run",
-      "--for 1a sand",
-      "--rest s3 --rest s4",
-    ] {
-      expect (options, run_command("refine bank s1 {options}").exit_code) == (options, 2)
-    }
-
-    expect saved_entry() == before_rounds.utf8()
-  })
-}
-
-test "a split that was made with a rest can't be given another" with scenarios {
-  with_bank(() => {
-    _ = slips("split bank s1 --into 1a riverside river --rest 1b other")
-    refused("refine bank s1 --rest s3", "the rest of s1 already goes to s4")
-    expect slips("refine bank s1 --for s4 cloud")
-      == "refined s1: round 2\n0 filed, 0 left in review\n"
-  })
-}
-
-test "what a round leaves in the spool keeps its turn, even at another split" with scenarios {
-  with_batch_out(() => {
-    _ = slips(split_slope)
-    _ = slips("split bank s3 --into 1a near near --into 1c far far")
-    for filing in ["q4=1", "q3=1", "q2=review"] {
-      scenarios.wait(1m)
-      _ = slips("file bank b1 {filing} --by ann")
-    }
-
-    scenarios.wait(1m)
-    expect slips("refine bank s1 --for s3 money").ends_with("0 filed, 2 left in review\n")
-    expect slips("show bank").ends_with("waiting on s1 (1)\n    waiting on s3 (1)\n")
-    expect slips("take bank --review 1 --by bo").contains("  q4 ")
-    expect slips("take bank --review 1 --by cy").contains("  q3 ")
-  })
-}
-
 test "no quotation misses a round that's added as it's filed, taken or released" with scenarios {
   other = each("file bank b1 q8=1 --by ann", "take bank --review 2 --by cy", "release bank b2")
   with_entry(
     before_rounds,
     () => check_concurrent("refine bank s1 --for s4 fog", other, reads: views),
   )
-}
-
-test "releasing a batch sends nothing on from a split that was never refined" with scenarios {
-  // An earlier build saw no "cloud" in this, and so sent q7 to review.
-  with_entry(before_rounds.utf8_lossy().replace("fog at dawn", "clo\u{ad}ud"), () => {
-    expect slips("release bank b2") == "what was left of b2 is now in review\n"
-    expect slips("history bank q7").ends_with("released it from b2\n")
-  })
 }
 
 test "a file whose rest would lead in a circle is refused" with scenarios {
@@ -748,32 +476,6 @@ test "a correction routes by today's tests, whatever an earlier build made of th
   })
 }
 
-test "a quotation that's corrected in a review batch is routed when the batch is released"
-    with scenarios {
-  with_entry(before_redating, () => {
-    _ = slips("split bank s4 --into 2b lender lend --into 2c fund save")
-    _ = slips("file bank b1 q3=2 q4=2 --by ann")
-    _ = slips("take bank --review 5 --by bo")
-    for id in ["q2", "q4"] {
-      expect slips("redate bank {id} 1650").ends_with(" is in batch b2\n")
-    }
-
-    expect slips("sheet bank b2").contains("  q4 1650, Mill: the bank has failed\n")
-
-    // q4 waited on s4, which its new date doesn't lead to.
-    _ = slips("refine bank s4 --rest s6")
-    expect slips("release bank b2")
-      == "what was left of b2 is now in review\nq4 is under 2a [s3] a money-changer's table\n"
-    expect slips_any_day("history bank q4").ends_with("""
-        DAY ed: changed its date from 1850 to 1650
-        DAY ed: released it from b2
-        DAY ed: s2 was split, and the tests picked s3
-
-      """)
-    expect slips("show bank").ends_with("  review (2)\n    waiting on s2 (1)\n")
-  })
-}
-
 test "no quotation misses a correction that's made as it's filed, released or split"
     with scenarios {
   (id, other) = each(
@@ -917,32 +619,5 @@ test "a saved entry's histories and rounds are printed, and saved again as they 
       """
     _ = slips("reword bank s4 riverside")
     expect saved_entry() == with_rounds.utf8()
-  })
-}
-
-test "a late filing follows a renumbering and a merge, and a released batch gets a new sheet"
-    with scenarios {
-  with_entry(with_rounds, () => {
-    expect slips("renumber bank s2=3 s3=2")
-      == "renumbered 3 [s2] a place for money\nrenumbered 2 [s3] a row of oars\n"
-    expect slips("merge bank s4 s5 --into 1 'a raised mass'")
-      == "merged s4, s5 into 1 [s6] a raised mass\n"
-    expect slips("file bank b1 q4=2 q5=3 q6=1 --by ann") == """
-      q4 is under 3 [s2] a place for money
-      q5 is under 2 [s3] a row of oars
-      q6 is under 1 [s6] a raised mass
-
-      """
-    expect slips("release bank b1 --by ann") == "what was left of b1 is now in b2\n"
-    expect slips("take bank --by bo") == """
-      bank: batch b2, with bo
-      Senses, as numbered for this batch:
-        1 [s6] a raised mass
-        2 [s3] a row of oars
-        3 [s2] a place for money
-      Quotations:
-        q7 1900-1910, source unknown: the bank has failed
-
-      """
   })
 }
