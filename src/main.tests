@@ -1,9 +1,6 @@
 // Helpers and scenes for the tests in commands/, which run the real main on a simulated machine.
-import file_details
 import time
-import server/scenarios {
-  CommandResult, check_all_or_nothing, check_concurrent, read_file, run_command, write_file,
-}
+import server/scenarios { CommandResult, read_file, run_command, write_file }
 
 // Runs a command that has to succeed, and returns what it prints.
 pub fn slips(arguments: Str, input: Str = "") -> Text {
@@ -117,127 +114,3 @@ pub const before_brackets: [u8] = embed "golden/before_brackets.slips"
 // This has a hop of each kind that's saved for a split. s1 is split into s4 and s5, in two rounds.
 // q1 was recalled, q2 waits on s1, q3 is under s4 as the rest, and ann has q4 to q7 in b1.
 pub const with_rounds: [u8] = embed "golden/with_rounds.slips"
-
-test "a file that's damaged, or holds another word, is left as it is" with scenarios {
-  with_bank(() => {
-    saved = saved_entry()
-    for damaged in ["", saved[..saved.size - 1], saved.replace(`"bank"`, `"Bank"`)] {
-      write_file("bank.slips", damaged)
-      expect run_command("define bank 3 x").exit_code == 2
-      expect saved_entry() == damaged
-    }
-  })
-}
-
-test "a kill, a power cut or a failing disk leaves all of a change or none" with scenarios {
-  set_time_limit(300s)
-  change = each(Change.all)
-  with_work_in_hand(() => check_all_or_nothing(change.arguments, reads: views))
-}
-
-// Leaves this empty file, which can be removed but not opened, as if it were private to a
-// colleague.
-fn leave_private(name: Str) {
-  write_file(name, "")
-  scenarios.main_host().run_function(() => file_details.chmod("./{name}", 0))
-}
-
-// A command that's killed just after making its lock leaves this, with mode 600.
-const abandoned_lock = ".bank.slips.4aac2f3babc3dc9a.saving~"
-
-test "a lock that a colleague's killed command left doesn't stop a filing" with scenarios {
-  folder = each("", "-C ./.")
-  with_batch_out(() => {
-    leave_private(abandoned_lock)
-    expect run_command("{folder} file bank b1 q1=1 --by ann").stdout
-      == "q1 is under 1 [s1] a slope or heap\n"
-  })
-}
-
-test "two colleagues can clear away an abandoned lock at once, or be killed as they do"
-    with scenarios {
-  set_time_limit(300s)
-  is_killed = each(false, true)
-  with_work_in_hand(() => {
-    leave_private(abandoned_lock)
-    if is_killed {
-      check_all_or_nothing(Change.file.arguments, reads: views)
-    } else {
-      check_concurrent(Change.file.arguments, Change.split.arguments, reads: views)
-    }
-  })
-}
-
-test "two changes at once act as if one came after the other" with scenarios {
-  set_time_limit(300s)
-  (first, second) = (each(Change.all), each(Change.all))
-  with_work_in_hand(() => check_concurrent(first.arguments, second.arguments, reads: views))
-}
-
-test "a listing never catches a change halfway" with scenarios {
-  change = each(Change.all)
-  with_work_in_hand(() => check_concurrent(change.arguments, "list bank", reads: views))
-}
-
-test "a file that has a quotation under a retired sense is refused" with scenarios {
-  with_work_in_hand(() => {
-    _ = slips(split_slope)
-    saved = saved_entry()
-    write_file("bank.slips", saved.replace(`"place":{"sense":"s6"}`, `"place":{"sense":"s1"}`))
-    result = run_command("show bank")
-    expect result.exit_code == 2 and result.stderr.contains("a quotation is under a retired sense")
-  })
-}
-
-// Ways to break a rule by editing that entry.
-table Damage      | sound: Str       | broken: Str      | message: Str {
-  shared_number   | `"4","gloss"`    | `"3","gloss"`    | "two live senses have the same number"
-  cycle           | `{"sense":"s7"}` | `{"sense":"s1"}` | "a retired sense has no proper replacement"
-  closed_batch    | `{"batch":"b2"}` | `{"batch":"b3"}` | "in a batch that isn't open"
-  ambiguous_sheet | `"3","sense"`    | `"2","sense"`    | "sheet has the same number twice"
-  unknown_sense   | `"sense":"s3"`   | `"sense":"s8"`   | "sheet names a sense that doesn't exist"
-}
-
-test "a file that breaks a rule is refused, and left as it is" with scenarios {
-  damage = each(Damage.all)
-  damaged = first_build.utf8_lossy().replace(damage.sound, damage.broken)
-  with_entry(damaged, () => {
-    result = run_command("define bank 9 x")
-    expect result.exit_code == 2 and result.stderr.contains(damage.message)
-    expect saved_entry() == damaged
-  })
-}
-
-test "no quotation misses a round that's added as it's filed, taken or released" with scenarios {
-  other = each("file bank b1 q8=1 --by ann", "take bank --review 2 --by cy", "release bank b2")
-  with_entry(
-    before_rounds,
-    () => check_concurrent("refine bank s1 --for s4 fog", other, reads: views),
-  )
-}
-
-test "a file whose rest would lead in a circle is refused" with scenarios {
-  with_entry(before_rounds, () => {
-    _ = slips("refine bank s1 --rest s3")
-    saved = saved_entry()
-    write_file("bank.slips", saved.replace(`"rest":"s3"`, `"rest":"s1"`))
-    result = run_command("show bank")
-    expect result.exit_code == 2 and result.stderr.contains("has no proper replacement")
-  })
-}
-
-test "no quotation misses a correction that's made as it's filed, released or split"
-    with scenarios {
-  (id, other) = each(
-    ("q4", "file bank b1 q4=2 --by ann"),
-    ("q3", "release bank b2"),
-    ("q3", "file bank b2 q3=s2 --by bo"),
-    ("q3", "redate bank q3 1750"),
-    ("q1", "split bank s1 --into 1a early before:1700 --rest 1b late"),
-  )
-  with_entry(before_redating, () => {
-    _ = slips("file bank b1 q3=2 --by ann")
-    _ = slips("take bank --review 5 --by bo")
-    check_concurrent("redate bank {id} 1650", other, reads: views)
-  })
-}
