@@ -117,6 +117,7 @@ type Action =
   | split
   | refine
   | redate
+  | redate_past_split
 
 type Run { entry: Entry, model: Model, rng: random.Rng }
 
@@ -152,7 +153,8 @@ fn Run.step(edit self, action: Action, stamp: Stamp) {
       if (in_use else live.first()) is some(sense) { @split(sense, stamp) }
     }
     :refine => @refine(stamp)
-    :redate => @redate(stamp)
+    :redate => @redate(List.filled_by(@model.slips.size, at => Int(at)), stamp)
+    :redate_past_split => @redate(@entry.filed_past_split(), stamp)
   }
 }
 
@@ -321,9 +323,20 @@ fn Run.refine(edit self, stamp: Stamp) {
   }
 }
 
-fn Run.redate(edit self, stamp: Stamp) {
-  if @model.slips.is_empty() { return }
-  quotation = @rng.below(@model.slips.size)
+// The filed quotations that have passed a split. This only aims a run, and the model doesn't see
+// it.
+fn Entry.filed_past_split(self) -> List<Int> {
+  List
+    .filled_by(@quotations.size, at => Int(at))
+    .filter(
+      at => @quotations[at].place is :sense(_)
+        and @quotations[at].history.any(event => event.step is :routed(:picked(_, _)))
+    )
+}
+
+fn Run.redate(edit self, among: [Int], stamp: Stamp) {
+  if among.is_empty() { return }
+  quotation = among[@rng.below(among.size)]
   from = @model.slips[quotation].citation().date
   @model.slips[quotation].redate(edit @rng)
   to = @model.slips[quotation].citation().date
@@ -390,13 +403,23 @@ fn deed(event: Event) -> Text? {
 // A long run that favors these keeps the spool busy.
 const refining: List<Action> = [:file, :file, :split, :refine, :refine, :take_review, :release]
 
-// And one that favors these corrects many quotations that have met a split.
-const correcting: List<Action> = [:file, :split, :redate, :redate, :redate, :take_review, :release]
+// One that favors these corrects many quotations that have met a split. Few of those are filed, so
+// some corrections are aimed at them.
+const correcting: List<Action> = [
+  :file,
+  :split,
+  :redate,
+  :redate,
+  :redate,
+  :redate_past_split,
+  :take_review,
+  :release,
+]
 
 fn checked_run(seed: Int, favored: [Action] = [], steps: Int = 120) -> Entry {
   var run = Run { entry: Entry("bank"), model: Model {}, rng: random.new(seed) }
-  actions: List<Action> =
-    Action.all + [:take_batch, :file, :file, :file, :merge] + favored + favored
+  unaimed = Action.all.filter(action => action is not :redate_past_split)
+  actions: List<Action> = unaimed + [:take_batch, :file, :file, :file, :merge] + favored + favored
   for now in 0..steps {
     run.model.now = now
     action = actions[run.rng.below(actions.size)]
