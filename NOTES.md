@@ -31,8 +31,7 @@
 
 **Batches and the spool**
 - A reader has one batch of a word at a time. Until it's filed or released, `take` prints it again.
-- Only the reader who is named on a batch can file from it. A filing that was already made from that
-  batch is passed over, and a different one is refused.
+- A filing that was already made from a batch is passed over, and a different one is refused.
 - What's left of a released batch goes to a new waiting batch, or to the back of the spool if it came
   from there.
 - A review batch takes what has waited longest in the spool. A quotation that a round or a correction
@@ -44,7 +43,7 @@
   rest. It's picked in that round only if it's the rest.
 - If no round picks a successor, the quotation goes to review even if they've all been merged again.
 - A later round has one test at most for each successor. It needs a test or a rest, and its tests
-  can't be blank. Its rest may be a successor that it also tests, and it may repeat an earlier round.
+  can't be blank. It may repeat an earlier round, and its rest may be a successor that it also tests.
 - `refine` counts a quotation that it sends on to wait on another split as left in review.
 - While a quotation waits, its history has the verdicts of each round that it has reached. `refine`
   doesn't record a round's verdicts again, even if an earlier build gave other ones.
