@@ -264,6 +264,7 @@ fn hop_at_split(id: SenseId, rounds: Rounds, citation: Citation) -> Hop {
 
   var trials = List<Trial>(), has_failed_all = true
   for at, round in rounds {
+    // Each round so far has its true verdicts on record, and none of them has decided.
     invariant trials.size == at and are_trials_of(trials, rounds, citation)
     invariant every earlier in 0..at { not decides(rounds, earlier, citation) }
     invariant has_failed_all == fails_all(rounds, at, citation)
